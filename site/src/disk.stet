@@ -1,0 +1,208 @@
+// A disk of ground, and how to turn it. A turn only ever swaps one cell with another, so it can't
+// make, lose or smear anything.
+import math { tau }
+import shading { Vec2, direction }
+import ./field { Cell, Column, Layer, Row }
+
+// A disk turns clockwise by whole notches, of 15 degrees each.
+pub const quarter = 6
+pub const full_turn = 4 * quarter
+
+pub type Radius = Int where 10 <= it <= 60
+
+// A disk never hangs over an edge, where a turn would carry things off the field.
+pub data Disk { column: Column, row: Row, radius: Radius }
+  where radius <= column < field.width - radius and radius <= row < field.height - radius
+
+// The disk whose middle is as near to `place` as the edges allow.
+pub fn Disk.around(place: Vec2, radius: Radius) -> Disk {
+  Disk {
+    column: place.x.to_int_clamped(radius, field.width - 1 - radius),
+    row: place.y.to_int_clamped(radius, field.height - 1 - radius),
+    radius,
+  }
+}
+
+pub fn Disk.middle(self) -> Vec2 { field.middle(field.cell(@column, @row)) }
+
+fn Disk.offset(self, cell: Cell) -> (Int, Int) {
+  (field.column(cell) - @column, field.row(cell) - @row)
+}
+
+// A disk holds the cells whose distance from its middle rounds to its radius or less.
+fn Disk.reaches(self, x: Int, y: Int) -> Bool {
+  -@radius <= x <= @radius
+    and -@radius <= y <= @radius
+    and x * x + y * y <= @radius * @radius + @radius
+}
+
+pub fn Disk.holds(self, cell: Cell) -> Bool {
+  (x, y) = @offset(cell)
+  @reaches(x, y)
+}
+
+fn Disk.cell_at(self, x: Int, y: Int) -> Cell {
+  require @reaches(x, y)
+  claim @offset(result) == (x, y) and @holds(result)
+
+  field.cell(@column + x, @row + y)
+}
+
+pub fn angle_of(notches: Int) -> F32 { F32(notches) * (tau / F32(full_turn)) }
+
+// Where something that stands on the disk ends up when the disk turns.
+pub fn Disk.carry(self, place: Vec2, angle: F32) -> Vec2 {
+  @middle() + (place - @middle()).rotate(direction(angle))
+}
+
+// The layer after the disk has turned by some notches.
+pub fn Disk.turned(self, take layer: Layer, notches: Int) -> Layer {
+  claim is_permutation(result, layer)
+  claim every cell: Cell { @holds(cell) or result[cell] == layer[cell] }
+  claim if notches == quarter { @is_quarter_turn(layer, result) }
+
+  var turning: Layer = layer
+  quarters = (notches / quarter).floor_mod(4)
+  if quarters >= 1 { @turn_quarter(edit turning) }
+  if quarters >= 2 { @turn_quarter(edit turning) }
+  if quarters >= 3 { @turn_quarter(edit turning) }
+  if notches % quarter != 0 { @slide_rings(edit turning, notches % quarter) }
+  turning
+}
+
+// What was x to the right of the middle and y below it is now y to the left and x below.
+spec fn Disk.is_quarter_turn(self, before: Layer, after: Layer) -> Bool {
+  every cell: Cell { after[@quarter_on(cell)] == before[cell] }
+}
+
+spec fn Disk.quarter_on(self, cell: Cell) -> Cell {
+  opaque
+  spec was = @offset(cell)
+  claim @holds(result) == @holds(cell)
+  claim @offset(result) == if @holds(cell) { (-was.1, was.0) } else { was }
+
+  (x, y) = @offset(cell)
+  if @holds(cell) { @cell_at(-y, x) } else { cell }
+}
+
+pub proof fn four_quarter_turns_restore(disk: Disk, layer: Layer) {
+  spec half = disk.turned(disk.turned(layer, quarter), quarter)
+  claim disk.turned(disk.turned(half, quarter), quarter) == layer
+
+  spec whole = disk.turned(disk.turned(half, quarter), quarter)
+  prove every cell: Cell { whole[cell] == layer[cell] } by { comes_around(disk, cell) }
+}
+
+proof fn comes_around(disk: Disk, cell: Cell) {
+  claim disk.quarter_on(disk.quarter_on(disk.quarter_on(disk.quarter_on(cell)))) == cell
+}
+
+// ## Quarter turns
+
+type Mirror = diagonal | upright
+
+// Two mirrors that are 45 degrees apart make a quarter turn, and both fit the grid exactly.
+fn Disk.turn_quarter(self, edit layer: Layer) {
+  claim is_permutation(layer, old layer)
+  claim @is_quarter_turn(old layer, layer)
+
+  @reflect(edit layer, :diagonal)
+  @reflect(edit layer, :upright)
+  prove every cell: Cell { layer[@quarter_on(cell)] == (old layer)[cell] } by {
+    mirrors_make_quarter(self, cell)
+  }
+}
+
+fn Disk.reflect(self, edit layer: Layer, mirror: Mirror) {
+  claim is_permutation(layer, old layer)
+  claim every cell: Cell { layer[cell] == (old layer)[@image(cell, mirror)] }
+
+  prove every cell: Cell { @image(@image(cell, mirror), mirror) == cell } by {
+    mirrors_twice(self, cell, mirror)
+  }
+
+  for cell in 0..field.cell_count {
+    // The pairs that have been reached are swapped, and the others are as they were.
+    invariant every other: Cell {
+      is_swapped = min(other, @image(other, mirror)) < cell
+      layer[other] == (old layer)[if is_swapped { @image(other, mirror) } else { other }]
+    }
+
+    image = @image(cell, mirror)
+    if cell < image { layer.swap(cell, image) }
+  }
+}
+
+fn Disk.image(self, cell: Cell, mirror: Mirror) -> Cell {
+  spec was = @offset(cell)
+  spec mirrored = if mirror == :diagonal { (was.1, was.0) } else { (-was.0, was.1) }
+  claim @holds(result) == @holds(cell)
+  claim @offset(result) == if @holds(cell) { mirrored } else { was }
+
+  if not @holds(cell) { return cell }
+  (x, y) = @offset(cell)
+  match mirror {
+    :diagonal => @cell_at(y, x)
+    :upright => @cell_at(-x, y)
+  }
+}
+
+proof fn mirrors_twice(disk: Disk, cell: Cell, mirror: Mirror) {
+  claim disk.image(disk.image(cell, mirror), mirror) == cell
+}
+
+proof fn mirrors_make_quarter(disk: Disk, cell: Cell) {
+  claim disk.image(disk.image(disk.quarter_on(cell), :upright), :diagonal) == cell
+}
+
+// ## Smaller turns
+
+// No other angle fits a square grid. So the disk is cut into rings that are one cell wide, and the
+// cells of each ring move along it by that share of its length.
+fn Disk.slide_rings(self, edit layer: Layer, notches: Int) {
+  claim is_permutation(layer, old layer)
+  claim every cell: Cell { @holds(cell) or layer[cell] == (old layer)[cell] }
+
+  cells = @cells_clockwise()
+  for distance in 1..=@radius {
+    ring = cells.filter(cell => @ring_of(cell) == distance)
+    places = (F64(ring.size) * F64(notches) / F64(full_turn)).round().to_int_clamped()
+    slide(edit layer, ring, places)
+  }
+}
+
+fn Disk.cells_clockwise(self) -> List<Cell> {
+  claim every cell in result { @holds(cell) }
+
+  var cells = List<Cell>()
+  for cell in 0..field.cell_count {
+    if @holds(cell) { cells.push(cell) }
+  }
+
+  cells.sorted_by(cell => @bearing_of(cell).ordered_bits())
+}
+
+fn Disk.bearing_of(self, cell: Cell) -> F32 {
+  offset = field.middle(cell) - @middle()
+  offset.y.atan2(offset.x)
+}
+
+fn Disk.ring_of(self, cell: Cell) -> Int {
+  (field.middle(cell) - @middle()).length().round().to_int_clamped()
+}
+
+// Reversing a ring, and then reversing its two parts, moves everything along it.
+fn slide(edit layer: Layer, ring: [Cell], places: Int) {
+  if ring.is_empty() { return }
+  cut = places.floor_mod(ring.size)
+  reverse_along(edit layer, ring)
+  reverse_along(edit layer, ring[..cut])
+  reverse_along(edit layer, ring[cut..])
+}
+
+fn reverse_along(edit layer: Layer, path: [Cell]) {
+  claim is_permutation(layer, old layer)
+  claim every cell: Cell { path.has(cell) or layer[cell] == (old layer)[cell] }
+
+  for k in 0..path.size / 2 { layer.swap(path[k], path[path.size - 1 - k]) }
+}

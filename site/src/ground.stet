@@ -1,0 +1,34 @@
+// All that lies on the field, and so turns with it.
+import ./crumbs { Crumbs }
+import ./disk { Disk }
+import ./field { Cell, Layer }
+
+// `mistakes` counts the mistaken steps that have been taken on each cell. Ants can't sense it, and
+// it never fades.
+pub type Ground { pub scent: Layer, pub crumbs: Crumbs, pub readonly mistakes: Layer }
+
+pub fn Ground.new() -> Ground {
+  Ground { scent: field.empty_layer(), crumbs: Crumbs.new(), mistakes: field.empty_layer() }
+}
+
+pub fn Ground.record_mistake(edit self, cell: Cell) {
+  claim @mistakes[cell] > 0
+  claim every other: Cell { @mistakes[other] >= (old @mistakes)[other] }
+
+  if @mistakes[cell] < u16.max_value() { @mistakes[cell] += 1 }
+}
+
+pub fn Ground.turn(edit self, disk: Disk, notches: Int) {
+  claim @scent == disk.turned(old @scent, notches)
+  claim @crumbs.lying == disk.turned(old @crumbs.lying, notches)
+  claim is_permutation(@mistakes, old @mistakes)
+
+  // No crumb is created or destroyed.
+  claim @crumbs.lying_count() == (old @crumbs).lying_count()
+  claim @crumbs.fallen == old @crumbs.fallen and @crumbs.carried == old @crumbs.carried
+  claim @crumbs.stored == old @crumbs.stored and @crumbs.buried == old @crumbs.buried
+
+  @scent = disk.turned(@scent, notches)
+  @crumbs.turn(disk, notches)
+  @mistakes = disk.turned(@mistakes, notches)
+}

@@ -1,5 +1,6 @@
 // How an ant reads a fork. The two branches that are closest together lead away from the nest, so
 // the third one, the stem, leads home. This module sees nothing but angles.
+import math { tau }
 
 // An ant smells along this many rays, which are evenly spaced around it.
 pub const ray_count = 32
@@ -58,6 +59,11 @@ fn is_stem(stem: Ray, left: Ray, right: Ray) -> Bool {
   nearest = min(gap(stem, left), gap(stem, right))
   spread <= right_angle < nearest and spread + 2 <= nearest
 }
+
+// The angle of a ray in radians, clockwise from straight ahead.
+pub fn bearing_of(ray: Int) -> F32 { F32(ray) * (tau / F32(ray_count)) }
+
+pub fn Fork.stem_bearing(self) -> F32 { bearing_of(@stem) }
 
 // An ant that's facing the stem's side of the fork is on its way home, as far as it can tell.
 pub fn Fork.is_facing_home(self) -> Bool { gap(@stem, 0) < right_angle }

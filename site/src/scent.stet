@@ -10,8 +10,8 @@ pub const parts_per_drop = 256
 const soaked: F32 = 130
 
 // Ants notice a trail from the first of these strengths, and count it as a road from the second.
-pub const faint: F32 = 0.1
-pub const road: F32 = 4.5
+pub const faint: F32 = 0.06
+pub const road: F32 = 3.3
 
 const dab_radius: F32 = 1.6
 

@@ -32,3 +32,8 @@ pub fn cell_at(place: Vec2) -> Cell {
 pub fn has(place: Vec2, margin: F32 = 0) -> Bool {
   margin <= place.x < F32(width) - margin and margin <= place.y < F32(height) - margin
 }
+
+// The nearest place that's on the field.
+pub fn nearest(place: Vec2) -> Vec2 {
+  vec2(place.x.clamp(0, F32(width) - 0.01), place.y.clamp(0, F32(height) - 0.01))
+}

@@ -1,0 +1,121 @@
+// An ant's body. It has a place and a heading, which its mind never sees.
+import math { pi, tau }
+import random { Rng }
+import shading { Vec2, direction }
+import ./disk { Disk }
+import ./field { Layer }
+import ./ground { Ground }
+import ./mind { Mind, Mood, Move }
+import ./scent
+import ./senses
+
+// An ant that steps onto the mound walks down the hole in its middle.
+pub const mound_radius: F32 = 11
+const hole_radius: F32 = 2
+
+// After a fork has sent it back, an ant is rattled for this many steps.
+pub const rattled_steps = 14
+
+// What an ant made of a fork. It's only there to be drawn.
+pub data Reading { at: Vec2, homeward: Vec2, is_turned_back: Bool }
+
+// An ant takes a step of one cell at each tick, unless it has a `pause` to sit out. `was_at` and
+// `facing` trail behind `at` and `heading`, so that it can be drawn moving smoothly.
+pub data Ant {
+  at: Vec2,
+  heading: F32 = 0,
+  mind: Mind = Mind.new(),
+  is_underground: Bool = true,
+  pause: Int = 0,
+  mood: Mood = :sure,
+  rattled: Int = 0,
+  was_at: Vec2,
+  facing: F32 = 0,
+}
+
+pub fn Ant.in_nest(nest: Vec2, pause: Int) -> Ant { Ant { at: nest, was_at: nest, pause } }
+
+// What an ant needs to know of the colony. While `is_scent_set`, it lays none.
+pub data Surroundings { nest: Vec2, is_scent_set: Bool }
+
+pub fn Ant.step(edit self, edit ground: Ground, around: Surroundings, edit rng: Rng) -> Reading? {
+  @was_at = @at
+  @facing += ((@heading - @facing + pi).floor_mod(tau) - pi) * 0.55
+  @rattled = max(@rattled - 1, 0)
+  if @pause > 0 {
+    @pause -= 1
+  } else if @is_underground {
+    @set_out(ground.scent, around.nest, edit rng)
+  } else if @mind.has_given_up() {
+    if @mind.errand == :carrying { ground.crumbs.bury() }
+    self = Ant.in_nest(around.nest, 40)
+  } else if (@at - around.nest).length() < mound_radius and not @mind.has_just_set_out() {
+    @go_in(edit ground, around, edit rng)
+  } else if @mind.errand == :seeking and ground.crumbs.pick_up(field.cell_at(@at)) {
+    @mind.take_crumb()
+    (@heading, @pause) = (@heading + pi, 8)
+  } else {
+    return @travel(edit ground, around, edit rng)
+  }
+
+  none
+}
+
+// An ant nearly always leaves by one of the roads that reach the mound.
+fn Ant.set_out(edit self, smells: Layer, nest: Vec2, edit rng: Rng) {
+  ways = 64
+  weights = List.filled_by(ways, way => {
+    rim = nest + direction(F32(way) * tau / F32(ways)) * (mound_radius + 3)
+    F64(scent.at(smells, rim) + 0.01).pow(0.7)
+  })
+
+  way = if rng.chance(0.015) { rng.below(ways) } else { rng.weighted(weights) else panic("no way") }
+  heading = F32(way) * tau / F32(ways)
+  mind = Mind.new(straight_steps: mound_radius.to_int_clamped())
+  self = Ant { at: nest, was_at: nest, heading, facing: heading, mind, is_underground: false }
+}
+
+fn Ant.go_in(edit self, edit ground: Ground, around: Surroundings, edit rng: Rng) {
+  to_hole = around.nest - @at
+  if to_hole.length() < hole_radius {
+    if @mind.errand == :carrying { ground.crumbs.store() }
+    self = Ant.in_nest(around.nest, rng.below(40))
+    return
+  }
+
+  (@heading, @mood) = (to_hole.y.atan2(to_hole.x), :sure)
+  @at += direction(@heading)
+  if @mind.errand == :carrying and not around.is_scent_set { scent.dab(edit ground.scent, @at, 1) }
+}
+
+fn Ant.travel(edit self, edit ground: Ground, around: Surroundings, edit rng: Rng) -> Reading? {
+  ahead = direction(@heading)
+  sensed = senses.sense(ground.scent, ground.crumbs.lying, @at, ahead, @mind, edit rng)
+  move = @mind.think(sensed, edit rng)
+  reading = sensed.fork.map(seen => Reading {
+    at: @at,
+    homeward: direction(@heading + seen.stem_bearing()),
+    is_turned_back: move.mood == :turned_back,
+  })
+
+  @walk(move)
+  if move.drops > 0 and not around.is_scent_set { scent.dab(edit ground.scent, @at, move.drops) }
+  if @mood == :lost or @rattled > 0 { ground.record_mistake(field.cell_at(@at)) }
+  reading
+}
+
+// The edge of the field turns an ant around.
+fn Ant.walk(edit self, move: Move) {
+  @mood = move.mood
+  if move.mood == :turned_back { (@rattled, @pause) = (rattled_steps, 4) }
+  @heading = (@heading + move.turn).floor_mod(tau)
+  next = @at + direction(@heading)
+  if field.has(next) { @at = next } else { @heading += pi }
+}
+
+// An ant that's standing on a disk turns with it, and doesn't notice.
+pub fn Ant.ride(edit self, turning: Disk, angle: F32) {
+  if not turning.holds(field.cell_at(@at)) { return }
+  (@at, @was_at) = (field.nearest(turning.carry(@at, angle)), turning.carry(@was_at, angle))
+  (@heading, @facing) = (@heading + angle, @facing + angle)
+}

@@ -1,0 +1,68 @@
+// The ants, their nest and their ground, which move on together one tick at a time.
+import random { Rng }
+import shading { Vec2 }
+import ./ant { Ant, Reading, Surroundings }
+import ./disk { Disk }
+import ./field
+import ./ground { Ground }
+import ./scent
+
+pub const ticks_per_second = 20
+
+// `readings` are the forks that were read in the last tick. While `is_scent_set`, the scent is
+// neither laid nor faded, so only a turn can change it.
+pub type Colony {
+  pub ground: Ground,
+  pub readonly nest: Vec2,
+  pub readonly ants: List<Ant>,
+  pub readonly readings: List<Reading> = [],
+  pub readonly ticks: Int = 0,
+  pub readonly turn_arounds: Int = 0,
+  pub is_scent_set: Bool = false,
+  rng: Rng,
+}
+
+// The ants come out over the first twelve seconds.
+pub fn Colony.new(take ground: Ground, nest: Vec2, ant_count: Size, seed: Int) -> Colony {
+  var rng = random.new(seed)
+  ants = List.filled_by(ant_count, _ => Ant.in_nest(nest, rng.below(12 * ticks_per_second)))
+  Colony { ground, nest, ants, rng }
+}
+
+// Ants that are on a `lifted` disk cling to it, and those that reach its rim wait there.
+pub fn Colony.tick(edit self, lifted: Disk? = none) {
+  @ticks += 1
+  @readings.clear()
+  around = Surroundings { nest: @nest, is_scent_set: @is_scent_set }
+  for edit walker in @ants {
+    if lifted is some(held) and is_held_up(walker, held) {
+      walker.was_at = walker.at
+    } else if walker.step(edit @ground, around, edit @rng) is some(reading) {
+      @readings.push(reading)
+      if reading.is_turned_back { @turn_arounds += 1 }
+    }
+  }
+
+  if @ticks % 4 == 0 and not @is_scent_set { scent.fade(edit @ground.scent) }
+}
+
+// Each ant stops at a distance of its own, so that they gather in a queue and not in a pile.
+fn is_held_up(walker: Ant, held: Disk) -> Bool {
+  offset = walker.at - held.middle()
+  clearance = 2 + shading.fract(walker.heading * 97) * 7
+  is_approaching = offset.dot(shading.direction(walker.heading)) < 0
+  offset.length() < F32(held.radius) + (if is_approaching { clearance } else { 1.5 })
+}
+
+// Turns a disk of ground with all that's on it, even the nest.
+pub fn Colony.turn(edit self, turning: Disk, notches: Int) {
+  claim @ground.scent == turning.turned(old @ground.scent, notches)
+  claim @ground.crumbs.lying_count() == (old @ground).crumbs.lying_count()
+  claim @ground.crumbs.carried == old @ground.crumbs.carried
+  claim @ground.crumbs.stored == old @ground.crumbs.stored
+
+  @ground.turn(turning, notches)
+  angle = disk.angle_of(notches)
+  for edit rider in @ants { rider.ride(turning, angle) }
+  if turning.holds(field.cell_at(@nest)) { @nest = turning.carry(@nest, angle) }
+}

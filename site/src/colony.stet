@@ -5,6 +5,7 @@ import ./ant { Ant, Reading, Surroundings }
 import ./disk { Disk }
 import ./field
 import ./ground { Ground }
+import ./picnic
 import ./scent
 
 pub const ticks_per_second = 20
@@ -45,6 +46,9 @@ pub fn Colony.tick(edit self, lifted: Disk? = none) {
 
   if @ticks % 4 == 0 and not @is_scent_set { scent.fade(edit @ground.scent) }
 }
+
+// Lets a new heap fall, if the colony is short of them.
+pub fn Colony.feed(edit self) { picnic.top_up(edit @ground, @nest, edit @rng) }
 
 // Each ant stops at a distance of its own, so that they gather in a queue and not in a pile.
 fn is_held_up(walker: Ant, held: Disk) -> Bool {

@@ -4,6 +4,7 @@ import shading { Vec2, vec2 }
 pub const width = 384
 pub const height = 240
 pub const cell_count = width * height
+pub const size: Vec2 = vec2(F32(width), F32(height))
 
 pub type Column = Int where 0 <= it < width
 pub type Row = Int where 0 <= it < height

@@ -1,0 +1,55 @@
+import shading { Vec2 }
+import test_tabs { BrowserTab, TestColor, css, open_blank_tab, open_tab, wait }
+
+with test_tabs
+
+// In a window of this size the field fits exactly, at two pixels to a cell.
+const scale = 2.0
+
+// These are places in the first colony.
+const nest = vec2(192.5, 120.5)
+const west_trunk = vec2(155, 119)
+const bare_soil = vec2(130, 140)
+
+fn open_field() -> BrowserTab {
+  tab = open_blank_tab()
+  tab.add_gpu()
+  tab.resize(768, 480)
+  tab.set_frame_rate(10)
+  tab.visit("/")
+  wait(200ms)
+  tab
+}
+
+fn color(tab: BrowserTab, place: Vec2) -> TestColor {
+  tab.color_at(css("canvas"), F64(place.x) * scale, F64(place.y) * scale)
+}
+
+// Whether any of the pixels in a square around a place has such a color.
+fn shows(tab: BrowserTab, around: Vec2, reach: Int, is_wanted: fn(TestColor) -> Bool) -> Bool {
+  for y in -reach..=reach {
+    for x in -reach..=reach {
+      if is_wanted(color(tab, around + vec2(F32(x), F32(y)))) { return true }
+    }
+  }
+
+  false
+}
+
+fn is_road(seen: TestColor) -> Bool { seen.g > 130 and seen.b > 130 and Int(seen.r) + 30 < seen.g }
+
+fn is_soil(seen: TestColor) -> Bool { 10 < seen.r < 75 and 10 < seen.g < 75 and seen.b < 75 }
+
+fn is_mound(seen: TestColor) -> Bool { seen.r > 110 and seen.r > seen.g > seen.b }
+
+test "the first screen has glowing roads, dark soil and a warm nest" {
+  set_time_limit(180s)
+  tab = open_field()
+  expect shows(tab, west_trunk, 2, is_road)
+  expect is_soil(color(tab, bare_soil))
+  expect shows(tab, nest + vec2(0, 7), 1, is_mound)
+}
+
+test "a browser with no GPU is told why there's nothing to see" {
+  expect open_tab("/").is_visible("This page needs WebGPU.")
+}

@@ -8,7 +8,7 @@ const scale = 2.0
 
 // These are places in the first colony.
 const nest = vec2(192.5, 120.5)
-const west_trunk = vec2(155, 119)
+const far_west_heap = vec2(22, 113)
 const bare_soil = vec2(130, 140)
 
 fn open_field() -> BrowserTab {
@@ -36,6 +36,15 @@ fn shows(tab: BrowserTab, around: Vec2, reach: Int, is_wanted: fn(TestColor) -> 
   false
 }
 
+// The west trunk is busy, so any one spot on it may have an ant, a crumb or bare road.
+fn shows_on_trunk(tab: BrowserTab, is_wanted: fn(TestColor) -> Bool) -> Bool {
+  for x in 140..175 by 3 {
+    if shows(tab, vec2(F32(x), 119.5), 1, is_wanted) { return true }
+  }
+
+  false
+}
+
 fn is_road(seen: TestColor) -> Bool { seen.g > 130 and seen.b > 130 and Int(seen.r) + 30 < seen.g }
 
 fn is_soil(seen: TestColor) -> Bool { 10 < seen.r < 75 and 10 < seen.g < 75 and seen.b < 75 }
@@ -45,9 +54,21 @@ fn is_mound(seen: TestColor) -> Bool { seen.r > 110 and seen.r > seen.g > seen.b
 test "the first screen has glowing roads, dark soil and a warm nest" {
   set_time_limit(180s)
   tab = open_field()
-  expect shows(tab, west_trunk, 2, is_road)
+  expect shows_on_trunk(tab, is_road)
   expect is_soil(color(tab, bare_soil))
   expect shows(tab, nest + vec2(0, 7), 1, is_mound)
+}
+
+fn is_ant(seen: TestColor) -> Bool { seen.r > 120 and seen.g < 120 and seen.b < 80 }
+
+fn is_crumb(seen: TestColor) -> Bool { seen.r > 190 and seen.g > 150 and Int(seen.b) + 30 < seen.g }
+
+test "ants and heaps are drawn where the colony has them" {
+  set_time_limit(180s)
+  tab = open_field()
+  expect shows_on_trunk(tab, is_ant) and shows_on_trunk(tab, is_crumb)
+  expect shows(tab, far_west_heap, 1, is_crumb)
+  expect not shows(tab, bare_soil, 2, seen => is_ant(seen) or is_crumb(seen))
 }
 
 test "a browser with no GPU is told why there's nothing to see" {

@@ -9,7 +9,7 @@ import ./ground { Ground }
 import ./picnic
 import ./scent
 
-const ant_count = 520
+const ant_count = 460
 const trunk_count = 6
 const half_fork: F32 = 0.5
 

@@ -68,6 +68,9 @@ pub fn Mind.wants_home(self) -> Bool { @errand != :seeking }
 
 pub fn Mind.has_given_up(self) -> Bool { @steps > trip_limit }
 
+// This falls from 1 to 0 over an ant's last second, as it digs itself in.
+pub fn Mind.vigor(self) -> F32 { (F32(trip_limit - @steps) / 20).clamp(0, 1) }
+
 pub fn Mind.has_just_set_out(self) -> Bool { @errand == :seeking and @steps < 30 }
 
 pub fn Mind.is_reading_forks(self) -> Bool { @heedless == 0 }

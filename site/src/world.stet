@@ -1,17 +1,44 @@
-// The colony as a person meets it. This runs it by the clock, and knows nothing of the GPU.
+// The colony as a person meets it. This runs it by the clock and lets them twist its ground, and
+// knows nothing of the page or the GPU.
+import shading { Vec2, vec2 }
 import ./colony { Colony, ticks_per_second }
+import ./disk { Disk, Radius }
 import ./founding
+import ./grip { Grip, Twist }
+import ./signposts { Signposts }
 
-// `tick_part` is how far the clock has got toward the next tick, from 0 to 1.
-pub type World { pub readonly colony: Colony, pub readonly tick_part: F32 = 0 }
+// A disk centers itself on a fork that's this near to the pointer.
+const snap: F32 = 10
 
-pub fn World.new(seed: Int) -> World { World { colony: founding.found_colony(seed) } }
+// `tick_part` is how far the clock has got toward the next tick, from 0 to 1. `revision` changes
+// whenever the ground may have. `landed` has the twists that the picture hasn't yet been told of.
+pub type World {
+  pub readonly colony: Colony,
+  pub readonly signposts: Signposts = Signposts.new(),
+  pub readonly grip: Grip? = none,
+  pub readonly pointer: Vec2? = none,
+  pub readonly tick_part: F32 = 0,
+  pub readonly revision: Int = 0,
+  pub radius: Radius = 20,
+  landed: List<Twist> = [],
+}
 
-// This changes whenever the ground may have.
-pub fn World.revision(self) -> Int { @colony.ticks }
+pub fn World.new(seed: Int) -> World {
+  var world = World { colony: founding.found_colony(seed) }
 
-pub fn World.advance(edit self, seconds: F32) {
-  @tick_part += seconds * F32(ticks_per_second)
+  // The signposts need a few readings before they stand.
+  for _ in 0..2 * ticks_per_second { world.tick() }
+  world
+}
+
+// ## Time
+
+// `pace` is how fast the ants' time runs, where 0 is a pause. A disk still turns during one.
+pub fn World.advance(edit self, seconds: F32, pace: F32 = 1) {
+  if edit @grip is some(held) { held.ease(seconds) }
+  if @grip?.has_landed() == true { @land() }
+
+  @tick_part += seconds * pace * F32(ticks_per_second)
   while @tick_part >= 1 {
     @tick_part -= 1
     @tick()
@@ -19,6 +46,52 @@ pub fn World.advance(edit self, seconds: F32) {
 }
 
 fn World.tick(edit self) {
-  @colony.tick()
-  if @colony.ticks % (2 * ticks_per_second) == 0 { @colony.feed() }
+  @colony.tick(lifted: @grip?.disk)
+  @signposts.follow(@colony.readings)
+  if @colony.ticks % (2 * ticks_per_second) == 0 and @grip is none { @colony.feed() }
+  @revision += 1
 }
+
+// ## Twisting
+
+// The disk that a press would lift.
+pub fn World.target(self) -> Disk? {
+  place = try @pointer
+  Disk.around(@signposts.nearest(place, snap)?.at else place, @radius)
+}
+
+// On a fork the lever is its stem, so a drag says where the ants will think that home is.
+pub fn World.lever_of(self, held: Disk) -> Vec2 {
+  @signposts.nearest(held.middle(), 3)?.homeward else vec2(0, -1)
+}
+
+pub fn World.point(edit self, place: Vec2?) {
+  @pointer = place
+  if place is some(to) and edit @grip is some(held) { held.drag(to) }
+}
+
+pub fn World.press(edit self, place: Vec2) {
+  @land()
+  @pointer = place
+  @grip = @target().map(held => Grip.pressed(held, @lever_of(held), place))
+}
+
+pub fn World.release(edit self) {
+  if edit @grip is some(held) { held.release() }
+}
+
+pub fn World.cancel(edit self) {
+  if edit @grip is some(held) and held.is_held() { held.cancel() }
+}
+
+// Sets the lifted disk down at once, if there is one.
+fn World.land(edit self) {
+  twist = (@grip.take() else return).twist()
+  if twist.notches == 0 { return }
+  @colony.turn(twist.disk, twist.notches)
+  @signposts.turn(twist.disk, disk.angle_of(twist.notches))
+  @landed.push(twist)
+  @revision += 1
+}
+
+pub fn World.take_landed(edit self) -> List<Twist> { replace(edit @landed, []) }

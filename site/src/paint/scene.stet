@@ -1,40 +1,69 @@
 // Draws a world, from the soil up.
 import browser
+import gpu
 import graphics as g
 import shading { Rgb, Vec2, exp, noise, rgb, smoothstep, vec2 }
 import ../ant
 import ../field
 import ../world { World }
+import ./ants { Figure }
+import ./heaps { Lump }
 import ./soil { Soil }
 import ./trails { Trails }
 
-const moonlight = rgb(0.05, 0.047, 0.06)
+const moonlight = rgb(0.04, 0.04, 0.056)
 
 // All that's kept on the GPU. `shown` is the world's revision when the trails were last sent there.
-pub type Scene { soil: Soil, trails: Trails, shown: Int? = none }
+pub type Scene { soil: Soil, trails: Trails, lumps: gpu.Buffer<Lump>, shown: Int? = none }
 
-pub fn Scene.new() -> Scene { Scene { soil: Soil.new(), trails: Trails.new() } }
+pub fn Scene.new() -> Scene {
+  Scene { soil: Soil.new(), trails: Trails.new(), lumps: gpu.Buffer.of(List<Lump>()) }
+}
 
 pub fn Scene.draw(edit self, world: World, camera: shading.Camera2d, canvas: HTMLCanvasElement) {
-  if @shown != world.revision() {
+  if @shown != world.revision {
     @trails.refresh(world.colony.ground)
-    @shown = world.revision()
+    @lumps = gpu.Buffer.of(heaps.lumps_in(world.colony.ground.crumbs.lying))
+    @shown = world.revision
   }
 
   nest = world.colony.nest
+  blur = camera.size.y / F32(max(canvas.height, 1))
   g.Frame.new(canvas).render_to_screen(shading.black, (edit pass) => {
     pass.camera = camera
     pass.fill(pixel => @ground_color(pixel.position_2d(), nest))
+    pass.draw_quads(
+      @lumps,
+      :premultiplied,
+      lump => lump.quad(),
+      (pixel, lump) => lump.color_at(pixel.position_2d(), blur),
+    )
+    pass.draw_quads(
+      gpu.Buffer.of(figures_in(world)),
+      :premultiplied,
+      figure => figure.quad(),
+      (pixel, figure) => figure.color_at(pixel.position_2d(), blur),
+    )
   })
+}
+
+fn figures_in(world: World) -> List<Figure> {
+  var figures = List<Figure>()
+  for number, walker in world.colony.ants {
+    if walker.is_underground { continue }
+    figures.push(Figure.of(walker, number, world.colony.nest, world.colony.ticks, world.tick_part))
+  }
+
+  figures
 }
 
 fn Scene.ground_color(self, place: Vec2, nest: Vec2) -> Rgb {
   from_nest = place - nest
   hearth = rgb(1, 0.5, 0.16) * (exp(from_nest.length() * -0.075) * 1.1)
-  light = moonlight + @trails.cast_light(place) * 1.1 + hearth
+  off_mound = smoothstep(5, ant.mound_radius + 5, from_nest.length())
+  light = moonlight + hearth + @trails.cast_light(place) * (2.6 * off_mound)
   lit = @soil.color_at(place) * mound_shade(from_nest) * light
-  on_mound = smoothstep(ant.mound_radius + 2, 4, from_nest.length())
-  color = lit + @trails.shine(place) * (1 - on_mound * 0.92)
+  color = lit + @trails.shine(place) * off_mound
   color.map(amount => 1 - exp(-amount * 1.25)) * dusk(place)
 }
 

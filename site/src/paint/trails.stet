@@ -50,7 +50,7 @@ pub fn Trails.shine(self, place: Vec2) -> Rgb {
   amounts = sample_smoothly(@amounts, place)
   level = brightness(amounts.r)
   thread = rgb(0.008, 0.04, 0.13) * (amounts.r / (amounts.r + 0.6))
-  road = rgb(0.02, 0.5, 0.6).mix(rgb(0.45, 1.5, 0.95), level * level) * level
+  road = rgb(0.01, 0.42, 0.55).mix(rgb(0.7, 2.6, 1.5), level * level) * (level * (0.35 + level))
   thread + road + record_color(amounts.g) * (1 - smoothstep(0, 0.4, level))
 }
 

@@ -1,0 +1,73 @@
+// A disk that has been lifted out of the ground. It's only drawn turning, and the ground itself
+// turns once, when the disk lands. So however long it's waggled, the scent doesn't smear.
+import shading { Vec2, direction, exp }
+import ./disk { Disk }
+
+// A pointer that stays this close to where it was pressed has only tapped.
+const slack: F32 = 4
+
+pub data Twist { disk: Disk, notches: Int }
+
+// The disk eases from `angle` toward its `notches`. `lever` is the direction on it that follows the
+// pointer, and `height` goes from 0 to 1 as it rises.
+pub type Grip {
+  pub readonly disk: Disk,
+  pub readonly notches: Int = 0,
+  pub readonly angle: F32 = 0,
+  pub readonly height: F32 = 0,
+  pub readonly lever: Vec2,
+  pressed_at: Vec2? = none,
+  has_dragged: Bool = false,
+}
+
+pub fn Grip.pressed(held: Disk, lever: Vec2, at: Vec2) -> Grip {
+  Grip { disk: held, lever, pressed_at: at }
+}
+
+// A grip that turns the disk and lets go by itself.
+pub fn Grip.flicked(twist: Twist, lever: Vec2) -> Grip {
+  Grip { disk: twist.disk, notches: twist.notches, lever }
+}
+
+pub fn Grip.is_held(self) -> Bool { @pressed_at is not none }
+
+// Swings the lever toward the pointer by the shorter way, in steps of `stride` notches.
+pub fn Grip.drag(edit self, to: Vec2, stride: Int = 1) {
+  pressed_at = @pressed_at else return
+  pull = to - @disk.middle()
+  if (to - pressed_at).length() > slack { @has_dragged = true }
+  if not @has_dragged or pull.length() < slack { return }
+
+  lever = @lever.rotate(direction(disk.angle_of(@notches)))
+  swing = lever.cross(pull).atan2(lever.dot(pull))
+  @notches += (swing / disk.angle_of(stride)).round().to_int_clamped(-99, 99) * stride
+}
+
+// A tap gives a quarter turn.
+pub fn Grip.release(edit self) {
+  if @is_held() and not @has_dragged { @notches = disk.quarter }
+  @pressed_at = none
+}
+
+// Puts the disk back as it was.
+pub fn Grip.cancel(edit self) { (@notches, @pressed_at) = (0, none) }
+
+pub fn Grip.ease(edit self, seconds: F32) {
+  remaining = disk.angle_of(@notches) - @angle
+  @angle += remaining * (1 - exp(-seconds * 13))
+  is_up = @is_held() or remaining.abs() > 0.15
+  @height = shading.saturate(@height + seconds * (if is_up { 8 } else { -6 }))
+}
+
+pub fn Grip.has_landed(self) -> Bool {
+  not @is_held() and @height == 0 and (disk.angle_of(@notches) - @angle).abs() < 0.01
+}
+
+// Whole turns are left out, and the rest is given the shorter way around.
+pub fn Grip.twist(self) -> Twist {
+  half = disk.full_turn / 2
+  Twist { disk: @disk, notches: half - (half - @notches).floor_mod(disk.full_turn) }
+}
+
+// Where a place on the field is drawn just now.
+pub fn Grip.shown_at(self, place: Vec2) -> Vec2 { @disk.carry(place, @angle) }

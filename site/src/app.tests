@@ -1,4 +1,4 @@
-import shading { Vec2 }
+import shading { Vec2, vec2 }
 import test_tabs { BrowserTab, TestColor, css, open_blank_tab, open_tab, wait }
 
 with test_tabs
@@ -9,7 +9,8 @@ const scale = 2.0
 // These are places in the first colony.
 const nest = vec2(192.5, 120.5)
 const far_west_heap = vec2(22, 113)
-const bare_soil = vec2(130, 140)
+const west_fork = vec2(133, 117)
+const bare_soil = vec2(40, 200)
 
 fn open_field() -> BrowserTab {
   tab = open_blank_tab()
@@ -27,8 +28,9 @@ fn color(tab: BrowserTab, place: Vec2) -> TestColor {
 
 // Whether any of the pixels in a square around a place has such a color.
 fn shows(tab: BrowserTab, around: Vec2, reach: Int, is_wanted: fn(TestColor) -> Bool) -> Bool {
-  for y in -reach..=reach {
-    for x in -reach..=reach {
+  spacing = 1 + reach / 6
+  for y in -reach..=reach by spacing {
+    for x in -reach..=reach by spacing {
       if is_wanted(color(tab, around + vec2(F32(x), F32(y)))) { return true }
     }
   }
@@ -69,6 +71,72 @@ test "ants and heaps are drawn where the colony has them" {
   expect shows_on_trunk(tab, is_ant) and shows_on_trunk(tab, is_crumb)
   expect shows(tab, far_west_heap, 1, is_crumb)
   expect not shows(tab, bare_soil, 2, seen => is_ant(seen) or is_crumb(seen))
+}
+
+fn point_at(tab: BrowserTab, place: Vec2) {
+  tab.point_at(css("canvas"), F64(place.x) * scale, F64(place.y) * scale)
+}
+
+fn tap(tab: BrowserTab, place: Vec2) {
+  point_at(tab, place)
+  tab.pointer_down()
+  tab.pointer_up()
+}
+
+// Lets time pass without drawing, which is far quicker, and then draws again.
+fn skip(tab: BrowserTab, time: Duration) {
+  tab.set_gpu_drawing(false)
+  wait(time)
+  tab.set_gpu_drawing(true)
+  wait(200ms)
+}
+
+fn is_signpost(seen: TestColor) -> Bool { seen.r > 215 and seen.g > 215 and seen.b > 200 }
+
+fn is_rim(seen: TestColor) -> Bool { seen.r > 100 and seen.r > seen.g > seen.b > 70 }
+
+fn is_alarm(seen: TestColor) -> Bool { seen.r > 200 and seen.g < 170 and seen.b > 110 }
+
+fn is_record(seen: TestColor) -> Bool { Int(seen.g) + 12 < min(seen.r, seen.b) and seen.r < 130 }
+
+test "a signpost stands on a fork's stem, and a rim shows the disk that a press would lift" {
+  set_time_limit(180s)
+  tab = open_field()
+  expect shows(tab, west_fork + vec2(5, 0), 2, is_signpost)
+  expect not shows(tab, west_fork - vec2(5, 0), 2, is_signpost)
+  expect not shows(tab, bare_soil + vec2(20.5, 0), 1, is_rim)
+  point_at(tab, bare_soil)
+  wait(200ms)
+  expect shows(tab, bare_soil + vec2(20.5, 0), 1, is_rim)
+}
+
+test "a held disk is drawn turned, and its road stays there when it's let go" {
+  set_time_limit(180s)
+  tab = open_field()
+  below_fork = west_fork + vec2(0, 15)
+  expect not shows(tab, below_fork, 3, is_road)
+  point_at(tab, west_fork)
+  tab.pointer_down()
+  point_at(tab, west_fork + vec2(0, 40))
+  skip(tab, 1s)
+  expect shows(tab, below_fork, 3, is_road)
+  tab.pointer_up()
+  skip(tab, 1s)
+  expect shows(tab, below_fork, 3, is_road)
+}
+
+test "a backward fork glows red, and the ants' mistakes stay on the ground around it" {
+  set_time_limit(180s)
+  tab = open_field()
+  expect not shows(tab, west_fork, 5, is_alarm) and not shows(tab, west_fork, 26, is_record)
+  point_at(tab, west_fork)
+  tab.pointer_down()
+  point_at(tab, west_fork + vec2(-21, 11))
+  tab.pointer_up()
+  skip(tab, 4s)
+  expect shows(tab, west_fork, 5, is_alarm)
+  skip(tab, 20s)
+  expect shows(tab, west_fork, 26, is_record)
 }
 
 test "a browser with no GPU is told why there's nothing to see" {

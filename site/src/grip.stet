@@ -68,6 +68,3 @@ pub fn Grip.twist(self) -> Twist {
   half = disk.full_turn / 2
   Twist { disk: @disk, notches: half - (half - @notches).floor_mod(disk.full_turn) }
 }
-
-// Where a place on the field is drawn just now.
-pub fn Grip.shown_at(self, place: Vec2) -> Vec2 { @disk.carry(place, @angle) }

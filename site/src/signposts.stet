@@ -28,13 +28,13 @@ pub fn Signposts.follow(edit self, readings: [Reading]) {
 }
 
 fn Signposts.note(edit self, reading: Reading) {
-  known = @all.find_where(post => (post.at - reading.at).length() < same_fork)
-  if known is none {
-    @all.push(Signpost { at: reading.at, homeward: reading.homeward })
-  }
+  // A fork is usually read from a little way down its stem.
+  at = reading.at - reading.homeward
+  known = @all.find_where(post => (post.at - at).length() < same_fork)
+  if known is none { @all.push(Signpost { at, homeward: reading.homeward }) }
 
   edit post = @all[known else @all.size - 1]
-  post.at = post.at.mix(reading.at, 0.06)
+  post.at = post.at.mix(at, 0.06)
   post.homeward = post.homeward.mix(reading.homeward, 0.15).normalize() else reading.homeward
   post.trust = min(post.trust + 0.3, 1)
   if reading.is_turned_back { post.alarm = min(post.alarm + 0.4, 1) }

@@ -1,7 +1,7 @@
 import shading { vec2 }
 
 fn reading_at(x: F32, is_turned_back: Bool = false) -> Reading {
-  Reading { at: vec2(x, 50), homeward: vec2(-1, 0), is_turned_back }
+  Reading { at: vec2(x - 1, 50), homeward: vec2(-1, 0), is_turned_back }
 }
 
 test "readings of one fork share a signpost, which is alarmed only if an ant is sent back" {

@@ -2,69 +2,60 @@
 import browser
 import gpu
 import graphics as g
-import shading { Rgb, Vec2, exp, noise, rgb, smoothstep, vec2 }
+import shading { Camera2d, Rgb, Vec2, direction, exp, noise, rgb, smoothstep }
 import ../ant
 import ../field
+import ../grip { Twist }
+import ../signposts { Signpost }
 import ../world { World }
 import ./ants { Figure }
 import ./heaps { Lump }
+import ./lifted { Lifted }
+import ./marks { Rim }
 import ./soil { Soil }
 import ./trails { Trails }
 
 const moonlight = rgb(0.04, 0.04, 0.056)
 
-// All that's kept on the GPU. `shown` is the world's revision when the trails were last sent there.
+// All that's kept on the GPU. `shown` is the world's revision when the ground was last sent there.
 pub type Scene { soil: Soil, trails: Trails, lumps: gpu.Buffer<Lump>, shown: Int? = none }
 
 pub fn Scene.new() -> Scene {
   Scene { soil: Soil.new(), trails: Trails.new(), lumps: gpu.Buffer.of(List<Lump>()) }
 }
 
-pub fn Scene.draw(edit self, world: World, camera: shading.Camera2d, canvas: HTMLCanvasElement) {
+pub fn Scene.turn_soil(edit self, twist: Twist) { @soil.turn(twist) }
+
+pub fn Scene.draw(edit self, world: World, camera: Camera2d, canvas: HTMLCanvasElement) {
   if @shown != world.revision {
     @trails.refresh(world.colony.ground)
     @lumps = gpu.Buffer.of(heaps.lumps_in(world.colony.ground.crumbs.lying))
     @shown = world.revision
   }
 
-  nest = world.colony.nest
+  (nest, held) = (world.colony.nest, Lifted.of(world.grip))
   blur = camera.size.y / F32(max(canvas.height, 1))
   g.Frame.new(canvas).render_to_screen(shading.black, (edit pass) => {
     pass.camera = camera
-    pass.fill(pixel => @ground_color(pixel.position_2d(), nest))
-    pass.draw_quads(
-      @lumps,
-      :premultiplied,
-      lump => lump.quad(),
-      (pixel, lump) => lump.color_at(pixel.position_2d(), blur),
-    )
-    pass.draw_quads(
-      gpu.Buffer.of(figures_in(world)),
-      :premultiplied,
-      figure => figure.quad(),
-      (pixel, figure) => figure.color_at(pixel.position_2d(), blur),
-    )
+    pass.fill(pixel => @ground_color(pixel.position_2d(), nest, held))
+    @draw_heaps(edit pass, held, blur)
+    draw_ants(edit pass, world, held, blur)
+    draw_signposts(edit pass, world, held, blur)
+    draw_rims(edit pass, world, blur)
   })
 }
 
-fn figures_in(world: World) -> List<Figure> {
-  var figures = List<Figure>()
-  for number, walker in world.colony.ants {
-    if walker.is_underground { continue }
-    figures.push(Figure.of(walker, number, world.colony.nest, world.colony.ticks, world.tick_part))
-  }
+// ## The ground
 
-  figures
-}
-
-fn Scene.ground_color(self, place: Vec2, nest: Vec2) -> Rgb {
+fn Scene.ground_color(self, seen_at: Vec2, nest: Vec2, held: Lifted) -> Rgb {
+  place = held.source(seen_at)
   from_nest = place - nest
   hearth = rgb(1, 0.5, 0.16) * (exp(from_nest.length() * -0.075) * 1.1)
   off_mound = smoothstep(5, ant.mound_radius + 5, from_nest.length())
   light = moonlight + hearth + @trails.cast_light(place) * (2.6 * off_mound)
   lit = @soil.color_at(place) * mound_shade(from_nest) * light
-  color = lit + @trails.shine(place) * off_mound
-  color.map(amount => 1 - exp(-amount * 1.25)) * dusk(place)
+  color = (lit + @trails.shine(place) * off_mound) * held.shade(seen_at)
+  color.map(amount => 1 - exp(-amount * 1.25)) * dusk(seen_at)
 }
 
 // The mound is a ring of paler spoil around a dark hole.
@@ -77,6 +68,66 @@ fn mound_shade(from_nest: Vec2) -> F32 {
 // The field's edges fade into the dark.
 fn dusk(place: Vec2) -> F32 {
   inside = place.min(field.size - place)
-  smoothstep(-14, 14, inside.x) * smoothstep(-14, 14, inside.y)
-    * smoothstep(-1, 3, min(inside.x, inside.y))
+  smoothstep(-2, 12, inside.x) * smoothstep(-2, 12, inside.y)
+}
+
+// ## What's on it
+
+fn Scene.draw_heaps(self, edit pass: g.RenderPass, held: Lifted, blur: F32) {
+  pass.draw_quads(
+    @lumps,
+    :premultiplied,
+    lump => Lump { ..lump, at: held.shown(lump.at) }.quad(),
+    (pixel, lump) => Lump { ..lump, at: held.shown(lump.at) }.color_at(pixel.position_2d(), blur),
+  )
+}
+
+fn draw_ants(edit pass: g.RenderPass, world: World, held: Lifted, blur: F32) {
+  var figures = List<Figure>()
+  for number, walker in world.colony.ants {
+    if walker.is_underground { continue }
+    figure = Figure.of(walker, number, world.colony.nest, world.colony.ticks, world.tick_part)
+    angle = held.angle_at(walker.at)
+    at = held.middle + (figure.at - held.middle).rotate(direction(angle))
+    figures.push(Figure { ..figure, at, facing: figure.facing + angle })
+  }
+
+  pass.draw_quads(
+    gpu.Buffer.of(figures),
+    :premultiplied,
+    figure => figure.quad(),
+    (pixel, figure) => figure.color_at(pixel.position_2d(), blur),
+  )
+}
+
+fn draw_signposts(edit pass: g.RenderPass, world: World, held: Lifted, blur: F32) {
+  time = (F32(world.colony.ticks % 1000) + world.tick_part) / 20
+  posts = world.signposts.all.map(post => Signpost {
+    ..post,
+    at: held.shown(post.at),
+    homeward: post.homeward.rotate(direction(held.angle_at(post.at))),
+  })
+
+  pass.draw_quads(
+    gpu.Buffer.of(posts),
+    :premultiplied,
+    post => marks.signpost_quad(post),
+    (pixel, post) => marks.signpost_color(post, pixel.position_2d(), time, blur),
+  )
+}
+
+fn draw_rims(edit pass: g.RenderPass, world: World, blur: F32) {
+  var rims = List<Rim>()
+  if world.grip is some(held) {
+    rims.push(Rim.of(held.disk, marks.brass).with_lever(held.lever.rotate(direction(held.angle))))
+  } else if world.target() is some(target) {
+    rims.push(Rim.of(target, marks.brass * 0.35).with_lever(world.lever_of(target)))
+  }
+
+  pass.draw_quads(
+    gpu.Buffer.of(rims),
+    :add,
+    rim => rim.quad(),
+    (pixel, rim) => rim.color_at(pixel.position_2d(), blur),
+  )
 }

@@ -2,16 +2,20 @@
 // turned.
 import graphics as g
 import shading { Rgb, Vec2, floor, noise, rgb, saturate, smoothstep, vec2 }
+import ../disk
 import ../field
+import ../grip { Twist }
+import ./lifted { Lifted }
 
 const pixels_per_cell = 4
 
-pub type Soil { picture: g.Texture }
+// A turn paints `spare` from `picture`, and then they change places.
+pub type Soil { picture: g.Texture, spare: g.Texture }
 
 pub fn Soil.new() -> Soil {
   picture = blank()
   picture.fill((x, y) => earth_at(place_of(x, y)).opaque())
-  Soil { picture }
+  Soil { picture, spare: blank() }
 }
 
 fn blank() -> g.Texture {
@@ -21,6 +25,18 @@ fn blank() -> g.Texture {
 fn place_of(x: Int, y: Int) -> Vec2 { vec2(F32(x) + 0.5, F32(y) + 0.5) / F32(pixels_per_cell) }
 
 pub fn Soil.color_at(self, place: Vec2) -> Rgb { @picture.sample(place / field.size).rgb() }
+
+// The cut leaves a fine groove, which stays.
+pub fn Soil.turn(edit self, twist: Twist) {
+  cut = Lifted.around(twist.disk, disk.angle_of(twist.notches))
+  @spare.fill((x, y) => {
+    place = place_of(x, y)
+    groove = smoothstep(0.55, 0.1, ((place - cut.middle).length() - cut.radius).abs())
+    (@color_at(cut.source(place)) * (1 - groove * 0.65)).opaque()
+  })
+
+  swap(edit @picture, edit @spare)
+}
 
 fn earth_at(place: Vec2) -> Rgb {
   // Turning the noise between scales hides its grid.

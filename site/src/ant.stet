@@ -10,7 +10,7 @@ import ./scent
 import ./senses
 
 // An ant that steps onto the mound walks down the hole in its middle.
-pub const mound_radius: F32 = 11
+pub const mound_radius: F32 = 13
 const hole_radius: F32 = 2
 
 // After a fork has sent it back, an ant is rattled for this many steps.
@@ -85,7 +85,7 @@ fn Ant.go_in(edit self, edit ground: Ground, around: Surroundings, edit rng: Rng
 
   (@heading, @mood) = (to_hole.y.atan2(to_hole.x), :sure)
   @at += direction(@heading)
-  if @mind.errand == :carrying and not around.is_scent_set { scent.dab(edit ground.scent, @at, 1) }
+  if @mind.errand == :carrying and not around.is_scent_set { scent.dab(edit ground.scent, @at, 2) }
 }
 
 fn Ant.travel(edit self, edit ground: Ground, around: Surroundings, edit rng: Rng) -> Reading? {

@@ -1,5 +1,7 @@
 import shading { Vec2, vec2 }
 import test_tabs { BrowserTab, TestColor, css, open_blank_tab, open_tab, wait }
+import ./field
+import ./founding
 
 with test_tabs
 
@@ -8,7 +10,6 @@ const scale = 2.0
 
 // These are places in the first colony.
 const nest = vec2(192.5, 120.5)
-const far_west_heap = vec2(22, 113)
 const west_fork = vec2(133, 117)
 const bare_soil = vec2(40, 200)
 
@@ -69,7 +70,9 @@ test "ants and heaps are drawn where the colony has them" {
   set_time_limit(180s)
   tab = open_field()
   expect shows_on_trunk(tab, is_ant) and shows_on_trunk(tab, is_crumb)
-  expect shows(tab, far_west_heap, 1, is_crumb)
+  lying = founding.found_colony(1).ground.crumbs.lying
+  deepest = lying.find(lying.max() else 0) else panic("no crumbs")
+  expect shows(tab, field.middle(deepest), 1, is_crumb)
   expect not shows(tab, bare_soil, 2, seen => is_ant(seen) or is_crumb(seen))
 }
 

@@ -55,6 +55,22 @@ test "a backward fork turns ants around, and few crumbs get home" {
   expect stored < 35 and turn_arounds > 20
 }
 
+test "the ants repair a road that's been cut or turned backward" {
+  set_time_limit(180s)
+  var repaired = 0
+  for trial in 0..12 {
+    var colony = busy_colony(trial)
+    (usual, _) = watch(edit colony, 10)
+    colony.turn(around_junction, 6 + trial % 4 * 2)
+    run(edit colony, 90)
+    (stored, turn_arounds) = watch(edit colony, 10)
+    if stored > usual / 2 and turn_arounds < 5 { repaired += 1 }
+  }
+
+  // A repair is found by chance, so now and then one takes longer.
+  expect repaired >= 10
+}
+
 // If an ant knew anything about home, moving the nest would change where it went.
 test "ants walk the same way wherever the nest is, until they step on it" {
   var colony = busy_colony()

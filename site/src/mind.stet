@@ -11,6 +11,7 @@ pub data Lure { bearing: F32, distance: F32 }
 // `crumb` is the bearing of one that's within a few steps, and `lure` is a far heap that no road
 // leads to yet.
 pub data Senses {
+  underfoot: F32 = 0,
   trails: List<Trail> = [],
   fork: Fork? = none,
   crumb: F32? = none,
@@ -27,15 +28,21 @@ pub data Move { turn: F32, drops: F32, mood: Mood }
 
 // These are all counted in steps. An ant's trip begins when it leaves the nest.
 const seeking_limit = 400
-const laying_limit = 650
-const trip_limit = 900
+const laying_limit = 620
+const trip_limit = 720
 const setting_out = 60
+const tending = 90
+const hush = 24
 const fork_length = 10
-const stubborn_spell = 180
+const stubborn_spell = 120
 
 // A loaded ant lays a road, and a scout lays only a thread to find its way back by.
-const road_drops: F32 = 1.2
-const thread_drops: F32 = 0.4
+const road_drops: F32 = 1.9
+const thread_drops: F32 = 0.75
+
+// Fresh ants top up a faint road near the nest, so a cut road's stump lasts until it's mended.
+const tending_drops: F32 = 0.12
+const well_tended: F32 = 2
 
 pub type Mind {
   pub readonly errand: Errand = :seeking,
@@ -52,7 +59,10 @@ pub type Mind {
 
   // It turns around once it has gone `patience` steps without a trail.
   strayed: Int = 0,
-  patience: Int = 10,
+  patience: Int = 7,
+
+  // It lays nothing for `hushed` more steps, so that it doesn't draw others down a dead end.
+  hushed: Int = 0,
 
   // It passes over forks for `heedless` more steps.
   heedless: Int = 0,
@@ -97,13 +107,14 @@ pub fn Mind.think(edit self, senses: Senses, edit rng: Rng) -> Move {
 
   if @committed > 0 { return @moving(wobble(edit rng, 0.05), :sure, thread_drops) }
   trail = @choose(senses.trails) else return @search(edit rng)
-  @follow(trail, edit rng)
+  @follow(trail, senses.underfoot, edit rng)
 }
 
 fn Mind.count_step(edit self, edit rng: Rng) {
   @steps += 1
   @committed = max(@committed - 1, 0)
   @heedless = max(@heedless - 1, 0)
+  @hushed = max(@hushed - 1, 0)
   if @errand == :seeking and @steps > seeking_limit { @errand = :returning }
   if rng.chance(0.03) {
     share = F32(0.01 + rng.float() * 0.98)
@@ -118,7 +129,7 @@ fn Mind.heed(edit self, seen: Fork) -> Bool {
 
   @heedless = fork_length
   if seen.is_facing_home() == @wants_home() { return false }
-  @confidence *= 0.6
+  @confidence *= 0.5
   @times_turned_back += 1
   if @times_turned_back >= 2 { (@times_turned_back, @heedless) = (0, stubborn_spell) }
   true
@@ -131,35 +142,36 @@ fn Mind.choose(self, trails: [Trail]) -> Trail? {
   var best: Trail? = none, best_appeal = F32.min_value()
   for trail in trails {
     pull = if is_exploring {
-      0.33 * trail.strength.ln() + 1.36 * @lean * trail.bearing
+      0.39 * trail.strength.ln() + 1.7 * @lean * trail.bearing
     } else {
-      1.3 * trail.strength.ln()
+      trail.strength.ln()
     }
 
-    appeal = pull - 0.9 * trail.bearing * trail.bearing
+    appeal = pull - 2 * trail.bearing * trail.bearing
     if appeal > best_appeal { (best, best_appeal) = (trail, appeal) }
   }
 
   best
 }
 
-fn Mind.follow(edit self, trail: Trail, edit rng: Rng) -> Move {
+fn Mind.follow(edit self, trail: Trail, underfoot: F32, edit rng: Rng) -> Move {
   @strayed = max(@strayed - 1, 0)
   if @strayed == 0 { @patience = @usual_patience() }
-  @moving(trail.bearing * 0.4 + wobble(edit rng, 0.025), :sure)
+  drops = if @steps < tending and underfoot < well_tended { tending_drops } else { 0 }
+  @moving(trail.bearing * 0.46 + wobble(edit rng, 0.025), :sure, drops)
 }
 
 fn Mind.usual_patience(self) -> Int {
-  if @errand == :carrying { 23 } else { 10 }
+  if @errand == :carrying { 21 } else { 7 }
 }
 
 // Where a trail ends, an ant carries on a little, curls to one side, and then doubles back. Each
 // sweep is longer than the last.
 fn Mind.search(edit self, edit rng: Rng) -> Move {
   @strayed += 1
-  if @strayed > 2 { @confidence *= 0.95 }
+  if @strayed > 2 { (@confidence, @hushed) = (@confidence * 0.88, hush) }
   var turn = wobble(edit rng, 0.125)
-  if @strayed > 5 { turn += F32(0.08).copysign(@lean) }
+  if @strayed > 5 { turn += F32(0.05).copysign(@lean) }
   if @strayed > @patience {
     turn += pi
     (@strayed, @patience) = (0, min(@patience * 3 / 2 + 5, trip_limit))
@@ -170,11 +182,11 @@ fn Mind.search(edit self, edit rng: Rng) -> Move {
 }
 
 // A tired ant lays less and less, so a mill that goes nowhere fades away.
-fn Mind.moving(self, turn: F32, mood: Mood, scout_drops: F32 = 0) -> Move {
+fn Mind.moving(self, turn: F32, mood: Mood, seeker_drops: F32 = 0) -> Move {
   energy = (2 * (1 - F32(@steps) / F32(laying_limit))).clamp(0, 1)
   drops = match @errand {
-    :seeking => scout_drops
-    :carrying => road_drops * @confidence * (if mood == :lost { 0.25 } else { 1 })
+    :seeking => seeker_drops
+    :carrying => if @hushed > 0 or mood == :lost { 0 } else { road_drops * @confidence }
     :returning => 0
   }
 

@@ -42,7 +42,7 @@ test "an ant that's sent back twice lays less, and pushes through the next fork"
 
 test "a seeker whose road ends searches, and then starts for home" {
   var rng = random.new(1), mind = Mind.new()
-  for _ in 0..10 { expect mind.think(Senses {}, edit rng).mood == :lost }
+  for _ in 0..7 { expect mind.think(Senses {}, edit rng).mood == :lost }
   expect mind.errand == :seeking
   expect mind.think(Senses {}, edit rng).turn > 2.5
   expect mind.errand == :returning

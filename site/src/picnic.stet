@@ -6,23 +6,25 @@ import ./field { Layer }
 import ./ground { Ground }
 import ./scent
 
-const heap_radius: F32 = 4
+// No heap is wider than this.
+const heap_width: F32 = 12
 
 // A heap falls whenever there are fewer than this many, either in all or close to the nest. The
 // close ones are what a colony starts again from, if all of its roads have been cut.
 const heaps_wanted = 22
-const close_heaps_wanted = 4
+const close_heaps_wanted = 2
 const close: F32 = 85
 
 pub fn drop_heap(edit ground: Ground, middle: Vec2, crumb_count: Int, edit rng: Rng) {
+  radius = min(F32(crumb_count).sqrt() / 6.5, heap_width / 2)
   for _ in 0..crumb_count {
     (around, out) = rng.float32_pair()
-    spot = middle + direction(around * tau) * (heap_radius * out.pow(0.65))
+    spot = middle + direction(around * tau) * (radius * out.pow(0.6))
     ground.crumbs.drop(field.cell_at(spot))
   }
 }
 
-pub fn heap_size(edit rng: Rng) -> Int { rng.between(300, 800) }
+pub fn heap_size(edit rng: Rng) -> Int { rng.between(350, 1200) }
 
 // Drops a heap, if one is wanted and a good place turns up.
 pub fn top_up(edit ground: Ground, nest: Vec2, edit rng: Rng) {
@@ -44,7 +46,7 @@ pub fn top_up(edit ground: Ground, nest: Vec2, edit rng: Rng) {
 
 fn is_clear(place: Vec2, nest: Vec2, heaps: [Vec2], roads: [Vec2]) -> Bool {
   field.has(place, margin: 14)
-    and (place - nest).length() > 40
+    and (place - nest).length() > 52
     and heaps.all(heap => (heap - place).length() > 22)
     and roads.all(road => (road - place).length() > 22)
 }
@@ -52,7 +54,7 @@ fn is_clear(place: Vec2, nest: Vec2, heaps: [Vec2], roads: [Vec2]) -> Bool {
 // Some road has to pass within smelling distance, heading the right way.
 fn can_be_reached(place: Vec2, nest: Vec2, roads: [Vec2]) -> Bool {
   from_nest = (place - nest).length()
-  from_nest < 60 or roads.any(road => {
+  from_nest < close or roads.any(road => {
     distance = (place - road).length()
     distance < 55 and from_nest - (road - nest).length() > distance * 0.85
   })
@@ -64,7 +66,7 @@ pub fn heaps_in(crumbs: Layer) -> List<Vec2> {
   for cell in 0..field.cell_count {
     if crumbs[cell] == 0 { continue }
     place = field.middle(cell)
-    if heaps.all(heap => (heap - place).length() > 3 * heap_radius) { heaps.push(place) }
+    if heaps.all(heap => (heap - place).length() > heap_width + 1) { heaps.push(place) }
   }
 
   heaps

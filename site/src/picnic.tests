@@ -12,5 +12,5 @@ test "with no roads at all, heaps fall near the nest but never on it" {
   for _ in 0..30 { top_up(edit ground, home, edit rng) }
   heaps = heaps_in(ground.crumbs.lying)
   expect heaps.size >= close_heaps_wanted
-  expect heaps.all(heap => 35 < (heap - home).length() < 65)
+  expect heaps.all(heap => 45 < (heap - home).length() < 92)
 }

@@ -10,8 +10,8 @@ pub const parts_per_drop = 256
 const soaked: F32 = 130
 
 // Ants notice a trail from the first of these strengths, and count it as a road from the second.
-pub const faint: F32 = 0.06
-pub const road: F32 = 3.3
+pub const faint: F32 = 0.1
+pub const road: F32 = 1.6
 
 const dab_radius: F32 = 1.6
 
@@ -47,10 +47,11 @@ fn with_added(parts: u16, drops: F32) -> u16 {
   u16((F32(parts) + room * min(drops / soaked, 1)).round().to_int_clamped(0, 65535))
 }
 
-// At five calls a second, a road that nobody walks loses half of its scent in about twelve seconds.
+// At five calls a second, a road that nobody walks loses half of its scent in about five seconds.
+// Wrong turns have to fade this quickly, or they'd keep ants from ever finding a repair.
 pub fn fade(edit scent: Layer) {
   for cell in 0..field.cell_count {
     parts = Int(scent[cell])
-    if parts > 0 { scent[cell] = u16(max(parts - parts / 88 - 3, 0)) }
+    if parts > 0 { scent[cell] = u16(max(parts - parts / 40 - 2, 0)) }
   }
 }

@@ -14,12 +14,12 @@ test "busy ground soaks up only so much" {
   expect 129 < at(scent, spot) <= soaked
 }
 
-test "a road halves in twelve seconds, and is gone in two minutes" {
+test "a road halves in five and a half seconds, and is gone in a minute" {
   var scent: Layer = field.empty_layer()
   dab(edit scent, spot, 100)
-  for _ in 0..60 { fade(edit scent) }
+  for _ in 0..27 { fade(edit scent) }
   expect 48 < at(scent, spot) < 52
-  for _ in 60..600 { fade(edit scent) }
+  for _ in 27..300 { fade(edit scent) }
   expect scent == field.empty_layer()
 }
 

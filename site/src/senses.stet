@@ -11,7 +11,7 @@ import ./scent
 const trail_reach: F32 = 4.1
 const fork_reach: F32 = 9
 const crumb_reach = 7
-const lure_reach: F32 = 68
+const lure_reach: F32 = 100
 
 // An ant follows a trail by this many rays on each side of its nose.
 const fan = 6
@@ -29,6 +29,7 @@ pub fn sense(
 ) -> Senses {
   is_seeking = not mind.wants_home()
   Senses {
+    underfoot: scent.at(smells, at),
     trails: trails_ahead(smells, at, facing),
     fork: if mind.is_reading_forks() { fork_at(smells, at, facing) } else { none },
     crumb: if is_seeking { nearest_crumb(crumbs, at, facing) } else { none },
@@ -40,7 +41,7 @@ fn along(ray: Int, facing: Vec2) -> Vec2 { ray_directions[ray.floor_mod(ray_coun
 
 // Each ridge of scent in front of the ant is a trail, unless the one underfoot drowns it out.
 fn trails_ahead(smells: Layer, at: Vec2, facing: Vec2) -> List<Trail> {
-  weakest = max(scent.faint, scent.at(smells, at) * 0.027)
+  weakest = max(scent.faint, scent.at(smells, at) * 0.07)
   var trails = List<Trail>()
   var left = scent.at(smells, at + along(-fan - 1, facing) * trail_reach)
   var middle = scent.at(smells, at + along(-fan, facing) * trail_reach)

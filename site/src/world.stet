@@ -46,6 +46,8 @@ pub fn World.advance(edit self, seconds: F32, pace: F32 = 1) {
 }
 
 fn World.tick(edit self) {
+  // Nothing fades while a disk is up, so there's time to think, and four quick taps are exact.
+  @colony.is_scent_set = @grip is not none
   @colony.tick(lifted: @grip?.disk)
   @signposts.follow(@colony.readings)
   if @colony.ticks % (2 * ticks_per_second) == 0 and @grip is none { @colony.feed() }

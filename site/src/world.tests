@@ -25,6 +25,17 @@ test "four taps on a paused fork restore its scent exactly, however quick they a
   expect world.colony.ground == before
 }
 
+test "the scent holds still for as long as a disk is held" {
+  var world = World.new(1)
+  before = copy world.colony.ground.scent
+  world.press(west_fork)
+  for _ in 0..30 { world.advance(0.1) }
+  expect world.colony.ground.scent == before
+  world.cancel()
+  for _ in 0..10 { world.advance(0.1) }
+  expect world.colony.ground.scent != before
+}
+
 test "a drag points the fork's stem at the pointer" {
   var world = World.new(1)
   world.press(west_fork)

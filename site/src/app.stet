@@ -1,19 +1,117 @@
-// The page.
+// The page: the field, a few words above it, and a bar of controls below.
 import browser
-import ./session { act, place_of }
+import icons { Icon }
+import widgets/shortcuts
+import widgets/tooltips
+import ./help { Help }
+import ./keys
+import ./session { Pace, act, place_of }
+
+type Tool = twist | feed
+
+var tool = Tool.twist
+var shows_help = false
+var listener = shortcuts.Listener()
 
 view Page() {
-  <main>
-    <canvas
-      role="img"
-      aria-label="Ants on branching, glowing roads"
-      on.mount={session.attach(element)}
-      on.pointerdown={act(:press(place_of(event)))}
-      on.pointermove={act(:point(place_of(event)))}
-      on.pointerup={act(:release)}
-      on.pointercancel={act(:cancel)}
-      on.pointerleave={act(:point(none))}
-    ></canvas>
-    if session.has_gpu == false { <p>"This page needs WebGPU."</p> }
+  <main
+    class="dark"
+    on.keydown={if @listener.press(event, keys.commands) is some(key) { keys.run(key) }}
+  >
+    <Field/>
+    <header>
+      <h1>"The Swiveling Fork"</h1>
+      <p role="status">{hint()}</p>
+    </header>
+    if session.has_gpu == true {
+      <Tally/>
+      <Controls/>
+    }
+    if @shows_help { <Help on.close={@shows_help = false}/> }
+    <tooltips.Tooltips/>
   </main>
+}
+
+fn hint() -> Text {
+  if session.has_gpu == false { return "This page needs WebGPU." }
+  match @tool {
+    :twist => "Ants read forks to find home. Tap a fork to turn it, or drag to aim it."
+    :feed => "Tap to drop a heap of crumbs."
+  }
+}
+
+view Field() {
+  <canvas
+    role="img"
+    aria-label="Ants carrying crumbs home along branching, glowing roads"
+    on.mount={session.attach(element)}
+    on.pointerdown={if event.button == 0 { press(event) }}
+    on.pointermove={if @tool == :twist { act(:point(place_of(event))) }}
+    on.pointerup={act(:release)}
+    on.pointercancel={act(:cancel)}
+    on.pointerleave={act(:point(none))}
+  ></canvas>
+}
+
+fn press(event: PointerEvent) {
+  match @tool {
+    :twist => act(:press(place_of(event)))
+    :feed => act(:sprinkle(place_of(event)))
+  }
+}
+
+view Tally() {
+  <dl class="tally">
+    <div><dt>"Crumbs home"</dt><dd id="stored">{session.report.stored.with_commas()}</dd></div>
+    <div>
+      <dt>"Ants sent back"</dt><dd id="sent-back">{session.report.turn_arounds.with_commas()}</dd>
+    </div>
+  </dl>
+}
+
+view Controls() {
+  <div class="controls" role="group" aria-label="Controls">
+    <div class="segmented">
+      <button aria-pressed={@tool == :twist} on.click={@tool = :twist}>"Twist"</button>
+      <button aria-pressed={@tool == :feed} on.click={@tool = :feed}>"Feed"</button>
+    </div>
+    <input
+      type="range"
+      aria-label="Disk size"
+      data-tip="Disk size"
+      min="10"
+      max="60"
+      value={Int(session.radius)}
+      on.input={session.set_radius(value)}
+    />
+    <IconButton label="Turn back" disabled={not session.report.can_undo} on.click={act(:undo)}>
+      <Icon name={icons.undo_2}/>
+    </IconButton>
+    <div class="segmented">
+      <PaceButton pace={:paused}><Icon name={icons.pause}/></PaceButton>
+      <PaceButton pace={:steady}><Icon name={icons.play}/></PaceButton>
+      <PaceButton pace={:fast}><Icon name={icons.fast_forward}/></PaceButton>
+    </div>
+    <IconButton label="New colony" on.click={act(:start_over)}>
+      <Icon name={icons.sprout}/>
+    </IconButton>
+    <IconButton label="How it works" on.click={@shows_help = true}>
+      <Icon name={icons.info}/>
+    </IconButton>
+  </div>
+}
+
+view IconButton(label: Str, children: view(), ...button) {
+  <button class="ghost icon" aria-label={label} data-tip={label} ...>children()</button>
+}
+
+view PaceButton(pace: Pace, children: view()) {
+  <button
+    aria-label={pace.label}
+    data-tip={pace.label}
+    aria-pressed={session.pace == pace}
+    on.click={session.set_pace(pace)}
+  >
+    children()
+  </button>
 }

@@ -11,7 +11,7 @@ const scale = 2.0
 // These are places in the first colony.
 const nest = vec2(192.5, 120.5)
 const west_fork = vec2(133, 117)
-const bare_soil = vec2(40, 200)
+const bare_soil = vec2(40, 195)
 
 fn open_field() -> BrowserTab {
   tab = open_blank_tab()
@@ -140,6 +140,60 @@ test "a backward fork glows red, and the ants' mistakes stay on the ground aroun
   expect shows(tab, west_fork, 5, is_alarm)
   skip(tab, 20s)
   expect shows(tab, west_fork, 26, is_record)
+}
+
+fn number(tab: BrowserTab, id: Str) -> Int {
+  tab.texts(css("#{id}"))[0].replace(",", "").to_int() else panic("not a number")
+}
+
+test "the tally counts crumbs and mistakes, and stands still during a pause" {
+  set_time_limit(180s)
+  tab = open_field()
+  tab.set_gpu_drawing(false)
+  tab.click("Pause")
+  wait(200ms)
+  at_first = number(tab, "stored")
+  wait(2s)
+  expect number(tab, "stored") == at_first > 0 and number(tab, "sent-back") < 10
+  tap(tab, west_fork)
+  tap(tab, west_fork)
+  tab.click("Fast")
+  wait(3s)
+  expect number(tab, "stored") > at_first + 200 and number(tab, "sent-back") > 40
+}
+
+test "a tap turns a fork by a quarter, and Turn back or three more put it right" {
+  set_time_limit(180s)
+  tab = open_field()
+  below_fork = west_fork + vec2(0, 15)
+  tab.click("Pause")
+  expect tab.is_disabled("Turn back")
+  tap(tab, west_fork)
+  skip(tab, 1s)
+  expect shows(tab, below_fork, 3, is_road)
+  tab.click("Turn back")
+  skip(tab, 1s)
+  expect not shows(tab, below_fork, 3, is_road) and tab.is_disabled("Turn back")
+
+  point_at(tab, west_fork)
+  for presses in 1..=4 {
+    tab.press("e")
+    skip(tab, 1s)
+    if presses is 1 | 4 { expect shows(tab, below_fork, 3, is_road) == (presses == 1) }
+  }
+}
+
+test "a heap falls where it's asked for, and is still there after the GPU has been lost" {
+  set_time_limit(180s)
+  tab = open_field()
+  tab.click("Feed")
+  expect tab.is_visible("Tap to drop a heap of crumbs.")
+  tap(tab, bare_soil)
+  wait(200ms)
+  expect shows(tab, bare_soil, 1, is_crumb)
+  tab.lose_gpu(missing_for: 1s)
+  skip(tab, 3s)
+  expect shows(tab, bare_soil, 1, is_crumb) and shows_on_trunk(tab, is_road)
 }
 
 test "a browser with no GPU is told why there's nothing to see" {

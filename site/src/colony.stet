@@ -50,6 +50,10 @@ pub fn Colony.tick(edit self, lifted: Disk? = none) {
 // Lets a new heap fall, if the colony is short of them.
 pub fn Colony.feed(edit self) { picnic.top_up(edit @ground, @nest, edit @rng) }
 
+pub fn Colony.sprinkle(edit self, place: Vec2) {
+  picnic.drop_heap(edit @ground, place, picnic.heap_size(edit @rng), edit @rng)
+}
+
 // Each ant stops at a distance of its own, so that they gather in a queue and not in a pile.
 fn is_held_up(walker: Ant, held: Disk) -> Bool {
   offset = walker.at - held.middle()

@@ -8,6 +8,8 @@ const slack: F32 = 4
 
 pub data Twist { disk: Disk, notches: Int }
 
+pub fn Twist.reversed(self) -> Twist { Twist { disk: @disk, notches: -@notches } }
+
 // The disk eases from `angle` toward its `notches`. `lever` is the direction on it that follows the
 // pointer, and `height` goes from 0 to 1 as it rises.
 pub type Grip {

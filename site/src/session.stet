@@ -3,17 +3,43 @@ import browser
 import gpu
 import graphics
 import shading { Camera2d, Vec2, vec2 }
+import ./disk { Radius }
 import ./field
 import ./paint/scene { Scene }
 import ./world { World }
 
-pub type Deed = point(Vec2?) | press(Vec2) | release | cancel
+pub type Deed =
+  | point(Vec2?)
+  | nudge(Vec2)
+  | press(Vec2)
+  | release
+  | cancel
+  | flick(notches: Int)
+  | undo
+  | sprinkle(Vec2)
+  | start_over
+
+pub table Pace | label: Str | rate: F32 {
+  paused       | "Pause"    | 0
+  steady       | "Play"     | 1
+  fast         | "Fast"     | 4
+}
+
+// What the page says about the world.
+pub data Report { stored: Int = 0, turn_arounds: Int = 0, can_undo: Bool = false }
 
 pub var has_gpu: Bool? = none
+pub var pace = Pace.steady
+pub var radius: Radius = 20
+pub var report = Report {}
 var screen: HTMLCanvasElement? = none
 var deeds: List<Deed> = []
 
 pub fn attach(canvas: HTMLCanvasElement) { @screen = canvas }
+
+pub fn set_pace(chosen: Pace) { @pace = chosen }
+
+pub fn set_radius(cells: Int) { @radius = Radius.of(cells) else @radius }
 
 pub fn act(deed: Deed) {
   if @has_gpu == true { @deeds.push(deed) }
@@ -44,30 +70,60 @@ task find_gpu {
   }
 }
 
+// The world outlives a lost GPU, and only the scene has to be made again.
 task play {
-  run while @has_gpu == true and @screen is some(canvas)
+  run while @screen is some(canvas)
 
-  var world = World.new(1), scene = Scene.new()
+  var world: World? = none, scene: Scene? = none
   var last_frame = await Window.next_frame()
   loop {
     now = await Window.next_frame()
-    for deed in replace(edit @deeds, []) { carry_out(edit world, deed) }
 
     // A hidden tab gets no frames, so the gap is limited.
-    world.advance(F32(min(now - last_frame, 250.0) / 1000.0))
+    seconds = F32(min(now - last_frame, 250.0) / 1000.0)
     last_frame = now
-    for twist in world.take_landed() { scene.turn_soil(twist) }
-    graphics.resize_to_display(canvas)
-    window = vec2(F32(max(canvas.width, 1)), F32(max(canvas.height, 1)))
-    scene.draw(world, whole_field(window), canvas)
+    if @has_gpu != true {
+      scene = none
+      continue
+    }
+
+    if world is none { world = World.new(1) }
+    if scene is none { scene = Scene.new() }
+    if edit world is some(running) and edit scene is some(drawn) {
+      advance(edit running, edit drawn, seconds)
+      draw(running, edit drawn, canvas)
+    }
   }
 }
 
-fn carry_out(edit world: World, deed: Deed) {
+fn advance(edit world: World, edit scene: Scene, seconds: F32) {
+  world.radius = @radius
+  for deed in replace(edit @deeds, []) { carry_out(edit world, edit scene, deed) }
+  world.advance(seconds, @pace.rate)
+  for twist in world.take_landed() { scene.turn_soil(twist) }
+  @report = Report {
+    stored: world.colony.ground.crumbs.stored,
+    turn_arounds: world.colony.turn_arounds,
+    can_undo: world.can_undo(),
+  }
+}
+
+fn carry_out(edit world: World, edit scene: Scene, deed: Deed) {
   match deed {
     :point(place) => world.point(place)
+    :nudge(by) => world.nudge(by)
     :press(place) => world.press(place)
     :release => world.release()
     :cancel => world.cancel()
+    :flick(notches) => world.flick(notches)
+    :undo => world.undo()
+    :sprinkle(place) => world.sprinkle(place)
+    :start_over => (world, scene) = (World.new(Random.below(1_000_000)), Scene.new())
   }
+}
+
+fn draw(world: World, edit scene: Scene, canvas: HTMLCanvasElement) {
+  graphics.resize_to_display(canvas)
+  window = vec2(F32(max(canvas.width, 1)), F32(max(canvas.height, 1)))
+  scene.draw(world, whole_field(window), canvas)
 }

@@ -3,6 +3,7 @@
 import shading { Vec2, vec2 }
 import ./colony { Colony, ticks_per_second }
 import ./disk { Disk, Radius }
+import ./field
 import ./founding
 import ./grip { Grip, Twist }
 import ./signposts { Signposts }
@@ -11,7 +12,8 @@ import ./signposts { Signposts }
 const snap: F32 = 10
 
 // `tick_part` is how far the clock has got toward the next tick, from 0 to 1. `revision` changes
-// whenever the ground may have. `landed` has the twists that the picture hasn't yet been told of.
+// whenever the ground may have. `history` has the twists that can be undone, and `landed` has the
+// twists that the picture hasn't yet been told of.
 pub type World {
   pub readonly colony: Colony,
   pub readonly signposts: Signposts = Signposts.new(),
@@ -20,6 +22,8 @@ pub type World {
   pub readonly tick_part: F32 = 0,
   pub readonly revision: Int = 0,
   pub radius: Radius = 20,
+  history: List<Twist> = [],
+  is_undoing: Bool = false,
   landed: List<Twist> = [],
 }
 
@@ -86,10 +90,34 @@ pub fn World.cancel(edit self) {
   if edit @grip is some(held) and held.is_held() { held.cancel() }
 }
 
+// Moves the pointer, for someone who's using keys.
+pub fn World.nudge(edit self, by: Vec2) { @point(field.nearest((@pointer else @colony.nest) + by)) }
+
+pub fn World.flick(edit self, notches: Int) {
+  @land()
+  @grip = @target().map(held => Grip.flicked(Twist { disk: held, notches }, @lever_of(held)))
+}
+
+pub fn World.can_undo(self) -> Bool { not @history.is_empty() }
+
+// Turns the last disk back. What the ants have done since then stays done.
+pub fn World.undo(edit self) {
+  @land()
+  last = @history.pop() else return
+  (@grip, @is_undoing) = (Grip.flicked(last.reversed(), @lever_of(last.disk)), true)
+}
+
+pub fn World.sprinkle(edit self, place: Vec2) {
+  @land()
+  if field.has(place, margin: 6) { @colony.sprinkle(place) }
+  @revision += 1
+}
+
 // Sets the lifted disk down at once, if there is one.
 fn World.land(edit self) {
   twist = (@grip.take() else return).twist()
   if twist.notches == 0 { return }
+  if not replace(edit @is_undoing, false) { @history.push(twist) }
   @colony.turn(twist.disk, twist.notches)
   @signposts.turn(twist.disk, disk.angle_of(twist.notches))
   @landed.push(twist)

@@ -47,6 +47,29 @@ test "a drag points the fork's stem at the pointer" {
   expect post.homeward.y > 0.9
 }
 
+test "overlapping twists by odd angles are undone exactly, last first" {
+  var world = World.new(1)
+  before = copy world.colony.ground
+  for k, notches in [5, -9, 12] {
+    world.point(west_fork + vec2(F32(k) * 14, 12))
+    world.flick(notches)
+  }
+
+  for _ in 0..3 { world.undo() }
+  settle(edit world)
+  expect world.colony.ground == before and not world.can_undo()
+}
+
+test "ants find a heap that's sprinkled near their roads, and carry from it" {
+  var world = World.new(1)
+  spot = vec2(215, 178)
+  world.sprinkle(spot)
+  for _ in 0..300 { world.advance(0.1) }
+  expect world.colony.ants.any(
+    walker => walker.mind.errand == :carrying and (walker.at - spot).length() < 14
+  )
+}
+
 test "a press that's canceled turns nothing" {
   var world = World.new(1)
   before = copy world.colony.ground

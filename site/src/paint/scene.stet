@@ -51,11 +51,13 @@ fn Scene.ground_color(self, seen_at: Vec2, nest: Vec2, held: Lifted) -> Rgb {
   place = held.source(seen_at)
   from_nest = place - nest
   hearth = rgb(1, 0.5, 0.16) * (exp(from_nest.length() * -0.075) * 1.1)
-  off_mound = smoothstep(5, ant.mound_radius + 5, from_nest.length())
-  light = moonlight + hearth + @trails.cast_light(place) * (2.6 * off_mound)
+
+  // Trails fade out on the mound, and at the field's edge.
+  clarity = smoothstep(5, ant.mound_radius + 5, from_nest.length()) * smoothstep(0, 5, inset(place))
+  light = moonlight * dusk(seen_at) + hearth + @trails.cast_light(place) * (2.6 * clarity)
   lit = @soil.color_at(place) * mound_shade(from_nest) * light
-  color = (lit + @trails.shine(place) * off_mound) * held.shade(seen_at)
-  color.map(amount => 1 - exp(-amount * 1.25)) * dusk(seen_at)
+  color = (lit + @trails.shine(place) * clarity) * held.shade(seen_at)
+  color.map(amount => 1 - exp(-amount * 1.25))
 }
 
 // The mound is a ring of paler spoil around a dark hole.
@@ -65,10 +67,15 @@ fn mound_shade(from_nest: Vec2) -> F32 {
   (1 + spoil * (0.4 + noise(from_nest * 2.4) * 1.3)) * smoothstep(2.2, 5, distance)
 }
 
-// The field's edges fade into the dark.
-fn dusk(place: Vec2) -> F32 {
+// How far a place is inside the field's nearest edge. It's negative outside.
+fn inset(place: Vec2) -> F32 {
   inside = place.min(field.size - place)
-  smoothstep(-2, 12, inside.x) * smoothstep(-2, 12, inside.y)
+  min(inside.x, inside.y)
+}
+
+// The light dies away toward the corners, and beyond them.
+fn dusk(place: Vec2) -> F32 {
+  0.12 + 0.88 * smoothstep(0.85, 0.35, (place / field.size - 0.5).length())
 }
 
 // ## What's on it

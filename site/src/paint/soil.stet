@@ -24,7 +24,11 @@ fn blank() -> g.Texture {
 
 fn place_of(x: Int, y: Int) -> Vec2 { vec2(F32(x) + 0.5, F32(y) + 0.5) / F32(pixels_per_cell) }
 
-pub fn Soil.color_at(self, place: Vec2) -> Rgb { @picture.sample(place / field.size).rgb() }
+// Beyond the field the picture is mirrored, so that the soil fills a window of any shape.
+pub fn Soil.color_at(self, place: Vec2) -> Rgb {
+  uv = (place / field.size).map(x => 1 - (shading.modulo(x, 2) - 1).abs())
+  @picture.sample(uv).rgb()
+}
 
 // The cut leaves a fine groove, which stays.
 pub fn Soil.turn(edit self, twist: Twist) {

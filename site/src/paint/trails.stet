@@ -9,7 +9,8 @@ import ../scent
 const glow_reach = 12
 
 // Each texture has a pixel for each cell. In `amounts`, red is the scent and green is the record.
-// `glow` is the roads' brightness, blurred first across (in `smeared`) and then down.
+// Blue is the roads' brightness. `glow` is all of that, blurred first across (in `smeared`) and
+// then down.
 pub type Trails { amounts: g.Texture, smeared: g.Texture, glow: g.Texture }
 
 pub fn Trails.new() -> Trails { Trails { amounts: blank(), smeared: blank(), glow: blank() } }
@@ -51,13 +52,17 @@ pub fn Trails.shine(self, place: Vec2) -> Rgb {
   level = brightness(amounts.r)
   thread = rgb(0.008, 0.04, 0.13) * (amounts.r / (amounts.r + 0.6))
   road = rgb(0.01, 0.42, 0.55).mix(rgb(0.7, 2.6, 1.5), level * level) * (level * (0.35 + level))
-  thread + road + record_color(amounts.g) * (1 - smoothstep(0, 0.4, level))
+
+  // Only the part that stands out from its surroundings is shown in full. So single paths can still
+  // be told apart after an hour, when ants have strayed over all of the field.
+  depth = max(amounts.g - @glow.sample(place / field.size).g * 0.72, amounts.g * 0.1)
+  thread + road + record_color(depth) * (1 - smoothstep(0, 0.4, level))
 }
 
 // `depth` is the logarithm of a count, so one stray step shows and thousands still aren't glaring.
 fn record_color(depth: F32) -> Rgb {
-  rgb(0.05, 0.018, 0.085).mix(rgb(0.16, 0.028, 0.075), smoothstep(1, 5, depth))
-    * (depth / (depth + 1.6))
+  hue = rgb(0.03, 0.014, 0.06).mix(rgb(0.13, 0.022, 0.06), smoothstep(0.8, 3, depth))
+  hue * (depth * depth / (depth * depth + 0.6))
 }
 
 // Four blended samples make a cubic spline, which hides the cells' corners.

@@ -1,0 +1,27 @@
+// The sheet that explains the toy.
+import widgets/dialog
+import widgets/shortcuts
+import ./keys
+
+pub view Help(on.close) {
+  <dialog.Dialog aria-label="How it works" on.close={on.close()}>
+    <h2>"How it works"</h2>
+    <svg class="diagram" viewBox="0 0 300 90" role="img" aria-label="A fork whose stem leads home">
+      <path class="road" d="M60 45H160L222 10M160 45L222 80"/>
+      <path class="arrow" d="M140 35L129 45L140 55"/>
+      <text x="50" y="50" text-anchor="end">"home"</text>
+      <text x="222" y="50">"outward"</text>
+    </svg>
+    <p>
+      "These ants have no map, and their scent has no direction. But a fork’s two close branches "
+      "point away from the nest, so its stem must lead home. The white arrows show how the ants are "
+      "reading each fork."
+    </p>
+    <p>
+      "Tap the ground for a quarter turn, or press and drag to aim a fork’s stem wherever you like. "
+      "Ants that it sends the wrong way flash red, and each wrong step leaves a violet mark for good."
+    </p>
+    <shortcuts.Sheet commands={keys.commands}/>
+    <footer><button class="primary" autofocus on.click={on.close()}>"Close"</button></footer>
+  </dialog.Dialog>
+}

@@ -1,0 +1,36 @@
+// The keyboard's shortcuts.
+import shading { vec2 }
+import widgets/shortcuts { Command }
+import ./disk
+import ./session { act }
+
+pub type Key = left | right | up | down | clockwise | counterclockwise | notch | undo | pause
+
+// An arrow key moves the disk by this many cells.
+const stride: F32 = 6
+
+pub const commands: List<Command<Key>> = [
+  Command { id: :left, label: "Move the disk left", keys: "left" },
+  Command { id: :right, label: "Move it right", keys: "right" },
+  Command { id: :up, label: "Move it up", keys: "up" },
+  Command { id: :down, label: "Move it down", keys: "down" },
+  Command { id: :clockwise, label: "Quarter turn clockwise", keys: "e" },
+  Command { id: :counterclockwise, label: "Quarter turn the other way", keys: "q" },
+  Command { id: :notch, label: "Turn by one notch", keys: "w" },
+  Command { id: :undo, label: "Turn back", keys: "z" },
+  Command { id: :pause, label: "Pause or play", keys: "p" },
+]
+
+pub fn run(key: Key) {
+  match key {
+    :left => act(:nudge(vec2(-stride, 0)))
+    :right => act(:nudge(vec2(stride, 0)))
+    :up => act(:nudge(vec2(0, -stride)))
+    :down => act(:nudge(vec2(0, stride)))
+    :clockwise => act(:flick(disk.quarter))
+    :counterclockwise => act(:flick(-disk.quarter))
+    :notch => act(:flick(1))
+    :undo => act(:undo)
+    :pause => session.set_pace(if session.pace == :paused { :steady } else { :paused })
+  }
+}

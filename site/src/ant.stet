@@ -90,7 +90,10 @@ fn Ant.go_in(edit self, edit ground: Ground, around: Surroundings, edit rng: Rng
 
 fn Ant.travel(edit self, edit ground: Ground, around: Surroundings, edit rng: Rng) -> Reading? {
   ahead = direction(@heading)
-  sensed = senses.sense(ground.scent, ground.crumbs.lying, @at, ahead, @mind, edit rng)
+  var sensed = senses.sense(ground.scent, ground.crumbs.lying, @at, ahead, @mind, edit rng)
+
+  // An ant that can't lay a thread doesn't go scouting.
+  if around.is_scent_set { sensed.lure = none }
   move = @mind.think(sensed, edit rng)
   reading = sensed.fork.map(seen => Reading {
     at: @at,

@@ -34,9 +34,14 @@ view Page() {
 
 fn hint() -> Text {
   if session.has_gpu == false { return "This page needs WebGPU." }
-  match @tool {
-    :twist => "Ants read forks to find home. Tap a fork to turn it, or drag to aim it."
-    :feed => "Tap to drop a heap of crumbs."
+  if @tool == :feed { return "Tap to drop a heap of crumbs." }
+  match session.report.dials {
+    some(1) => "One dial has been turned. Tap it until the roads join up."
+    some(dials) => "{dials} dials have been turned, one after another. Turn them back, last first."
+    none if session.report.puzzles_solved > 0 => {
+      "{session.report.puzzles_solved.with_noun("puzzle", "puzzles")} solved. Try another, or twist as you like."
+    }
+    none => "Ants read forks to find home. Tap a fork to turn it, or drag to aim it."
   }
 }
 
@@ -92,6 +97,11 @@ view Controls() {
       <PaceButton pace={:steady}><Icon name={icons.play}/></PaceButton>
       <PaceButton pace={:fast}><Icon name={icons.fast_forward}/></PaceButton>
     </div>
+    if session.report.dials is none {
+      <button class="primary" on.click={pose_puzzle()}>"Puzzle"</button>
+    } else {
+      <button on.click={act(:give_up)}>"Give up"</button>
+    }
     <IconButton label="New colony" on.click={act(:start_over)}>
       <Icon name={icons.sprout}/>
     </IconButton>
@@ -99,6 +109,11 @@ view Controls() {
       <Icon name={icons.info}/>
     </IconButton>
   </div>
+}
+
+fn pose_puzzle() {
+  @tool = :twist
+  act(:pose_puzzle)
 }
 
 view IconButton(label: Str, children: view(), ...button) {

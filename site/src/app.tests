@@ -1,5 +1,6 @@
 import shading { Vec2, vec2 }
 import test_tabs { BrowserTab, TestColor, css, open_blank_tab, open_tab, wait }
+import ./world
 import ./field
 import ./founding
 
@@ -194,6 +195,33 @@ test "a heap falls where it's asked for, and is still there after the GPU has be
   tab.lose_gpu(missing_for: 1s)
   skip(tab, 3s)
   expect shows(tab, bare_soil, 1, is_crumb) and shows_on_trunk(tab, is_road)
+}
+
+test "a puzzle's dial is drawn, and tapping it until the roads join solves it" {
+  set_time_limit(180s)
+  tab = open_field()
+  tab.click("Pause")
+  tab.click("Puzzle")
+  wait(200ms)
+  expect tab.is_visible("One dial has been turned. Tap it until the roads join up.")
+
+  // The page's clock can't be matched exactly, so the dial is looked for around each fork.
+  forks = world.World.new(1).signposts.all.map(post => post.at)
+  dial = forks.first_where(place => is_ringed(tab, place)) else panic("no dial is drawn")
+  tab.set_gpu_drawing(false)
+  for _ in 0..3 {
+    if tab.is_visible("Give up") { tap(tab, dial) }
+    wait(1s)
+  }
+
+  expect tab.is_visible("1 puzzle solved. Try another, or twist as you like.")
+  tab.click("Puzzle")
+  wait(200ms)
+  expect tab.is_visible("2 dials have been turned, one after another. Turn them back, last first.")
+}
+
+fn is_ringed(tab: BrowserTab, middle: Vec2) -> Bool {
+  [vec2(24, 0), vec2(-24, 0), vec2(0, 24)].all(side => shows(tab, middle + side, 2, is_rim))
 }
 
 test "a browser with no GPU is told why there's nothing to see" {

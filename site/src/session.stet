@@ -17,6 +17,8 @@ pub type Deed =
   | flick(notches: Int)
   | undo
   | sprinkle(Vec2)
+  | pose_puzzle
+  | give_up
   | start_over
 
 pub table Pace | label: Str | rate: F32 {
@@ -25,8 +27,14 @@ pub table Pace | label: Str | rate: F32 {
   fast         | "Fast"     | 4
 }
 
-// What the page says about the world.
-pub data Report { stored: Int = 0, turn_arounds: Int = 0, can_undo: Bool = false }
+// What the page says about the world. `dials` is none unless there's a puzzle to solve.
+pub data Report {
+  stored: Int = 0,
+  turn_arounds: Int = 0,
+  can_undo: Bool = false,
+  dials: Int? = none,
+  puzzles_solved: Int = 0,
+}
 
 pub var has_gpu: Bool? = none
 pub var pace = Pace.steady
@@ -105,6 +113,8 @@ fn advance(edit world: World, edit scene: Scene, seconds: F32) {
     stored: world.colony.ground.crumbs.stored,
     turn_arounds: world.colony.turn_arounds,
     can_undo: world.can_undo(),
+    dials: world.puzzle.map(posed => posed.scramble.size),
+    puzzles_solved: world.puzzles_solved,
   }
 }
 
@@ -118,6 +128,8 @@ fn carry_out(edit world: World, edit scene: Scene, deed: Deed) {
     :flick(notches) => world.flick(notches)
     :undo => world.undo()
     :sprinkle(place) => world.sprinkle(place)
+    :pose_puzzle => world.pose_puzzle()
+    :give_up => world.give_up()
     :start_over => (world, scene) = (World.new(Random.below(1_000_000)), Scene.new())
   }
 }

@@ -1,11 +1,13 @@
 // The colony as a person meets it. This runs it by the clock and lets them twist its ground, and
 // knows nothing of the page or the GPU.
+import random { Rng }
 import shading { Vec2, vec2 }
 import ./colony { Colony, ticks_per_second }
 import ./disk { Disk, Radius }
 import ./field
 import ./founding
 import ./grip { Grip, Twist }
+import ./puzzle { Puzzle }
 import ./signposts { Signposts }
 
 // A disk centers itself on a fork that's this near to the pointer.
@@ -14,6 +16,7 @@ const snap: F32 = 10
 // `tick_part` is how far the clock has got toward the next tick, from 0 to 1. `revision` changes
 // whenever the ground may have. `history` has the twists that can be undone, and `landed` has the
 // twists that the picture hasn't yet been told of.
+// `mended` has the last solved puzzle's dials, whose `afterglow` falls from 1 to 0.
 pub type World {
   pub readonly colony: Colony,
   pub readonly signposts: Signposts = Signposts.new(),
@@ -21,14 +24,19 @@ pub type World {
   pub readonly pointer: Vec2? = none,
   pub readonly tick_part: F32 = 0,
   pub readonly revision: Int = 0,
+  pub readonly puzzle: Puzzle? = none,
+  pub readonly puzzles_solved: Int = 0,
+  pub readonly mended: List<Disk> = [],
+  pub readonly afterglow: F32 = 0,
   pub radius: Radius = 20,
   history: List<Twist> = [],
   is_undoing: Bool = false,
   landed: List<Twist> = [],
+  rng: Rng,
 }
 
 pub fn World.new(seed: Int) -> World {
-  var world = World { colony: founding.found_colony(seed) }
+  var world = World { colony: founding.found_colony(seed), rng: random.new(seed) }
 
   // The signposts need a few readings before they stand.
   for _ in 0..2 * ticks_per_second { world.tick() }
@@ -41,6 +49,7 @@ pub fn World.new(seed: Int) -> World {
 pub fn World.advance(edit self, seconds: F32, pace: F32 = 1) {
   if edit @grip is some(held) { held.ease(seconds) }
   if @grip?.has_landed() == true { @land() }
+  @afterglow = max(@afterglow - seconds * 0.6, 0)
 
   @tick_part += seconds * pace * F32(ticks_per_second)
   while @tick_part >= 1 {
@@ -50,11 +59,11 @@ pub fn World.advance(edit self, seconds: F32, pace: F32 = 1) {
 }
 
 fn World.tick(edit self) {
-  // Nothing fades while a disk is up, so there's time to think, and four quick taps are exact.
-  @colony.is_scent_set = @grip is not none
+  // Nothing fades during a twist or a puzzle, so there's time to think, and turns can be exact.
+  @colony.is_scent_set = @grip is not none or @puzzle is not none
   @colony.tick(lifted: @grip?.disk)
   @signposts.follow(@colony.readings)
-  if @colony.ticks % (2 * ticks_per_second) == 0 and @grip is none { @colony.feed() }
+  if @colony.ticks % (2 * ticks_per_second) == 0 and not @colony.is_scent_set { @colony.feed() }
   @revision += 1
 }
 
@@ -63,6 +72,7 @@ fn World.tick(edit self) {
 // The disk that a press would lift.
 pub fn World.target(self) -> Disk? {
   place = try @pointer
+  if @puzzle is some(posed) { return posed.dial_at(place) }
   Disk.around(@signposts.nearest(place, snap)?.at else place, @radius)
 }
 
@@ -71,15 +81,26 @@ pub fn World.lever_of(self, held: Disk) -> Vec2 {
   @signposts.nearest(held.middle(), 3)?.homeward else vec2(0, -1)
 }
 
+// A puzzle's dials only take quarter turns.
+fn World.stride(self) -> Int {
+  if @puzzle is none { 1 } else { disk.quarter }
+}
+
 pub fn World.point(edit self, place: Vec2?) {
   @pointer = place
-  if place is some(to) and edit @grip is some(held) { held.drag(to) }
+  stride = @stride()
+  if place is some(to) and edit @grip is some(held) { held.drag(to, stride) }
 }
 
 pub fn World.press(edit self, place: Vec2) {
   @land()
   @pointer = place
-  @grip = @target().map(held => Grip.pressed(held, @lever_of(held), place))
+  held = @target() else return
+
+  // A disk that's pressed well away from its middle is taken by that spot.
+  offset = place - held.middle()
+  lever = if offset.length() > snap { offset.normalize_or_zero() } else { @lever_of(held) }
+  @grip = Grip.pressed(held, lever, place)
 }
 
 pub fn World.release(edit self) {
@@ -94,6 +115,7 @@ pub fn World.cancel(edit self) {
 pub fn World.nudge(edit self, by: Vec2) { @point(field.nearest((@pointer else @colony.nest) + by)) }
 
 pub fn World.flick(edit self, notches: Int) {
+  if notches % @stride() != 0 { return }
   @land()
   @grip = @target().map(held => Grip.flicked(Twist { disk: held, notches }, @lever_of(held)))
 }
@@ -118,6 +140,15 @@ fn World.land(edit self) {
   twist = (@grip.take() else return).twist()
   if twist.notches == 0 { return }
   if not replace(edit @is_undoing, false) { @history.push(twist) }
+  @turn(twist)
+  if @puzzle is some(posed) and posed.is_solved(@colony.ground.scent) {
+    (@mended, @afterglow) = (posed.dials(), 1)
+    (@puzzle, @history) = (none, [])
+    @puzzles_solved += 1
+  }
+}
+
+fn World.turn(edit self, twist: Twist) {
   @colony.turn(twist.disk, twist.notches)
   @signposts.turn(twist.disk, disk.angle_of(twist.notches))
   @landed.push(twist)
@@ -125,3 +156,22 @@ fn World.land(edit self) {
 }
 
 pub fn World.take_landed(edit self) -> List<Twist> { replace(edit @landed, []) }
+
+// ## Puzzles
+
+// Each puzzle has one more dial than the last that was solved.
+pub fn World.pose_puzzle(edit self) {
+  @give_up()
+  forks = @signposts.all.filter(post => post.trust > 0.5).map(post => post.at)
+  dial_count = min(@puzzles_solved + 1, puzzle.most_dials)
+  posed = Puzzle.new(dial_count, @colony.ground.scent, forks, edit @rng)
+  for twist in posed.scramble { @turn(twist) }
+  (@puzzle, @history) = (posed, [])
+}
+
+// Puts the roads back as they were before the puzzle, if there is one.
+pub fn World.give_up(edit self) {
+  @land()
+  posed = @puzzle.take() else return
+  for twist in reverse posed.scramble + replace(edit @history, []) { @turn(twist.reversed()) }
+}

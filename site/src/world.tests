@@ -79,3 +79,47 @@ test "a press that's canceled turns nothing" {
   settle(edit world)
   expect world.grip is none and world.colony.ground == before
 }
+
+fn scramble_of(world: World) -> List<Twist> { (world.puzzle else panic("no puzzle")).scramble }
+
+test "each puzzle is solved by turning its dials on, last first, while the ants keep walking" {
+  var world = World.new(each(1..=2))
+  for level in 1..=7 {
+    before = copy world.colony.ground.scent
+    world.pose_puzzle()
+    scramble = scramble_of(world)
+    expect scramble.size == min(level, 6) and world.colony.ground.scent != before
+    for twist in reverse scramble {
+      for _ in 0..4 - twist.notches / disk.quarter {
+        world.advance(0.1)
+        if world.puzzle is not none { tap(edit world, twist.disk.middle()) }
+        settle(edit world)
+      }
+    }
+
+    expect world.puzzle is none and world.puzzles_solved == level
+    expect world.colony.ground.scent == before
+  }
+}
+
+test "giving up puts the roads back, whatever was tried" {
+  var world = World.new(1)
+  world.puzzles_solved = 3
+  before = copy world.colony.ground.scent
+  world.pose_puzzle()
+  for twist in scramble_of(world) { tap(edit world, twist.disk.middle()) }
+  world.undo()
+  world.give_up()
+  expect world.colony.ground.scent == before and world.puzzles_solved == 3
+}
+
+test "in a puzzle only the dials turn, and only by quarters" {
+  var world = World.new(1)
+  world.pose_puzzle()
+  world.press(vec2(2, 2))
+  expect world.grip is none
+  middle = scramble_of(world)[0].disk.middle()
+  world.press(middle + vec2(20, 0))
+  world.point(middle + vec2(10, 17))
+  expect world.grip?.notches == disk.quarter
+}

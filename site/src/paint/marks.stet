@@ -43,13 +43,13 @@ pub fn Rim.with_lever(self, lever: Vec2) -> Rim {
   Rim { ..self, lever, angle: lever.y.atan2(lever.x) }
 }
 
-pub fn Rim.quad(self) -> Quad { Quad.square(@middle, @radius + 5) }
+pub fn Rim.quad(self) -> Quad { Quad.square(@middle, @radius + 6) }
 
 // This is light, to be added to what's there.
 pub fn Rim.color_at(self, place: Vec2, blur: F32) -> Rgba {
   offset = place - @middle
   inward = @radius - offset.length()
-  ring = covers(inward.abs() - 0.14, blur) + exp(inward.abs() * -0.9) * 0.07
+  ring = covers(inward.abs() - max(0.14, blur * 0.6), blur) + exp(inward.abs() * -0.9) * 0.1
   (@color * max(max(ring, @notches_at(offset, blur)), @lever_at(offset, blur))).opaque()
 }
 

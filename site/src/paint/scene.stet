@@ -125,6 +125,16 @@ fn draw_signposts(edit pass: g.RenderPass, world: World, held: Lifted, blur: F32
 
 fn draw_rims(edit pass: g.RenderPass, world: World, blur: F32) {
   var rims = List<Rim>()
+  if world.puzzle is some(posed) {
+    for dial in posed.dials() { rims.push(Rim.of(dial, marks.brass * 0.5)) }
+  }
+
+  // A solved puzzle's dials swell and fade away.
+  for dial in world.mended {
+    rim = Rim.of(dial, rgb(0.4, 1.6, 1) * world.afterglow.powi(2))
+    rims.push(Rim { ..rim, radius: rim.radius + (1 - world.afterglow) * 16 })
+  }
+
   if world.grip is some(held) {
     rims.push(Rim.of(held.disk, marks.brass).with_lever(held.lever.rotate(direction(held.angle))))
   } else if world.target() is some(target) {

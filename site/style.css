@@ -33,5 +33,5 @@ main > header p { margin: 0; color: #c9c1b8; }
 .diagram text { fill: #f6dfb2; font-size: 14px; }
 
 @media (max-width: 600px) {
-  .tally { top: 96px; left: 20px; right: auto; text-align: left; }
+  .tally { position: static; margin-top: 4px; text-align: left; }
 }

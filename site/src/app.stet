@@ -1,15 +1,12 @@
 // The page: the field, a few words above it, and a bar of controls below.
-import browser
 import icons { Icon }
 import widgets/shortcuts
 import widgets/tooltips
 import ./help { Help }
 import ./keys
-import ./session { Pace, act, place_of }
+import ./pointer { Field }
+import ./session { Pace, act }
 
-type Tool = twist | feed
-
-var tool = Tool.twist
 var shows_help = false
 var listener = shortcuts.Listener()
 
@@ -22,11 +19,9 @@ view Page() {
     <header>
       <h1>"The Swiveling Fork"</h1>
       <p role="status">{hint()}</p>
+      if session.has_gpu == true { <Tally/> }
     </header>
-    if session.has_gpu == true {
-      <Tally/>
-      <Controls/>
-    }
+    if session.has_gpu == true { <Controls/> }
     if @shows_help { <Help on.close={@shows_help = false}/> }
     <tooltips.Tooltips/>
   </main>
@@ -34,7 +29,7 @@ view Page() {
 
 fn hint() -> Text {
   if session.has_gpu == false { return "This page needs WebGPU." }
-  if @tool == :feed { return "Tap to drop a heap of crumbs." }
+  if pointer.tool == :feed { return "Tap to drop a heap of crumbs." }
   match session.report.dials {
     some(1) => "One dial has been turned. Tap it until the roads join up."
     some(dials) => "{dials} dials have been turned, one after another. Turn them back, last first."
@@ -42,26 +37,6 @@ fn hint() -> Text {
       "{session.report.puzzles_solved.with_noun("puzzle", "puzzles")} solved. Try another, or twist as you like."
     }
     none => "Ants read forks to find home. Tap a fork to turn it, or drag to aim it."
-  }
-}
-
-view Field() {
-  <canvas
-    role="img"
-    aria-label="Ants carrying crumbs home along branching, glowing roads"
-    on.mount={session.attach(element)}
-    on.pointerdown={if event.button == 0 { press(event) }}
-    on.pointermove={if @tool == :twist { act(:point(place_of(event))) }}
-    on.pointerup={act(:release)}
-    on.pointercancel={act(:cancel)}
-    on.pointerleave={act(:point(none))}
-  ></canvas>
-}
-
-fn press(event: PointerEvent) {
-  match @tool {
-    :twist => act(:press(place_of(event)))
-    :feed => act(:sprinkle(place_of(event)))
   }
 }
 
@@ -77,8 +52,10 @@ view Tally() {
 view Controls() {
   <div class="controls" role="group" aria-label="Controls">
     <div class="segmented">
-      <button aria-pressed={@tool == :twist} on.click={@tool = :twist}>"Twist"</button>
-      <button aria-pressed={@tool == :feed} on.click={@tool = :feed}>"Feed"</button>
+      <button aria-pressed={pointer.tool == :twist} on.click={pointer.choose(:twist)}>
+        "Twist"
+      </button>
+      <button aria-pressed={pointer.tool == :feed} on.click={pointer.choose(:feed)}>"Feed"</button>
     </div>
     <input
       type="range"
@@ -112,7 +89,7 @@ view Controls() {
 }
 
 fn pose_puzzle() {
-  @tool = :twist
+  pointer.choose(:twist)
   act(:pose_puzzle)
 }
 

@@ -224,6 +224,15 @@ fn is_ringed(tab: BrowserTab, middle: Vec2) -> Bool {
   [vec2(24, 0), vec2(-24, 0), vec2(0, 24)].all(side => shows(tab, middle + side, 2, is_rim))
 }
 
+test "the wheel zooms in on the nest" {
+  set_time_limit(180s)
+  tab = open_field()
+  expect not shows(tab, nest + vec2(0, 22), 1, is_mound)
+  for _ in 0..4 { tab.scroll_by(css("canvas"), 0.0, -200.0) }
+  wait(200ms)
+  expect shows(tab, nest + vec2(0, 22), 1, is_mound)
+}
+
 test "a browser with no GPU is told why there's nothing to see" {
   expect open_tab("/").is_visible("This page needs WebGPU.")
 }

@@ -21,6 +21,9 @@ pub view Help(on.close) {
       "Tap the ground for a quarter turn, or press and drag to aim a fork’s stem wherever you like. "
       "Ants that it sends the wrong way flash red, and each wrong step leaves a violet mark for good."
     </p>
+    <p>
+      "Scroll or pinch to look closer, and drag with two fingers or the right button to look around."
+    </p>
     <shortcuts.Sheet commands={keys.commands}/>
     <footer><button class="primary" autofocus on.click={on.close()}>"Close"</button></footer>
   </dialog.Dialog>

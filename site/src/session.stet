@@ -2,9 +2,9 @@
 import browser
 import gpu
 import graphics
-import shading { Camera2d, Vec2, vec2 }
+import shading { Vec2, vec2 }
 import ./disk { Radius }
-import ./field
+import ./lens { Lens }
 import ./paint/scene { Scene }
 import ./world { World }
 
@@ -39,6 +39,7 @@ pub data Report {
 pub var has_gpu: Bool? = none
 pub var pace = Pace.steady
 pub var radius: Radius = 20
+pub var lens = Lens.new()
 pub var report = Report {}
 var screen: HTMLCanvasElement? = none
 var deeds: List<Deed> = []
@@ -49,20 +50,12 @@ pub fn set_pace(chosen: Pace) { @pace = chosen }
 
 pub fn set_radius(cells: Int) { @radius = Radius.of(cells) else @radius }
 
+pub fn move_lens(from: Vec2, to: Vec2, growth: F32, window: Vec2) {
+  @lens.follow(from, to, growth, window)
+}
+
 pub fn act(deed: Deed) {
   if @has_gpu == true { @deeds.push(deed) }
-}
-
-// The place on the field that's under the pointer.
-pub fn place_of(event: PointerEvent) -> Vec2 {
-  window = vec2(F32(max(event.width, 1.0)), F32(max(event.height, 1.0)))
-  camera = whole_field(window)
-  camera.top_left + vec2(F32(event.x), F32(event.y)) / window * camera.size
-}
-
-fn whole_field(window: Vec2) -> Camera2d {
-  size = window * max(field.size.x / window.x, field.size.y / window.y)
-  Camera2d { top_left: (field.size - size) / 2, size }
 }
 
 // A browser may take its GPU away, as after a long sleep, and then have none for a while.
@@ -128,14 +121,20 @@ fn carry_out(edit world: World, edit scene: Scene, deed: Deed) {
     :flick(notches) => world.flick(notches)
     :undo => world.undo()
     :sprinkle(place) => world.sprinkle(place)
-    :pose_puzzle => world.pose_puzzle()
+    :pose_puzzle => pose_puzzle(edit world)
     :give_up => world.give_up()
     :start_over => (world, scene) = (World.new(Random.below(1_000_000)), Scene.new())
   }
 }
 
+// The lens goes to the dials, which a narrow or zoomed window might not be showing.
+fn pose_puzzle(edit world: World) {
+  world.pose_puzzle()
+  if world.puzzle?.dials().first() is some(dial) { @lens = Lens.new(middle: dial.middle()) }
+}
+
 fn draw(world: World, edit scene: Scene, canvas: HTMLCanvasElement) {
   graphics.resize_to_display(canvas)
-  window = vec2(F32(max(canvas.width, 1)), F32(max(canvas.height, 1)))
-  scene.draw(world, whole_field(window), canvas)
+  window = vec2(F32(max(canvas.client_width, 1)), F32(max(canvas.client_height, 1)))
+  scene.draw(world, @lens.camera(window), canvas)
 }

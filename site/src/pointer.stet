@@ -1,0 +1,72 @@
+// What the mouse and fingers do on the field. One pointer uses the tool. Two fingers, another mouse
+// button or the wheel move the lens.
+import browser
+import shading { Vec2, vec2 }
+import extra/gestures { Motion }
+import ./session { act }
+
+pub type Tool = twist | feed
+
+pub var tool = Tool.twist
+var pointers = gestures.Pointers.new()
+var is_panning = false
+
+pub fn choose(chosen: Tool) { @tool = chosen }
+
+pub view Field() {
+  <canvas
+    role="img"
+    aria-label="Ants carrying crumbs home along branching, glowing roads"
+    on.mount={session.attach(element)}
+    on.pointerdown={press(event)}
+    on.pointermove={move(event)}
+    on.pointerup={lift(event)}
+    on.pointercancel={
+      @pointers.cancel(event)
+      act(:cancel)
+    }
+    on.pointerleave={act(:point(none))}
+    on.wheel.prevent={follow(gestures.wheel(event, always_zooms: true), event)}
+    on.contextmenu.prevent={}
+  ></canvas>
+}
+
+fn press(event: PointerEvent) {
+  @pointers.press(event)
+  @is_panning = event.button != 0 or @pointers.count() > 1
+  if @is_panning { act(:cancel) } else if @tool == :twist { act(:press(place_of(event))) }
+}
+
+fn move(event: PointerEvent) {
+  motion = @pointers.move(event)
+  if motion is some(moved) and (@is_panning or @tool == :feed) {
+    follow(moved, event)
+  } else if @tool == :twist {
+    act(:point(place_of(event)))
+  }
+}
+
+fn lift(event: PointerEvent) {
+  is_tap = @pointers.lift(event)
+  act(
+    if is_tap and @tool == :feed and not @is_panning {
+      :sprinkle(place_of(event))
+    } else {
+      :release
+    }
+  )
+}
+
+fn follow(motion: Motion, event: PointerEvent) {
+  to = vec2(F32(motion.x), F32(motion.y))
+  from = to - vec2(F32(motion.dx), F32(motion.dy))
+  session.move_lens(from, to, F32(motion.scale), window_of(event))
+}
+
+fn window_of(event: PointerEvent) -> Vec2 {
+  vec2(F32(max(event.width, 1.0)), F32(max(event.height, 1.0)))
+}
+
+fn place_of(event: PointerEvent) -> Vec2 {
+  session.lens.place_under(vec2(F32(event.x), F32(event.y)), window_of(event))
+}

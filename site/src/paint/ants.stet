@@ -19,7 +19,7 @@ pub fn Figure.of(walker: Ant, number: Int, nest: Vec2, ticks: Int, tick_part: F3
   at = walker.was_at.mix(walker.at, tick_part)
   is_walking = walker.at != walker.was_at
   time = if is_walking { F32(ticks % 1000) + tick_part } else { 0 }
-  lane = shading.random(number) * 1.5 - 0.3 + sin(at.x * 0.3 + at.y * 0.23 + F32(number)) * 0.3
+  lane = shading.random(number) * 1.9 - 0.1 + sin(at.x * 0.3 + at.y * 0.23 + F32(number)) * 0.3
   Figure {
     at: at + direction(walker.facing).perpendicular() * lane,
     facing: walker.facing,
@@ -48,9 +48,10 @@ pub fn Figure.color_at(self, place: Vec2, blur: F32) -> Rgba {
 
   shadow = shading.black.with_alpha(smoothstep(0.7, -0.2, outside) * 0.5)
   halo = alarm_color.with_alpha(0) * (exp(local.length_squared() * -0.4) * @alarm * 0.5)
-  crumb = smoothstep(edge, -edge, (local - vec2(1.95, 0)).length() - 0.55) * @load
+  from_jaws = (local - vec2(1.95, 0)).length() + shading.noise(local * 2.2) * 0.3 - 0.15
+  crumb = smoothstep(edge, -edge, from_jaws - 0.55) * @load
   color = (shadow + halo).mix(legs.opaque(), limbs).mix(shell.opaque(), body)
-  color.mix((crumb_color * 1.25).opaque(), crumb) * @opacity
+  color.mix((crumb_color * (1.35 - from_jaws)).opaque(), crumb) * @opacity
 }
 
 // The distance to the outline of the belly, the waist and the head. It's negative inside them.
@@ -65,12 +66,12 @@ fn body_distance(local: Vec2) -> F32 {
 fn limb_distance(local: Vec2, stride: F32) -> F32 {
   folded = vec2(local.x, local.y.abs())
   swing = sin(stride) * shading.sign(local.y) * 0.36
-  front = bent_line(folded, vec2(0.4, 0.1), vec2(0.7 + swing * 0.5, 0.75), vec2(1.25 + swing, 1.15))
+  front = bent_line(folded, vec2(0.4, 0.1), vec2(0.65 + swing * 0.5, 0.6), vec2(1 + swing, 0.95))
   middle =
-    bent_line(folded, vec2(0.15, 0.1), vec2(0.1 - swing * 0.5, 0.85), vec2(-0.15 - swing, 1.5))
+    bent_line(folded, vec2(0.15, 0.1), vec2(0.1 - swing * 0.5, 0.7), vec2(-0.15 - swing, 1.2))
   hind =
-    bent_line(folded, vec2(-0.05, 0.1), vec2(-0.6 + swing * 0.5, 0.85), vec2(-1.5 + swing, 1.35))
-  feeler = bent_line(folded, vec2(1.3, 0.15), vec2(1.6, 0.65), vec2(2.35, 0.7 + swing * 0.4))
+    bent_line(folded, vec2(-0.05, 0.1), vec2(-0.5 + swing * 0.5, 0.75), vec2(-1.3 + swing, 1.1))
+  feeler = bent_line(folded, vec2(1.3, 0.15), vec2(1.65, 0.5), vec2(2.3, 0.45 + swing * 0.4))
   min(min(front, middle), min(hind, feeler))
 }
 

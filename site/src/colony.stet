@@ -68,9 +68,10 @@ pub fn Colony.turn(edit self, turning: Disk, notches: Int) {
   claim @ground.crumbs.lying_count() == (old @ground).crumbs.lying_count()
   claim @ground.crumbs.carried == old @ground.crumbs.carried
   claim @ground.crumbs.stored == old @ground.crumbs.stored
+  claim @ground.crumbs.buried == old @ground.crumbs.buried
 
   @ground.turn(turning, notches)
   angle = disk.angle_of(notches)
   for edit rider in @ants { rider.ride(turning, angle) }
-  if turning.holds(field.cell_at(@nest)) { @nest = turning.carry(@nest, angle) }
+  if turning.holds(field.cell_at(@nest)) { @nest = field.nearest(turning.carry(@nest, angle)) }
 }

@@ -73,6 +73,12 @@ fn World.tick(edit self) {
 pub fn World.target(self) -> Disk? {
   place = try @pointer
   if @puzzle is some(posed) { return posed.dial_at(place) }
+
+  // A signpost drifts a little, and four taps only come full circle if they turn the same disk.
+  if @history.last()?.disk is some(last) and last.radius == @radius {
+    if (last.middle() - place).length() < snap { return last }
+  }
+
   Disk.around(@signposts.nearest(place, snap)?.at else place, @radius)
 }
 

@@ -25,6 +25,19 @@ test "four taps on a paused fork restore its scent exactly, however quick they a
   expect world.colony.ground == before
 }
 
+test "four quick taps restore the scent while the ants are running, even if the hand wanders" {
+  var world = World.new(1)
+  before = copy world.colony.ground.scent
+  spot = each(west_fork, vec2(160, 119))
+  for taps in 0..4 {
+    tap(edit world, spot + vec2(F32(taps), -F32(taps)))
+    for _ in 0..2 { world.advance(0.1) }
+  }
+
+  settle(edit world)
+  expect world.colony.ground.scent == before
+}
+
 test "the scent holds still for as long as a disk is held" {
   var world = World.new(1)
   before = copy world.colony.ground.scent

@@ -136,3 +136,23 @@ test "in a puzzle only the dials turn, and only by quarters" {
   world.point(middle + vec2(10, 17))
   expect world.grip?.notches == disk.quarter
 }
+
+// The first roads last only until their heaps are gone, so by the end these are the ants' own.
+test "after ten minutes and a few twists, the colony thrives on forks that point home" {
+  set_time_limit(300s)
+  var world = World.new(each(1, 2))
+  for minute in 0..10 {
+    if minute is 1 | 3 | 5 and world.signposts.all.first() is some(post) {
+      tap(edit world, post.at)
+    }
+
+    world.advance(60)
+  }
+
+  stored = world.colony.ground.crumbs.stored
+  world.advance(30)
+  expect world.colony.ground.crumbs.stored > stored + 400
+  posts = world.signposts.all
+  homeward = posts.count(post => post.homeward.dot(world.colony.nest - post.at) > 0)
+  expect homeward >= 8 and homeward * 4 >= posts.size * 3
+}

@@ -233,6 +233,46 @@ test "the wheel zooms in on the nest" {
   expect shows(tab, nest + vec2(0, 22), 1, is_mound)
 }
 
+// How bright the soil is at some spots near a place, which lie in the direction `toward`.
+fn grit(tab: BrowserTab, middle: Vec2, toward: Vec2) -> List<Int> {
+  List.filled_by(28, k => Int(color(tab, middle + vec2(F32(k) / 2 + 0.25, 0.25).rotate(toward)).r))
+}
+
+fn difference(a: [Int], b: [Int]) -> Int { List.filled_by(a.size, k => (a[k] - b[k]).abs()).sum() }
+
+test "the soil turns with its disk, whose size the slider sets" {
+  set_time_limit(180s)
+  tab = open_field()
+  tab.click("Pause")
+  tab.type("Disk size", "16")
+  middle = vec2(40.5, 195.5)
+  (east, south) = (grit(tab, middle, vec2(1, 0)), grit(tab, middle, vec2(0, 1)))
+  tap(tab, middle)
+  skip(tab, 1s)
+  expect shows(tab, middle + vec2(16.5, 0), 1, is_rim)
+
+  // The rim would be mistaken for grit, so the pointer takes it away.
+  point_at(tab, nest)
+  wait(200ms)
+  now_south = grit(tab, middle, vec2(0, 1))
+  expect difference(now_south, east) * 2 < difference(now_south, south)
+}
+
+test "the help sheet opens and closes, and a new colony starts its tally again" {
+  set_time_limit(180s)
+  tab = open_field()
+  tab.set_gpu_drawing(false)
+  tab.click("How it works")
+  expect tab.has_text(css("dialog"), "its stem must lead home")
+    and tab.is_visible("Turn by one notch")
+  tab.click("Close")
+  wait(10s)
+  before = number(tab, "stored")
+  tab.click("New colony")
+  wait(200ms)
+  expect 0 < number(tab, "stored") < before / 2
+}
+
 test "a browser with no GPU is told why there's nothing to see" {
   expect open_tab("/").is_visible("This page needs WebGPU.")
 }

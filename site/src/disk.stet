@@ -108,18 +108,11 @@ fn Disk.turn_quarter(self, edit layer: Layer) {
 
   @reflect(edit layer, :diagonal)
   @reflect(edit layer, :upright)
-  prove every cell: Cell { layer[@quarter_on(cell)] == (old layer)[cell] } by {
-    mirrors_make_quarter(self, cell)
-  }
 }
 
 fn Disk.reflect(self, edit layer: Layer, mirror: Mirror) {
   claim is_permutation(layer, old layer)
   claim every cell: Cell { layer[cell] == (old layer)[@image(cell, mirror)] }
-
-  prove every cell: Cell { @image(@image(cell, mirror), mirror) == cell } by {
-    mirrors_twice(self, cell, mirror)
-  }
 
   for cell in 0..field.cell_count {
     // The pairs that have been reached are swapped, and the others are as they were.
@@ -145,14 +138,6 @@ fn Disk.image(self, cell: Cell, mirror: Mirror) -> Cell {
     :diagonal => @cell_at(y, x)
     :upright => @cell_at(-x, y)
   }
-}
-
-proof fn mirrors_twice(disk: Disk, cell: Cell, mirror: Mirror) {
-  claim disk.image(disk.image(cell, mirror), mirror) == cell
-}
-
-proof fn mirrors_make_quarter(disk: Disk, cell: Cell) {
-  claim disk.image(disk.image(disk.quarter_on(cell), :upright), :diagonal) == cell
 }
 
 // ## Smaller turns

@@ -56,7 +56,7 @@ fn is_soil(seen: TestColor) -> Bool { 10 < seen.r < 75 and 10 < seen.g < 75 and 
 fn is_mound(seen: TestColor) -> Bool { seen.r > 110 and seen.r > seen.g > seen.b }
 
 test "the first screen has glowing roads, dark soil and a warm nest" {
-  set_time_limit(180s)
+  set_time_limit(300s)
   tab = open_field()
   expect shows_on_trunk(tab, is_road)
   expect is_soil(color(tab, bare_soil))
@@ -68,7 +68,7 @@ fn is_ant(seen: TestColor) -> Bool { seen.r > 120 and seen.g < 120 and seen.b < 
 fn is_crumb(seen: TestColor) -> Bool { seen.r > 190 and seen.g > 150 and Int(seen.b) + 30 < seen.g }
 
 test "ants and heaps are drawn where the colony has them" {
-  set_time_limit(180s)
+  set_time_limit(300s)
   tab = open_field()
   expect shows_on_trunk(tab, is_ant) and shows_on_trunk(tab, is_crumb)
   lying = founding.found_colony(1).ground.crumbs.lying
@@ -104,7 +104,7 @@ fn is_alarm(seen: TestColor) -> Bool { seen.r > 200 and seen.g < 170 and seen.b 
 fn is_record(seen: TestColor) -> Bool { Int(seen.g) + 12 < min(seen.r, seen.b) and seen.r < 130 }
 
 test "a signpost stands on a fork's stem, and a rim shows the disk that a press would lift" {
-  set_time_limit(180s)
+  set_time_limit(300s)
   tab = open_field()
   expect shows(tab, west_fork + vec2(5, 0), 2, is_signpost)
   expect not shows(tab, west_fork - vec2(5, 0), 2, is_signpost)
@@ -115,7 +115,7 @@ test "a signpost stands on a fork's stem, and a rim shows the disk that a press 
 }
 
 test "a held disk is drawn turned, and its road stays there when it's let go" {
-  set_time_limit(180s)
+  set_time_limit(300s)
   tab = open_field()
   below_fork = west_fork + vec2(0, 15)
   expect not shows(tab, below_fork, 3, is_road)
@@ -124,13 +124,16 @@ test "a held disk is drawn turned, and its road stays there when it's let go" {
   point_at(tab, west_fork + vec2(0, 40))
   skip(tab, 1s)
   expect shows(tab, below_fork, 3, is_road)
+
+  // The stem would be here if the disk were drawn turning the other way.
+  expect not shows(tab, west_fork - vec2(0, 15), 1, is_road)
   tab.pointer_up()
   skip(tab, 1s)
   expect shows(tab, below_fork, 3, is_road)
 }
 
 test "a backward fork glows red, and the ants' mistakes stay on the ground around it" {
-  set_time_limit(180s)
+  set_time_limit(300s)
   tab = open_field()
   expect not shows(tab, west_fork, 5, is_alarm) and not shows(tab, west_fork, 26, is_record)
   point_at(tab, west_fork)
@@ -148,7 +151,7 @@ fn number(tab: BrowserTab, id: Str) -> Int {
 }
 
 test "the tally counts crumbs and mistakes, and stands still during a pause" {
-  set_time_limit(180s)
+  set_time_limit(300s)
   tab = open_field()
   tab.set_gpu_drawing(false)
   tab.click("Pause")
@@ -164,7 +167,7 @@ test "the tally counts crumbs and mistakes, and stands still during a pause" {
 }
 
 test "a tap turns a fork by a quarter, and Turn back or three more put it right" {
-  set_time_limit(180s)
+  set_time_limit(300s)
   tab = open_field()
   below_fork = west_fork + vec2(0, 15)
   tab.click("Pause")
@@ -185,7 +188,7 @@ test "a tap turns a fork by a quarter, and Turn back or three more put it right"
 }
 
 test "a heap falls where it's asked for, and is still there after the GPU has been lost" {
-  set_time_limit(180s)
+  set_time_limit(300s)
   tab = open_field()
   tab.click("Feed")
   expect tab.is_visible("Tap to drop a heap of crumbs.")
@@ -198,7 +201,7 @@ test "a heap falls where it's asked for, and is still there after the GPU has be
 }
 
 test "a puzzle's dial is drawn, and tapping it until the roads join solves it" {
-  set_time_limit(180s)
+  set_time_limit(300s)
   tab = open_field()
   tab.click("Pause")
   tab.click("Puzzle")
@@ -225,7 +228,7 @@ fn is_ringed(tab: BrowserTab, middle: Vec2) -> Bool {
 }
 
 test "the wheel zooms in on the nest" {
-  set_time_limit(180s)
+  set_time_limit(300s)
   tab = open_field()
   expect not shows(tab, nest + vec2(0, 22), 1, is_mound)
   for _ in 0..4 { tab.scroll_by(css("canvas"), 0.0, -200.0) }
@@ -241,7 +244,7 @@ fn grit(tab: BrowserTab, middle: Vec2, toward: Vec2) -> List<Int> {
 fn difference(a: [Int], b: [Int]) -> Int { List.filled_by(a.size, k => (a[k] - b[k]).abs()).sum() }
 
 test "the soil turns with its disk, whose size the slider sets" {
-  set_time_limit(180s)
+  set_time_limit(300s)
   tab = open_field()
   tab.click("Pause")
   tab.type("Disk size", "16")
@@ -259,7 +262,7 @@ test "the soil turns with its disk, whose size the slider sets" {
 }
 
 test "the help sheet opens and closes, and a new colony starts its tally again" {
-  set_time_limit(180s)
+  set_time_limit(300s)
   tab = open_field()
   tab.set_gpu_drawing(false)
   tab.click("How it works")

@@ -125,8 +125,8 @@ test "a held disk is drawn turned, and its road stays there when it's let go" {
   skip(tab, 1s)
   expect shows(tab, below_fork, 3, is_road)
 
-  // The stem would be here if the disk were drawn turning the other way.
-  expect not shows(tab, west_fork - vec2(0, 15), 1, is_road)
+  // A branch would be here if the disk were drawn turning the other way.
+  expect not shows(tab, west_fork + vec2(-9, 9), 2, is_road)
   tab.pointer_up()
   skip(tab, 1s)
   expect shows(tab, below_fork, 3, is_road)

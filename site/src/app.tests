@@ -187,6 +187,31 @@ test "a tap turns a fork by a quarter, and Turn back or three more put it right"
   }
 }
 
+test "four taps with the largest disk leave its rim where it was, and the west trunk whole" {
+  set_time_limit(600s)
+  tab = open_field()
+  tab.click("Pause")
+  tab.type("Disk size", "60")
+  (spot, east_rim) = (vec2(146, 46), vec2(200, 60.5))
+  point_at(tab, spot)
+  wait(200ms)
+  expect shows(tab, east_rim, 1, is_rim)
+  tab.set_gpu_drawing(false)
+  for _ in 0..4 {
+    tap(tab, spot)
+    wait(1s)
+  }
+
+  tab.set_gpu_drawing(true)
+  wait(200ms)
+  expect shows(tab, east_rim, 1, is_rim) and not tab.is_disabled("Turn back")
+
+  // The rim crosses the trunk, so the pointer takes it away.
+  point_at(tab, bare_soil)
+  wait(200ms)
+  for x in 140..170 by 5 { expect shows(tab, vec2(F32(x), 119.5), 2, is_road) }
+}
+
 test "a heap falls where it's asked for, and is still there after the GPU has been lost" {
   set_time_limit(300s)
   tab = open_field()

@@ -156,3 +156,89 @@ test "after ten minutes and a few twists, the colony thrives on forks that point
   homeward = posts.count(post => post.homeward.dot(world.colony.nest - post.at) > 0)
   expect homeward >= 8 and homeward * 4 >= posts.size * 3
 }
+
+// ## Turning at one spot
+
+fn first_colony(radius: Radius) -> World {
+  var world = World.new(1)
+  world.radius = radius
+  world
+}
+
+fn torn_cells(world: World, before: field.Layer) -> Int {
+  List
+    .filled_by(before.size, cell => world.colony.ground.scent[cell] != before[cell])
+    .count(is_torn => is_torn)
+}
+
+// The page draws the lifted disk's rim if there is one, and otherwise the target's.
+fn rim(world: World) -> Disk? {
+  if world.grip is some(held) { held.disk } else { world.target() }
+}
+
+// At each of these the disk's middle is far from the spot, for an edge's sake or a fork's.
+test "four taps restore the scent and the crumbs when the disk isn't centered on them" {
+  (radius, spot) =
+    each((60, vec2(146, 46)), (40, vec2(218, 219)), (20, vec2(56, 143)), (20, vec2(308, 173)))
+
+  var world = first_colony(radius)
+  before = copy world.colony.ground
+  for _ in 0..4 {
+    tap(edit world, spot)
+    settle(edit world)
+  }
+
+  expect torn_cells(world, before.scent) == 0
+  expect world.colony.ground == before
+}
+
+test "a key's quarter turn is undone by the other key" {
+  var world = first_colony(40)
+  before = copy world.colony.ground.scent
+  world.point(vec2(218, 219))
+  for notches in [disk.quarter, -disk.quarter] {
+    world.flick(notches)
+    settle(edit world)
+  }
+
+  expect torn_cells(world, before) == 0
+}
+
+test "the rim stays in one place under a wandering hand" {
+  var world = first_colony(60)
+  before = copy world.colony.ground.scent
+  world.point(vec2(236, 46))
+  first = rim(world) else panic("no rim")
+  for spot in [vec2(236, 46), vec2(237, 45), vec2(238, 46), vec2(236, 47)] {
+    world.point(spot)
+    expect rim(world) == first
+    tap(edit world, spot)
+    expect rim(world) == first
+    settle(edit world)
+    expect rim(world) == first
+  }
+
+  expect torn_cells(world, before) == 0
+}
+
+test "four quick taps near an edge restore the scent while the ants are running" {
+  var world = first_colony(60)
+  before = copy world.colony.ground.scent
+  for _ in 0..4 {
+    tap(edit world, vec2(146, 46))
+    for _ in 0..2 { world.advance(0.1) }
+  }
+
+  settle(edit world)
+  expect torn_cells(world, before) == 0
+}
+
+test "a tap somewhere else turns a disk of its own" {
+  var world = first_colony(60)
+  tap(edit world, vec2(146, 46))
+  first = rim(world) else panic("no rim")
+  settle(edit world)
+  tap(edit world, vec2(250, 170))
+  second = rim(world) else panic("no rim")
+  expect second != first and (second.middle() - vec2(250, 170)).length() <= 12
+}

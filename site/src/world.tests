@@ -1,3 +1,5 @@
+import math
+
 // The first colony has a fork here, whose stem leads east to the nest.
 const west_fork = vec2(133, 117)
 
@@ -241,4 +243,73 @@ test "a tap somewhere else turns a disk of its own" {
   tap(edit world, vec2(250, 170))
   second = rim(world) else panic("no rim")
   expect second != first and (second.middle() - vec2(250, 170)).length() <= 12
+}
+
+// What a hand does between two turns. The ants only lay scent once the disk has landed.
+type Gap = no_time | pause | leave_and_return | let_ants_run
+
+fn pass(edit world: World, gap: Gap) {
+  match gap {
+    :no_time => {}
+    :pause => settle(edit world)
+    :leave_and_return => {
+      world.point(none)
+      settle(edit world)
+    }
+    :let_ants_run => for _ in 0..8 { world.advance(0.1) }
+  }
+}
+
+// Makes four quarter turns the same way, by taps or keys, each within three cells of the last.
+fn expect_full_circle(edit world: World, start: Vec2, edit rng: Rng) {
+  before = copy world.colony.ground
+  notches = if rng.below(3) == 0 { -disk.quarter } else { disk.quarter }
+  var spot = start, has_run = false
+  world.point(spot)
+  shown = rim(world) else panic("no rim")
+  for turns in 1..=4 {
+    world.point(spot)
+    expect rim(world) == shown
+    if notches > 0 and rng.below(2) == 0 { tap(edit world, spot) } else { world.flick(notches) }
+    expect world.grip?.disk == shown
+
+    gap = if turns == 4 { Gap.pause } else { Gap.all[rng.below(Gap.all.size)] }
+    crumbs = world.colony.ground.crumbs.lying_count()
+    pass(edit world, gap)
+    if gap == :let_ants_run {
+      has_run = true
+    } else {
+      expect world.colony.ground.crumbs.lying_count() == crumbs
+    }
+
+    spot += shading.direction(F32(rng.float()) * math.tau) * (F32(rng.below(4)) * 0.999)
+  }
+
+  if not has_run {
+    expect torn_cells(world, before.scent) == 0 and world.colony.ground == before
+  }
+}
+
+// The seed draws the spots too, since generated numbers would crowd into the field's corners.
+test "turns at any one spot keep to the disk that's shown, and four come full circle" (seed: u32) {
+  set_time_limit(300s)
+  var world = World.new(seed), rng = random.new(seed)
+  for _ in 0..10 {
+    world.radius = 10 + rng.below(51)
+    spot = vec2(F32(rng.float()), F32(rng.float())) * (field.size + 20) - 10
+    expect_full_circle(edit world, spot, edit rng)
+  }
+}
+
+// Half way between two dials, the slightest move brings the pointer nearer to the other one.
+test "turns at any one spot in a puzzle keep to the dial that's shown" (seed: u32) {
+  set_time_limit(300s)
+  var world = World.new(seed), rng = random.new(seed)
+  world.puzzles_solved = puzzle.most_dials
+  world.pose_puzzle()
+  dials = scramble_of(world).map(twist => twist.disk)
+  for other in dials[1..] {
+    spot = dials[0].middle().mix(other.middle(), 0.5)
+    if other.holds(field.cell_at(spot)) { expect_full_circle(edit world, spot, edit rng) }
+  }
 }

@@ -187,11 +187,19 @@ test "a tap turns a fork by a quarter, and Turn back or three more put it right"
   }
 }
 
+// Where the west trunk's road shows. A signpost and the ants hide some of it.
+fn trunk_seen(tab: BrowserTab) -> List<Bool> {
+  List.filled_by(6, k => shows(tab, vec2(F32(140 + 5 * k), 119.5), 2, is_road))
+}
+
 test "four taps with the largest disk leave its rim where it was, and the west trunk whole" {
   set_time_limit(600s)
   tab = open_field()
   tab.click("Pause")
   tab.type("Disk size", "60")
+  wait(200ms)
+  trunk = trunk_seen(tab)
+  expect trunk.count(is_seen => is_seen) >= 4
   (spot, east_rim) = (vec2(146, 46), vec2(200, 60.5))
   point_at(tab, spot)
   wait(200ms)
@@ -209,7 +217,7 @@ test "four taps with the largest disk leave its rim where it was, and the west t
   // The rim crosses the trunk, so the pointer takes it away.
   point_at(tab, bare_soil)
   wait(200ms)
-  for x in 140..170 by 5 { expect shows(tab, vec2(F32(x), 119.5), 2, is_road) }
+  expect trunk_seen(tab) == trunk
 }
 
 test "a heap falls where it's asked for, and is still there after the GPU has been lost" {

@@ -6,7 +6,8 @@ import ./disk { Disk }
 // A pointer that stays this close to where it was pressed has only tapped.
 const slack: F32 = 4
 
-pub data Twist { disk: Disk, notches: Int }
+// `spot` is where a person pointed to make the twist, which can be far from the disk's middle.
+pub data Twist { disk: Disk, notches: Int, spot: Vec2? = none }
 
 pub fn Twist.reversed(self) -> Twist { Twist { disk: @disk, notches: -@notches } }
 
@@ -18,17 +19,18 @@ pub type Grip {
   pub readonly angle: F32 = 0,
   pub readonly height: F32 = 0,
   pub readonly lever: Vec2,
+  spot: Vec2?,
   pressed_at: Vec2? = none,
   has_dragged: Bool = false,
 }
 
 pub fn Grip.pressed(held: Disk, lever: Vec2, at: Vec2) -> Grip {
-  Grip { disk: held, lever, pressed_at: at }
+  Grip { disk: held, lever, spot: at, pressed_at: at }
 }
 
 // A grip that turns the disk and lets go by itself.
 pub fn Grip.flicked(twist: Twist, lever: Vec2) -> Grip {
-  Grip { disk: twist.disk, notches: twist.notches, lever }
+  Grip { disk: twist.disk, notches: twist.notches, lever, spot: twist.spot }
 }
 
 pub fn Grip.is_held(self) -> Bool { @pressed_at is not none }
@@ -68,5 +70,5 @@ pub fn Grip.has_landed(self) -> Bool {
 // Whole turns are left out, and the rest is given the shorter way around.
 pub fn Grip.twist(self) -> Twist {
   half = disk.full_turn / 2
-  Twist { disk: @disk, notches: half - (half - @notches).floor_mod(disk.full_turn) }
+  Twist { disk: @disk, notches: half - (half - @notches).floor_mod(disk.full_turn), spot: @spot }
 }

@@ -13,6 +13,9 @@ import ./signposts { Signposts }
 // A disk centers itself on a fork that's this near to the pointer.
 const snap: F32 = 10
 
+// A hand wanders, so a spot that's this near to the one before counts as the same spot.
+const wander: F32 = 3
+
 // `tick_part` is how far the clock has got toward the next tick, from 0 to 1. `revision` changes
 // whenever the ground may have. `history` has the twists that can be undone, and `landed` has the
 // twists that the picture hasn't yet been told of.
@@ -72,14 +75,20 @@ fn World.tick(edit self) {
 // The disk that a press would lift.
 pub fn World.target(self) -> Disk? {
   place = try @pointer
+
+  // Signposts drift and are carried off by turns, but four turns only come full circle on one disk.
+  if @history.last() is some(last) and @keeps_to(last, place) { return last.disk }
   if @puzzle is some(posed) { return posed.dial_at(place) }
-
-  // A signpost drifts a little, and four taps only come full circle if they turn the same disk.
-  if @history.last()?.disk is some(last) and last.radius == @radius {
-    if (last.middle() - place).length() < snap { return last }
-  }
-
   Disk.around(@signposts.nearest(place, snap)?.at else place, @radius)
+}
+
+// Whether a turn at `place` is of the same disk as the `last` one.
+fn World.keeps_to(self, last: Twist, place: Vec2) -> Bool {
+  is_same_spot = last.spot is some(spot) and (spot - place).length() <= wander
+
+  // A puzzle's history has only its dials, whose size isn't the person's to choose.
+  if @puzzle is not none { return is_same_spot }
+  last.disk.radius == @radius and (is_same_spot or (last.disk.middle() - place).length() < snap)
 }
 
 // On a fork the lever is its stem, so a drag says where the ants will think that home is.
@@ -123,7 +132,8 @@ pub fn World.nudge(edit self, by: Vec2) { @point(field.nearest((@pointer else @c
 pub fn World.flick(edit self, notches: Int) {
   if notches % @stride() != 0 { return }
   @land()
-  @grip = @target().map(held => Grip.flicked(Twist { disk: held, notches }, @lever_of(held)))
+  held = @target() else return
+  @grip = Grip.flicked(Twist { disk: held, notches, spot: @pointer }, @lever_of(held))
 }
 
 pub fn World.can_undo(self) -> Bool { not @history.is_empty() }

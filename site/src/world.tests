@@ -245,6 +245,66 @@ test "a tap somewhere else turns a disk of its own" {
   expect second != first and (second.middle() - vec2(250, 170)).length() <= 12
 }
 
+// A fork draws this spot's disk to the west, and the top edge holds it down.
+const off_center = vec2(146, 46)
+const off_center_disk = Disk { column: 139, row: 60, radius: 60 }
+
+fn after_a_tap_off_center() -> World {
+  var world = first_colony(60)
+  tap(edit world, off_center)
+  expect rim(world) == off_center_disk
+  settle(edit world)
+  world
+}
+
+test "a spot is the same for three cells around, and a disk is still kept near its middle" {
+  var world = after_a_tap_off_center()
+  for place in [off_center + vec2(3, 0), off_center - vec2(0, 3), vec2(145, 66)] {
+    world.point(place)
+    expect world.target() == off_center_disk
+  }
+
+  world.point(off_center + vec2(3.1, 0))
+  expect world.target() == Disk { column: 149, row: 60, radius: 60 }
+}
+
+test "another size picks its disk afresh" {
+  var world = after_a_tap_off_center()
+  world.radius = 40
+  expect world.target() == Disk { column: 146, row: 46, radius: 40 }
+}
+
+test "a press that's canceled, or a turn that's turned back, doesn't count as the last turn" {
+  var world = after_a_tap_off_center()
+  world.press(vec2(250, 170))
+  if each(true, false) {
+    world.cancel()
+  } else {
+    world.release()
+    world.undo()
+  }
+
+  settle(edit world)
+  tap(edit world, off_center)
+  expect rim(world) == off_center_disk
+}
+
+test "a drag keeps to the disk too, by the spot where it began" {
+  var world = after_a_tap_off_center()
+  world.press(off_center + vec2(2, 0))
+  world.point(off_center + vec2(40, 30))
+  world.release()
+  expect rim(world) == off_center_disk
+  tap(edit world, off_center + vec2(4, 0))
+  expect rim(world) == off_center_disk and world.history.size == 2
+}
+
+test "a puzzle has only its dials, wherever the last turn was" {
+  var world = after_a_tap_off_center()
+  world.pose_puzzle()
+  expect world.target() == world.puzzle?.dial_at(off_center)
+}
+
 // What a hand does between two turns. The ants only lay scent once the disk has landed.
 type Gap = no_time | pause | leave_and_return | let_ants_run
 

@@ -60,13 +60,21 @@ pub fn Disk.turned(self, take layer: Layer, notches: Int) -> Layer {
   claim is_permutation(result, layer)
   claim every cell: Cell { @holds(cell) or result[cell] == layer[cell] }
   claim if notches == quarter { @is_quarter_turn(layer, result) }
+  claim if notches == -quarter { @is_quarter_turn(result, layer) }
 
+  spec before = layer
   var turning: Layer = layer
   quarters = (notches / quarter).floor_mod(4)
   if quarters >= 1 { @turn_quarter(edit turning) }
   if quarters >= 2 { @turn_quarter(edit turning) }
   if quarters >= 3 { @turn_quarter(edit turning) }
   if notches % quarter != 0 { @slide_rings(edit turning, notches % quarter) }
+  prove every cell: Cell {
+    if notches == -quarter { before[@quarter_on(cell)] == turning[cell] }
+  } by {
+    comes_around(self, cell)
+  }
+
   turning
 }
 
@@ -90,6 +98,14 @@ pub proof fn four_quarter_turns_restore(disk: Disk, layer: Layer) {
   claim disk.turned(disk.turned(half, quarter), quarter) == layer
 
   spec whole = disk.turned(disk.turned(half, quarter), quarter)
+  prove every cell: Cell { whole[cell] == layer[cell] } by { comes_around(disk, cell) }
+}
+
+pub proof fn four_quarter_turns_back_restore(disk: Disk, layer: Layer) {
+  spec half = disk.turned(disk.turned(layer, -quarter), -quarter)
+  claim disk.turned(disk.turned(half, -quarter), -quarter) == layer
+
+  spec whole = disk.turned(disk.turned(half, -quarter), -quarter)
   prove every cell: Cell { whole[cell] == layer[cell] } by { comes_around(disk, cell) }
 }
 

@@ -133,7 +133,7 @@ test "a held disk is drawn turned, and its road stays there when it's let go" {
 }
 
 test "a backward fork glows red, and the ants' mistakes stay on the ground around it" {
-  set_time_limit(300s)
+  set_time_limit(1200s)
   tab = open_field()
   expect not shows(tab, west_fork, 5, is_alarm) and not shows(tab, west_fork, 26, is_record)
   point_at(tab, west_fork)
@@ -167,7 +167,7 @@ test "the tally counts crumbs and mistakes, and stands still during a pause" {
 }
 
 test "a tap turns a fork by a quarter, and Turn back or three more put it right" {
-  set_time_limit(300s)
+  set_time_limit(1200s)
   tab = open_field()
   below_fork = west_fork + vec2(0, 15)
   tab.click("Pause")

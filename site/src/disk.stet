@@ -1,7 +1,7 @@
 // A disk of ground, and how to turn it. A turn only ever swaps one cell with another, so it can't
 // make, lose or smear anything.
 import math { tau }
-import shading { Vec2, direction }
+import shading { Vec2, direction, vec2 }
 import ./field { Cell, Column, Layer, Row }
 
 // A disk turns clockwise by whole notches, of 15 degrees each.
@@ -64,11 +64,14 @@ pub fn Disk.turned(self, take layer: Layer, notches: Int) -> Layer {
 
   spec before = layer
   var turning: Layer = layer
-  quarters = (notches / quarter).floor_mod(4)
+  (quarters, rest) = ((notches / quarter).floor_mod(4), notches % quarter)
+
+  // A counterclockwise turn takes the clockwise one's steps in reverse, and so undoes it.
+  if rest < 0 { @make_swaps(edit turning, @swaps_to_turn(-rest).reversed()) }
   if quarters >= 1 { @turn_quarter(edit turning) }
   if quarters >= 2 { @turn_quarter(edit turning) }
   if quarters >= 3 { @turn_quarter(edit turning) }
-  if notches % quarter != 0 { @slide_rings(edit turning, notches % quarter) }
+  if rest > 0 { @make_swaps(edit turning, @swaps_to_turn(rest)) }
   prove every cell: Cell {
     if notches == -quarter { before[@quarter_on(cell)] == turning[cell] }
   } by {
@@ -158,18 +161,44 @@ fn Disk.image(self, cell: Cell, mirror: Mirror) -> Cell {
 
 // ## Smaller turns
 
-// No other angle fits a square grid. So the disk is cut into rings that are one cell wide, and the
-// cells of each ring move along it by that share of its length.
-fn Disk.slide_rings(self, edit layer: Layer, notches: Int) {
+type Swap = (Cell, Cell)
+
+spec fn Disk.holds_all(self, swaps: [Swap]) -> Bool {
+  every pair in swaps { @holds(pair.0) and @holds(pair.1) }
+}
+
+fn Disk.make_swaps(self, edit layer: Layer, swaps: [Swap]) {
+  proved require @holds_all(swaps)
   claim is_permutation(layer, old layer)
   claim every cell: Cell { @holds(cell) or layer[cell] == (old layer)[cell] }
 
+  for (one, other) in swaps { layer.swap(one, other) }
+}
+
+// No other angle fits a square grid. So the disk is cut into rings that are one cell wide, and the
+// cells of each ring move along it by that share of its length.
+fn Disk.swaps_to_turn(self, notches: Int) -> List<Swap> {
+  claim @holds_all(result)
+
   cells = @cells_clockwise()
-  for distance in 1..=@radius {
-    ring = cells.filter(cell => @ring_of(cell) == distance)
-    places = (F64(ring.size) * F64(notches) / F64(full_turn)).round().to_int_clamped()
-    slide(edit layer, ring, places)
+  var rings = List.filled(@radius + 1, List<Cell>()), swaps = List<Swap>()
+  for cell in cells {
+    invariant every ring in rings {
+      every member in ring { @holds(member) }
+    }
+
+    rings[@ring_of(cell)].push(cell)
   }
+
+  for ring in rings {
+    invariant @holds_all(swaps)
+
+    places = (F64(ring.size) * F64(notches) / F64(full_turn)).round().to_int_clamped()
+    slide(edit swaps, ring, places)
+  }
+
+  @smooth(edit swaps, cells, angle_of(notches))
+  swaps
 }
 
 fn Disk.cells_clockwise(self) -> List<Cell> {
@@ -189,21 +218,68 @@ fn Disk.bearing_of(self, cell: Cell) -> F32 {
 }
 
 fn Disk.ring_of(self, cell: Cell) -> Int {
-  (field.middle(cell) - @middle()).length().round().to_int_clamped()
+  (field.middle(cell) - @middle()).length().round().to_int_clamped(0, @radius)
 }
 
 // Reversing a ring, and then reversing its two parts, moves everything along it.
-fn slide(edit layer: Layer, ring: [Cell], places: Int) {
+fn slide(edit swaps: List<Swap>, ring: [Cell], places: Int) {
   if ring.is_empty() { return }
   cut = places.floor_mod(ring.size)
-  reverse_along(edit layer, ring)
-  reverse_along(edit layer, ring[..cut])
-  reverse_along(edit layer, ring[cut..])
+  reverse_along(edit swaps, ring)
+  reverse_along(edit swaps, ring[..cut])
+  reverse_along(edit swaps, ring[cut..])
 }
 
-fn reverse_along(edit layer: Layer, path: [Cell]) {
-  claim is_permutation(layer, old layer)
-  claim every cell: Cell { path.has(cell) or layer[cell] == (old layer)[cell] }
+fn reverse_along(edit swaps: List<Swap>, path: [Cell]) {
+  claim every pair in swaps {
+    (old swaps).has(pair) or (path.has(pair.0) and path.has(pair.1))
+  }
 
-  for k in 0..path.size / 2 { layer.swap(path[k], path[path.size - 1 - k]) }
+  for k in 0..path.size / 2 { swaps.push((path[k], path[path.size - 1 - k])) }
+}
+
+// A ring's cells aren't evenly spaced, so sliding can leave one nearly four cells from its place,
+// which is enough to break a road. So a stray one swaps with its neighbors until it fits.
+fn Disk.smooth(self, edit swaps: List<Swap>, cells: [Cell], angle: F32) {
+  proved require @holds_all(swaps) and every cell in cells { @holds(cell) }
+  claim @holds_all(swaps)
+
+  // Where a smooth turn would leave what each cell now has, measured from the disk's middle.
+  var wanted = List.filled(field.cell_count, Vec2.zero())
+  turn = direction(angle)
+  for cell in cells { wanted[cell] = (field.middle(cell) - @middle()).rotate(turn) }
+  for (one, other) in swaps { wanted.swap(one, other) }
+
+  // Each swap lowers the total strain, so this ends.
+  var unsettled: List<Cell> = copy cells
+  while unsettled.pop() is some(cell) {
+    beside = @better_place(cell, wanted) else continue
+    wanted.swap(cell, beside)
+    swaps.push((cell, beside))
+    unsettled.extend([cell, beside])
+  }
+}
+
+// If what a cell has is over a cell from its place, this finds a swap that suits the pair better.
+fn Disk.better_place(self, cell: Cell, wanted: [Vec2]) -> Cell? {
+  claim if result is some(beside) { @holds(beside) }
+
+  (x, y) = @offset(cell)
+  if strain(wanted[cell], x, y) <= 1 { return none }
+  for down in -2..=2 {
+    for across in -2..=2 {
+      if not @reaches(x + across, y + down) { continue }
+      beside = @cell_at(x + across, y + down)
+      now = strain(wanted[cell], x, y) + strain(wanted[beside], x + across, y + down)
+      swapped = strain(wanted[beside], x, y) + strain(wanted[cell], x + across, y + down)
+      if swapped < now - 0.01 { return beside }
+    }
+  }
+
+  none
+}
+
+// This is the fourth power of the distance, so that several small misses beat one large one.
+fn strain(wanted: Vec2, x: Int, y: Int) -> F32 {
+  (wanted - vec2(F32(x), F32(y))).length_squared().powi(2)
 }

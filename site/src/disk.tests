@@ -29,3 +29,39 @@ test "turning back undoes any turn exactly" {
 test "a disk that's asked for beyond a corner stays on the field" {
   expect Disk.around(vec2(-50, 900), 20) == Disk { column: 20, row: 219, radius: 20 }
 }
+
+// ## Every size and angle
+
+// The sizes take turns in the field's corners, where a disk touches two edges.
+fn in_a_corner(radius: Radius) -> Disk {
+  Disk.around(field.size * vec2(F32(radius % 2), F32(radius / 2 % 2)), radius)
+}
+
+// The whole field has too many cells for a u16, so they're counted from the disk's top row.
+fn first_numbered(turning: Disk) -> Int { field.cell(0, turning.row - turning.radius) }
+
+// How far each of the disk's cells is from where a smooth turn would have left it.
+fn misses(turning: Disk, turned: Layer, notches: Int) -> List<F32> {
+  var distances = List<F32>()
+  for cell in turning.cells_clockwise() {
+    source = field.middle(Int(turned[cell]) + first_numbered(turning))
+    distances.push((turning.carry(source, angle_of(notches)) - field.middle(cell)).length())
+  }
+
+  distances
+}
+
+// These are all the twists that a grip can give, and their reverses.
+test "at every size and angle, a turn is close to a smooth one, and turning back undoes it" {
+  set_time_limit(120s)
+  turning = in_a_corner(each(10..=60))
+  before: Layer = List.filled_by(field.cell_count, cell => u16.wrap(cell - first_numbered(turning)))
+  for notches in -full_turn / 2..=full_turn / 2 {
+    turned = turning.turned(before, notches)
+    distances = misses(turning, turned, notches)
+    widest: F32 = if notches % quarter == 0 { 0.001 } else { 2.2 }
+    expect distances.all(distance => distance < widest)
+    expect distances.sum() / F32(distances.size) < 1
+    expect turning.turned(turned, -notches) == before
+  }
+}

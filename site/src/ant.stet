@@ -35,10 +35,21 @@ pub data Ant {
 
 pub fn Ant.in_nest(nest: Vec2, pause: Int) -> Ant { Ant { at: nest, was_at: nest, pause } }
 
+// How many crumbs are in its jaws.
+pub spec fn Ant.load(self) -> Int {
+  if @mind.errand == :carrying { 1 } else { 0 }
+}
+
 // What an ant needs to know of the colony. While `is_scent_set`, it lays none.
 pub data Surroundings { nest: Vec2, is_scent_set: Bool }
 
 pub fn Ant.step(edit self, edit ground: Ground, around: Surroundings, edit rng: Rng) -> Reading? {
+  proved require not (@is_underground and @load() > 0)
+  proved require @load() <= ground.crumbs.carried
+  claim not (@is_underground and @load() > 0)
+  claim ground.crumbs.carried - @load() == old ground.crumbs.carried - (old self).load()
+  claim ground.crumbs.fallen == old ground.crumbs.fallen
+
   @was_at = @at
   @facing += ((@heading - @facing + pi).floor_mod(tau) - pi) * 0.55
   @rattled = max(@rattled - 1, 0)
@@ -76,6 +87,8 @@ fn Ant.set_out(edit self, smells: Layer, nest: Vec2, edit rng: Rng) {
 }
 
 fn Ant.go_in(edit self, edit ground: Ground, around: Surroundings, edit rng: Rng) {
+  proved require @load() <= ground.crumbs.carried
+
   to_hole = around.nest - @at
   if to_hole.length() < hole_radius {
     if @mind.errand == :carrying { ground.crumbs.store() }
@@ -118,6 +131,8 @@ fn Ant.walk(edit self, move: Move) {
 
 // An ant that's standing on a disk turns with it, and doesn't notice.
 pub fn Ant.ride(edit self, turning: Disk, angle: F32) {
+  claim identical(@mind, old @mind) and @is_underground == old @is_underground
+
   if not turning.holds(field.cell_at(@at)) { return }
   (@at, @was_at) = (field.nearest(turning.carry(@at, angle)), turning.carry(@was_at, angle))
   (@heading, @facing) = (@heading + angle, @facing + angle)

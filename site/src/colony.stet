@@ -13,7 +13,7 @@ pub const ticks_per_second = 20
 // `readings` are the forks that were read in the last tick. While `is_scent_set`, the scent is
 // neither laid nor faded, so only a turn can change it.
 pub type Colony {
-  pub ground: Ground,
+  pub readonly ground: Ground,
   pub readonly nest: Vec2,
   pub readonly ants: List<Ant>,
   pub readonly readings: List<Reading> = [],
@@ -22,16 +22,25 @@ pub type Colony {
   pub is_scent_set: Bool = false,
   rng: Rng,
 }
+  // The ants' jaws hold just the carried crumbs, and none is taken below without being counted.
+  claim @ants.sum(walker => walker.load()) == @ground.crumbs.carried
+  claim every walker in @ants { not (walker.is_underground and walker.load() > 0) }
 
 // The ants come out over the first twelve seconds.
 pub fn Colony.new(take ground: Ground, nest: Vec2, ant_count: Size, seed: Int) -> Colony {
+  proved require ground.crumbs.carried == 0
+
   var rng = random.new(seed)
   ants = List.filled_by(ant_count, _ => Ant.in_nest(nest, rng.below(12 * ticks_per_second)))
   Colony { ground, nest, ants, rng }
 }
 
+pub spec fn Colony.loads(self) -> [Int] { @ants.map(walker => walker.load()) }
+
 // Ants that are on a `lifted` disk cling to it, and those that reach its rim wait there.
 pub fn Colony.tick(edit self, lifted: Disk? = none) {
+  claim @ground.crumbs.fallen == old @ground.crumbs.fallen
+
   @ticks += 1
   @readings.clear()
   around = Surroundings { nest: @nest, is_scent_set: @is_scent_set }
@@ -69,6 +78,7 @@ pub fn Colony.turn(edit self, turning: Disk, notches: Int) {
   claim @ground.crumbs.carried == old @ground.crumbs.carried
   claim @ground.crumbs.stored == old @ground.crumbs.stored
   claim @ground.crumbs.buried == old @ground.crumbs.buried
+  claim @loads() == (old self).loads()
 
   @ground.turn(turning, notches)
   angle = disk.angle_of(notches)

@@ -48,6 +48,7 @@ pub fn Crumbs.pick_up(edit self, cell: Cell) -> Bool {
 }
 
 pub fn Crumbs.store(edit self) {
+  proved require @carried > 0
   require @carried > 0
 
   @carried -= 1
@@ -55,6 +56,7 @@ pub fn Crumbs.store(edit self) {
 }
 
 pub fn Crumbs.bury(edit self) {
+  proved require @carried > 0
   require @carried > 0
 
   @carried -= 1

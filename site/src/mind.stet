@@ -91,6 +91,8 @@ pub fn Mind.take_crumb(edit self) {
 }
 
 pub fn Mind.think(edit self, senses: Senses, edit rng: Rng) -> Move {
+  claim (@errand == :carrying) == (old @errand == :carrying)
+
   @count_step(edit rng)
   if @errand == :seeking and senses.crumb is some(bearing) {
     return @moving(bearing.clamp(-0.9, 0.9), :sure, thread_drops)

@@ -49,6 +49,8 @@ pub fn Ant.step(edit self, edit ground: Ground, around: Surroundings, edit rng: 
   claim not (@is_underground and @load() > 0)
   claim ground.crumbs.carried - @load() == old ground.crumbs.carried - (old self).load()
   claim ground.crumbs.fallen == old ground.crumbs.fallen
+  claim if around.is_scent_set { ground.scent == old ground.scent }
+  claim ground.remembers(old ground)
 
   @was_at = @at
   @facing += ((@heading - @facing + pi).floor_mod(tau) - pi) * 0.55
@@ -102,6 +104,8 @@ fn Ant.go_in(edit self, edit ground: Ground, around: Surroundings, edit rng: Rng
 }
 
 fn Ant.travel(edit self, edit ground: Ground, around: Surroundings, edit rng: Rng) -> Reading? {
+  claim if @mood != :sure { ground.mistakes[field.cell_at(@at)] > 0 }
+
   ahead = direction(@heading)
   var sensed = senses.sense(ground.scent, ground.crumbs.lying, @at, ahead, @mind, edit rng)
 

@@ -40,6 +40,8 @@ pub spec fn Colony.loads(self) -> [Int] { @ants.map(walker => walker.load()) }
 // Ants that are on a `lifted` disk cling to it, and those that reach its rim wait there.
 pub fn Colony.tick(edit self, lifted: Disk? = none) {
   claim @ground.crumbs.fallen == old @ground.crumbs.fallen
+  claim if old @is_scent_set { @ground.scent == old @ground.scent }
+  claim @ground.remembers(old @ground)
 
   @ticks += 1
   @readings.clear()
@@ -79,6 +81,8 @@ pub fn Colony.turn(edit self, turning: Disk, notches: Int) {
   claim @ground.crumbs.stored == old @ground.crumbs.stored
   claim @ground.crumbs.buried == old @ground.crumbs.buried
   claim @loads() == (old self).loads()
+  claim @ground.crumbs.fallen == old @ground.crumbs.fallen
+  claim is_permutation(@ground.mistakes, old @ground.mistakes)
 
   @ground.turn(turning, notches)
   angle = disk.angle_of(notches)

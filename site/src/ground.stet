@@ -11,6 +11,11 @@ pub fn Ground.new() -> Ground {
   Ground { scent: field.empty_layer(), crumbs: Crumbs.new(), mistakes: field.empty_layer() }
 }
 
+// No cell has fewer mistakes than it had before.
+pub spec fn Ground.remembers(self, before: Ground) -> Bool {
+  every cell: Cell { @mistakes[cell] >= before.mistakes[cell] }
+}
+
 pub fn Ground.record_mistake(edit self, cell: Cell) {
   claim @mistakes[cell] > 0
   claim every other: Cell { @mistakes[other] >= (old @mistakes)[other] }
@@ -21,6 +26,7 @@ pub fn Ground.record_mistake(edit self, cell: Cell) {
 pub fn Ground.turn(edit self, disk: Disk, notches: Int) {
   claim @scent == disk.turned(old @scent, notches)
   claim @crumbs.lying == disk.turned(old @crumbs.lying, notches)
+  claim @mistakes == disk.turned(old @mistakes, notches)
   claim is_permutation(@mistakes, old @mistakes)
 
   // No crumb is created or destroyed.

@@ -16,6 +16,8 @@ const close_heaps_wanted = 2
 const close: F32 = 85
 
 pub fn drop_heap(edit ground: Ground, middle: Vec2, crumb_count: Int, edit rng: Rng) {
+  claim ground.scent == old ground.scent and ground.mistakes == old ground.mistakes
+
   radius = min(F32(crumb_count).sqrt() / 6.5, heap_width / 2)
   for _ in 0..crumb_count {
     (around, out) = rng.float32_pair()

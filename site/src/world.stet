@@ -4,7 +4,7 @@ import random { Rng }
 import shading { Vec2, vec2 }
 import ./colony { Colony, ticks_per_second }
 import ./disk { Disk, Radius }
-import ./field
+import ./field { Layer }
 import ./founding
 import ./grip { Grip, Twist }
 import ./puzzle { Puzzle }
@@ -46,10 +46,19 @@ pub fn World.new(seed: Int) -> World {
   world
 }
 
+spec fn World.scent(self) -> Layer { @colony.ground.scent }
+
 // ## Time
 
 // `pace` is how fast the ants' time runs, where 0 is a pause. A disk still turns during one.
 pub fn World.advance(edit self, seconds: F32, pace: F32 = 1) {
+  // No scent is laid or lost while a disk stays lifted, or while a puzzle waits for its next turn.
+  claim if @grip is not none { @scent() == (old self).scent() }
+  claim if old @puzzle is not none and old @grip is none { @scent() == (old self).scent() }
+
+  // Mistakes stay where they were made, unless a disk lands.
+  claim if @grip is not none or old @grip is none { @colony.ground.remembers(old @colony.ground) }
+
   if edit @grip is some(held) { held.ease(seconds) }
   if @grip?.has_landed() == true { @land() }
   @afterglow = max(@afterglow - seconds * 0.6, 0)
@@ -62,6 +71,9 @@ pub fn World.advance(edit self, seconds: F32, pace: F32 = 1) {
 }
 
 fn World.tick(edit self) {
+  claim if @grip is not none or @puzzle is not none { @scent() == (old self).scent() }
+  claim @colony.ground.remembers(old @colony.ground)
+
   // Nothing fades during a twist or a puzzle, so there's time to think, and turns can be exact.
   @colony.is_scent_set = @grip is not none or @puzzle is not none
   @colony.tick(lifted: @grip?.disk)

@@ -5,7 +5,7 @@ import shading { Vec2, direction }
 import ./disk { Disk }
 import ./field { Layer }
 import ./ground { Ground }
-import ./mind { Mind, Mood, Move }
+import ./mind { Mind, Mood, Move, Senses }
 import ./scent
 import ./senses
 
@@ -106,6 +106,20 @@ fn Ant.go_in(edit self, edit ground: Ground, around: Surroundings, edit rng: Rng
 fn Ant.travel(edit self, edit ground: Ground, around: Surroundings, edit rng: Rng) -> Reading? {
   claim if @mood != :sure { ground.mistakes[field.cell_at(@at)] > 0 }
 
+  // The mind is told just what was smelled here, and the body makes just the move that it chose.
+  claim before senses.sense(smells, crumbs, at, facing, _, _) {
+    smells == old ground.scent
+      and crumbs == old ground.crumbs.lying
+      and identical((at, facing), (old @at, direction(old @heading)))
+  }
+
+  claim before Mind.think(_, told, _) {
+    last senses.sense returned smelled
+      and (identical(told, smelled) or identical(told, Senses { ..smelled, lure: none }))
+  }
+
+  claim last Mind.think returned move and @has_turned(old self, move.turn)
+
   ahead = direction(@heading)
   var sensed = senses.sense(ground.scent, ground.crumbs.lying, @at, ahead, @mind, edit rng)
 
@@ -124,6 +138,16 @@ fn Ant.travel(edit self, edit ground: Ground, around: Surroundings, edit rng: Rn
   reading
 }
 
+// It has turned by this much and taken a step, or else turned around at the field's edge.
+spec fn Ant.has_turned(self, before: Ant, turn: F32) -> Bool {
+  heading = (before.heading + turn).floor_mod(tau)
+  next = before.at + direction(heading)
+  identical(
+    (@at, @heading),
+    if field.has(next) { (next, heading) } else { (before.at, heading + pi) },
+  )
+}
+
 // The edge of the field turns an ant around.
 fn Ant.walk(edit self, move: Move) {
   @mood = move.mood
@@ -140,4 +164,30 @@ pub fn Ant.ride(edit self, turning: Disk, angle: F32) {
   if not turning.holds(field.cell_at(@at)) { return }
   (@at, @was_at) = (field.nearest(turning.carry(@at, angle)), turning.carry(@was_at, angle))
   (@heading, @facing) = (@heading + angle, @facing + angle)
+}
+
+// ## No hidden knowledge of home
+
+// An ant that's out walking, and isn't on this nest's mound.
+spec fn Ant.is_away_from(self, nest: Vec2) -> Bool {
+  not @is_underground and not @mind.has_given_up() and (@at - nest).length() >= 13
+}
+
+// Off the mound, an ant takes the very same step wherever the nest is. Nothing calls this.
+pub fn the_nest_makes_no_difference(
+  edit walker: Ant,
+  edit ground: Ground,
+  around: Surroundings,
+  elsewhere: Vec2,
+  edit rng: Rng,
+) -> ProofOnly<Bool> {
+  proved require walker.is_away_from(around.nest) and walker.is_away_from(elsewhere)
+  proved require walker.load() <= ground.crumbs.carried
+  claim result
+
+  var twin = copy walker, twin_ground = copy ground, twin_rng = copy rng
+  reading = walker.step(edit ground, around, edit rng)
+  moved = Surroundings { ..around, nest: elsewhere }
+  twin_reading = twin.step(edit twin_ground, moved, edit twin_rng)
+  proof_only(identical((walker, ground, rng, reading), (twin, twin_ground, twin_rng, twin_reading)))
 }

@@ -93,6 +93,16 @@ pub fn Mind.take_crumb(edit self) {
 pub fn Mind.think(edit self, senses: Senses, edit rng: Rng) -> Move {
   claim (@errand == :carrying) == (old @errand == :carrying)
 
+  // It's only ever sent back by a fork that says that it's going the wrong way.
+  claim if result.mood == :turned_back { @is_going_wrong(senses) }
+
+  // Such a fork does send it back, unless it's ignoring forks, has smelled a crumb or is tiring.
+  spec is_heeding = old @heedless == 0 and senses.crumb is none
+  spec is_tiring = old @errand == :seeking and old @steps >= seeking_limit
+  claim if (old self).is_going_wrong(senses) and is_heeding and not is_tiring {
+    result.mood == :turned_back
+  }
+
   @count_step(edit rng)
   if @errand == :seeking and senses.crumb is some(bearing) {
     return @moving(bearing.clamp(-0.9, 0.9), :sure, thread_drops)
@@ -110,6 +120,12 @@ pub fn Mind.think(edit self, senses: Senses, edit rng: Rng) -> Move {
   if @committed > 0 { return @moving(wobble(edit rng, 0.05), :sure, thread_drops) }
   trail = @choose(senses.trails) else return @search(edit rng)
   @follow(trail, senses.underfoot, edit rng)
+}
+
+spec fn Mind.is_going_wrong(self, senses: Senses) -> Bool {
+  seen = senses.fork else return false
+  is_stem_ahead = seen.stem < fork.ray_count / 4 or seen.stem > fork.ray_count * 3 / 4
+  is_stem_ahead == (@errand == :seeking)
 }
 
 fn Mind.count_step(edit self, edit rng: Rng) {

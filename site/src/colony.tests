@@ -1,4 +1,6 @@
 import shading { direction, vec2 }
+import ./founding
+import ./mind
 
 const home = vec2(100.5, 120.5)
 const junction = vec2(170.5, 120.5)
@@ -121,4 +123,101 @@ test "however the ground is twisted, ants stay on it and hold just the carried c
   run(edit colony, 10)
   expect colony.ants.count(walker => walker.mind.errand == :carrying)
     == colony.ground.crumbs.carried
+}
+
+// ## No compass, and no map
+
+// A whole colony with a turned disk and a new heap, so that its ants are doing all that ants do.
+fn troubled_colony(seed: Int) -> Colony {
+  var colony = founding.found_colony(seed)
+  colony.turn(Disk { column: 135, row: 118, radius: 25 }, 11)
+  colony.sprinkle(vec2(192, 178))
+  run(edit colony, 6)
+  colony
+}
+
+test "in a whole colony, only the ants on the mound are moved by where the nest is" {
+  set_time_limit(120s)
+  var colony = troubled_colony(each(1..=4))
+  for _ in 0..20 {
+    run(edit colony, 1)
+
+    // These can neither reach the mound nor give up in ten steps.
+    var stayed = copy colony
+    stayed.ants.retain(
+      walker => (walker.at - colony.nest).length() > 24 and walker.mind.vigor() == 1
+    )
+    var moved = Colony { ..stayed, nest: vec2(-100, 400) }
+    for _ in 0..10 {
+      stayed.tick()
+      moved.tick()
+    }
+
+    expect stayed.ants.size > 200 and stayed.ants == moved.ants and stayed.ground == moved.ground
+  }
+}
+
+// Turns a scene about the field's middle by some quarters, and then shifts it by whole cells.
+data Motion { quarters: Int, shift: Vec2 }
+
+fn Motion.place(self, was: Vec2) -> Vec2 {
+  var offset = was - field.size / 2
+  for _ in 0..@quarters { offset = vec2(-offset.y, offset.x) }
+  field.size / 2 + offset + @shift
+}
+
+fn Motion.heading(self, was: F32) -> F32 { was + disk.angle_of(@quarters * disk.quarter) }
+
+// The field isn't square, so a scene is only its middle, which stays on it however it's turned.
+fn is_in_scene(place: Vec2) -> Bool { (place - field.size / 2).length() < 105 }
+
+// The scene's ground and nest, with no ants yet. This doesn't rely on how a Disk turns.
+fn Motion.stage(self, colony: Colony) -> Colony {
+  var ground = Ground.new()
+  for cell in 0..field.cell_count {
+    if not is_in_scene(field.middle(cell)) { continue }
+    to = field.cell_at(@place(field.middle(cell)))
+    ground.scent[to] = colony.ground.scent[cell]
+    for _ in 0..colony.ground.crumbs.lying[cell] { ground.crumbs.drop(to) }
+  }
+
+  Colony.new(ground, @place(colony.nest), 0, 1)
+}
+
+fn after_a_tick(stage: Colony, walker: Ant, seed: Int) -> Ant {
+  var alone = Colony { ..stage, ants: [walker], rng: random.new(seed) }
+
+  // A loaded ant's crumb has to be in the account.
+  if walker.mind.errand == :carrying {
+    alone.ground.crumbs.drop(0)
+    _ = alone.ground.crumbs.pick_up(0)
+  }
+
+  alone.tick()
+  alone.ants[0]
+}
+
+// Rounding would make two walks drift apart, so the twin starts each step from the ant's own spot.
+test "when a whole scene is turned and shifted, each ant's walk is turned and shifted with it" {
+  set_time_limit(300s)
+  quarters = each(0..4)
+  (colony, motion) = (troubled_colony(1 + quarters), Motion { quarters, shift: vec2(-70, 9) })
+  (stage, moved) = (Motion { quarters: 0, shift: Vec2.zero() }.stage(colony), motion.stage(colony))
+  var steps = 0, moods = Set<mind.Mood>()
+  for start in colony.ants {
+    if start.is_underground { continue }
+    var walker = copy start
+    for _ in 0..20 {
+      if walker.is_underground or not is_in_scene(walker.at) { break }
+      steps += 1
+      twin = Ant { ..walker, at: motion.place(walker.at), heading: motion.heading(walker.heading) }
+      stepped = after_a_tick(moved, twin, steps)
+      walker = after_a_tick(stage, walker, steps)
+      moods.add(walker.mood)
+      expect (stepped.at - motion.place(walker.at)).length() < 0.002
+      expect stepped.mind == walker.mind
+    }
+  }
+
+  expect steps > 5000 and moods.size == mind.Mood.all.size
 }

@@ -37,6 +37,13 @@ pub fn Colony.new(take ground: Ground, nest: Vec2, ant_count: Size, seed: Int) -
 
 pub spec fn Colony.loads(self) -> [Int] { @ants.map(walker => walker.load()) }
 
+// Things may have moved, but no crumb or mistake has come or gone, and each ant has the same load.
+pub spec fn Colony.keeps_all_of(self, before: Colony) -> Bool {
+  @ground.crumbs.totals() == before.ground.crumbs.totals()
+    and @loads() == before.loads()
+    and @ground.mistake_count() == before.ground.mistake_count()
+}
+
 // Ants that are on a `lifted` disk cling to it, and those that reach its rim wait there.
 pub fn Colony.tick(edit self, lifted: Disk? = none) {
   claim @ground.crumbs.fallen == old @ground.crumbs.fallen
@@ -80,7 +87,7 @@ pub fn Colony.turn(edit self, turning: Disk, notches: Int) {
   claim @ground.crumbs.carried == old @ground.crumbs.carried
   claim @ground.crumbs.stored == old @ground.crumbs.stored
   claim @ground.crumbs.buried == old @ground.crumbs.buried
-  claim @loads() == (old self).loads()
+  claim @keeps_all_of(old self)
   claim @ground.crumbs.fallen == old @ground.crumbs.fallen
   claim is_permutation(@ground.mistakes, old @ground.mistakes)
 

@@ -71,3 +71,8 @@ pub fn Crumbs.turn(edit self, disk: Disk, notches: Int) {
 
   @lying = disk.turned(@lying, notches)
 }
+
+// How many crumbs have fallen, and how many are lying, carried, stored and buried.
+pub spec fn Crumbs.totals(self) -> (Int, Int, Int, Int, Int) {
+  (@fallen, @lying.sum(count => Int(count)), @carried, @stored, @buried)
+}

@@ -16,6 +16,8 @@ pub spec fn Ground.remembers(self, before: Ground) -> Bool {
   every cell: Cell { @mistakes[cell] >= before.mistakes[cell] }
 }
 
+pub spec fn Ground.mistake_count(self) -> Int { @mistakes.sum(count => Int(count)) }
+
 pub fn Ground.record_mistake(edit self, cell: Cell) {
   claim @mistakes[cell] > 0
   claim every other: Cell { @mistakes[other] >= (old @mistakes)[other] }

@@ -37,6 +37,8 @@ pub type World {
   landed: List<Twist> = [],
   rng: Rng,
 }
+  // Nothing that a person does makes or loses a crumb or a mistake, apart from feeding and waiting.
+  claim every method except [advance, tick, sprinkle] { @colony.keeps_all_of(old @colony) }
 
 pub fn World.new(seed: Int) -> World {
   var world = World { colony: founding.found_colony(seed), rng: random.new(seed) }
@@ -56,6 +58,9 @@ pub fn World.advance(edit self, seconds: F32, pace: F32 = 1) {
   claim if @grip is not none { @scent() == (old self).scent() }
   claim if old @puzzle is not none and old @grip is none { @scent() == (old self).scent() }
 
+  // A disk that lands by itself loses nothing either.
+  claim if @colony.ticks == old @colony.ticks { @colony.keeps_all_of(old @colony) }
+
   // Mistakes stay where they were made, unless a disk lands.
   claim if @grip is not none or old @grip is none { @colony.ground.remembers(old @colony.ground) }
 
@@ -73,6 +78,7 @@ pub fn World.advance(edit self, seconds: F32, pace: F32 = 1) {
 fn World.tick(edit self) {
   claim if @grip is not none or @puzzle is not none { @scent() == (old self).scent() }
   claim @colony.ground.remembers(old @colony.ground)
+  claim @colony.ticks == old @colony.ticks + 1
 
   // Nothing fades during a twist or a puzzle, so there's time to think, and turns can be exact.
   @colony.is_scent_set = @grip is not none or @puzzle is not none
@@ -158,6 +164,14 @@ pub fn World.undo(edit self) {
 }
 
 pub fn World.sprinkle(edit self, place: Vec2) {
+  // Feeding only adds to the crumbs that are lying.
+  spec was = old @colony.ground
+  claim @colony.ground.crumbs.fallen >= was.crumbs.fallen
+    and @colony.loads() == (old @colony).loads()
+  claim @colony.ground.crumbs.stored == was.crumbs.stored
+  claim @colony.ground.crumbs.buried == was.crumbs.buried
+  claim @colony.ground.mistake_count() == was.mistake_count()
+
   @land()
   if field.has(place, margin: 6) { @colony.sprinkle(place) }
   @revision += 1

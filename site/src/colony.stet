@@ -3,7 +3,7 @@ import random { Rng }
 import shading { Vec2 }
 import ./ant { Ant, Reading, Surroundings }
 import ./disk { Disk }
-import ./field
+import ./field { Cell }
 import ./ground { Ground }
 import ./picnic
 import ./scent
@@ -90,6 +90,11 @@ pub fn Colony.turn(edit self, turning: Disk, notches: Int) {
   claim @keeps_all_of(old self)
   claim @ground.crumbs.fallen == old @ground.crumbs.fallen
   claim is_permutation(@ground.mistakes, old @ground.mistakes)
+  claim if notches % disk.quarter == 0 {
+    every cell: Cell {
+      @ground.scent[turning.quarters_on(cell, notches)] == (old @ground.scent)[cell]
+    }
+  }
 
   @ground.turn(turning, notches)
   angle = disk.angle_of(notches)

@@ -61,6 +61,9 @@ pub fn Disk.turned(self, take layer: Layer, notches: Int) -> Layer {
   claim every cell: Cell { @holds(cell) or result[cell] == layer[cell] }
   claim if notches == quarter { @is_quarter_turn(layer, result) }
   claim if notches == -quarter { @is_quarter_turn(result, layer) }
+  claim if notches % quarter == 0 {
+    every cell: Cell { result[@quarters_on(cell, notches)] == layer[cell] }
+  }
 
   spec before = layer
   var turning: Layer = layer
@@ -94,6 +97,28 @@ spec fn Disk.quarter_on(self, cell: Cell) -> Cell {
 
   (x, y) = @offset(cell)
   if @holds(cell) { @cell_at(-y, x) } else { cell }
+}
+
+// Where a cell goes in a turn by whole quarters, either way.
+pub spec fn Disk.quarters_on(self, cell: Cell, notches: Int) -> Cell {
+  opaque
+
+  match notches.floor_mod(full_turn) / quarter {
+    0 => cell
+    1 => @quarter_on(cell)
+    2 => @quarter_on(@quarter_on(cell))
+    else => @quarter_on(@quarter_on(@quarter_on(cell)))
+  }
+}
+
+pub proof fn quarters_turn_back(disk: Disk, there: Int, back: Int) {
+  require there % quarter == 0 and (there + back) % full_turn == 0
+  claim every cell: Cell {
+    disk.quarters_on(disk.quarters_on(cell, there), back) == cell
+  } by {
+    comes_around(disk, cell)
+    cases there.floor_mod(full_turn) / quarter
+  }
 }
 
 pub proof fn four_quarter_turns_restore(disk: Disk, layer: Layer) {

@@ -37,6 +37,8 @@ pub fn Grip.is_held(self) -> Bool { @pressed_at is not none }
 
 // Swings the lever toward the pointer by the shorter way, in steps of `stride` notches.
 pub fn Grip.drag(edit self, to: Vec2, stride: Int = 1) {
+  claim if stride == disk.quarter { (@notches - old @notches) % disk.quarter == 0 }
+
   pressed_at = @pressed_at else return
   pull = to - @disk.middle()
   if (to - pressed_at).length() > slack { @has_dragged = true }

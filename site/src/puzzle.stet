@@ -4,7 +4,7 @@ import math { tau }
 import random { Rng }
 import shading { Vec2, direction }
 import ./disk { Disk }
-import ./field { Layer }
+import ./field { Cell, Layer }
 import ./grip { Twist }
 
 pub const most_dials = 6
@@ -14,10 +14,19 @@ const dial_radius = 25
 const nearest_apart: F32 = 26
 const farthest_apart: F32 = 40
 
-pub type Puzzle { pub readonly scramble: List<Twist>, goal: Layer }
+pub type Puzzle { pub readonly scramble: List<Twist>, pub readonly goal: Layer }
+  claim every twist in @scramble { twist.notches % disk.quarter == 0 }
+
+// Where a cell is after some twists by whole quarters.
+pub spec fn twisted(cell: Cell, twists: [Twist]) -> Cell {
+  last = twists.last() else return cell
+  last.disk.quarters_on(twisted(cell, twists[..twists.size - 1]), last.notches)
+}
 
 // The dials sit on `forks` where they can. The caller makes the twists in `scramble`, in order.
 pub fn Puzzle.new(dial_count: Int, smells: Layer, forks: [Vec2], edit rng: Rng) -> Puzzle {
+  claim result.goal == smells
+
   var dials = List<Disk>()
   for _ in 0..dial_count { dials.push(next_dial(dials, forks, edit rng)) }
   rng.shuffle(edit dials)

@@ -4,10 +4,10 @@ import random { Rng }
 import shading { Vec2, vec2 }
 import ./colony { Colony, ticks_per_second }
 import ./disk { Disk, Radius }
-import ./field { Layer }
+import ./field { Cell, Layer }
 import ./founding
 import ./grip { Grip, Twist }
-import ./puzzle { Puzzle }
+import ./puzzle { Puzzle, twisted }
 import ./signposts { Signposts }
 
 // A disk centers itself on a fork that's this near to the pointer.
@@ -39,6 +39,36 @@ pub type World {
 }
   // Nothing that a person does makes or loses a crumb or a mistake, apart from feeding and waiting.
   claim every method except [advance, tick, sprinkle] { @colony.keeps_all_of(old @colony) }
+  // A puzzle keeps its goal until it ends, and then the scent is exactly that. The ants may walk on
+  // once it has ended, so `advance` is left out, but it only ends one by way of `land`.
+  claim every method except [advance] {
+    if old @puzzle is some(posed) { (@puzzle?.goal else @colony.ground.scent) == posed.goal }
+  }
+  // A puzzle's scent is only its goal, moved by the twists that are on record.
+  claim if @puzzle is some(posed) {
+    every cell: Cell {
+      recorded = twisted(cell, posed.scramble + @history)
+      @colony.ground.scent[until_undone(recorded, @grip, @is_undoing)] == posed.goal[cell]
+    }
+  }
+  claim if @puzzle is not none {
+    (@grip?.notches else 0) % disk.quarter == 0
+      and every twist in @history { twist.notches % disk.quarter == 0 }
+  }
+  // A disk that's being turned back always lands, so the next twist isn't taken for it.
+  claim every twist in @history { twist.notches % disk.full_turn != 0 }
+  claim if @is_undoing {
+    @grip is some(held) and not held.is_held() and held.notches % disk.full_turn != 0
+  }
+
+// A twist leaves the history when it's undone, but stays in the ground until its disk lands.
+spec fn until_undone(cell: Cell, lifted: Grip?, is_undoing: Bool) -> Cell {
+  if is_undoing and lifted is some(held) {
+    held.disk.quarters_on(cell, -held.notches)
+  } else {
+    cell
+  }
+}
 
 pub fn World.new(seed: Int) -> World {
   var world = World { colony: founding.found_colony(seed), rng: random.new(seed) }
@@ -159,8 +189,9 @@ pub fn World.can_undo(self) -> Bool { not @history.is_empty() }
 // Turns the last disk back. What the ants have done since then stays done.
 pub fn World.undo(edit self) {
   @land()
-  last = @history.pop() else return
+  last = @history.last() else return
   (@grip, @is_undoing) = (Grip.flicked(last.reversed(), @lever_of(last.disk)), true)
+  _ = @history.pop()
 }
 
 pub fn World.sprinkle(edit self, place: Vec2) {
@@ -182,7 +213,15 @@ fn World.land(edit self) {
   twist = (@grip.take() else return).twist()
   if twist.notches == 0 { return }
   if not replace(edit @is_undoing, false) { @history.push(twist) }
+
+  // The puzzle is set aside until the ground agrees with the history again.
+  set_aside = @puzzle.take()
   @turn(twist)
+  @puzzle = set_aside
+  proof if old @is_undoing and old @puzzle is not none and old @grip is some(held) {
+    disk.quarters_turn_back(held.disk, -held.notches, twist.notches)
+  }
+
   if @puzzle is some(posed) and posed.is_solved(@colony.ground.scent) {
     (@mended, @afterglow) = (posed.dials(), 1)
     (@puzzle, @history) = (none, [])
@@ -191,6 +230,8 @@ fn World.land(edit self) {
 }
 
 fn World.turn(edit self, twist: Twist) {
+  proved require @puzzle is none
+
   @colony.turn(twist.disk, twist.notches)
   @signposts.turn(twist.disk, disk.angle_of(twist.notches))
   @landed.push(twist)
@@ -203,17 +244,38 @@ pub fn World.take_landed(edit self) -> List<Twist> { replace(edit @landed, []) }
 
 // Each puzzle has one more dial than the last that was solved.
 pub fn World.pose_puzzle(edit self) {
+  claim @puzzle is not none
+  claim if old @puzzle is none and old @grip is none { @puzzle?.goal == (old self).scent() }
+
   @give_up()
   forks = @signposts.all.filter(post => post.trust > 0.5).map(post => post.at)
   dial_count = min(@puzzles_solved + 1, puzzle.most_dials)
   posed = Puzzle.new(dial_count, @colony.ground.scent, forks, edit @rng)
-  for twist in posed.scramble { @turn(twist) }
+  for done, twist in posed.scramble {
+    invariant @puzzle is none and @grip is none
+    invariant every cell: Cell {
+      @scent()[twisted(cell, posed.scramble[..done])] == posed.goal[cell]
+    }
+
+    @turn(twist)
+  }
+
   (@puzzle, @history) = (posed, [])
 }
 
 // Puts the roads back as they were before the puzzle, if there is one.
 pub fn World.give_up(edit self) {
+  claim @puzzle is none and @grip is none
+  claim if old @puzzle is some(posed) { @scent() == posed.goal }
+
   @land()
   posed = @puzzle.take() else return
-  for twist in reverse posed.scramble + replace(edit @history, []) { @turn(twist.reversed()) }
+  twists = posed.scramble[..] + replace(edit @history, [])
+  for left, twist in reverse twists {
+    invariant @puzzle is none and @grip is none
+    invariant every cell: Cell { @scent()[twisted(cell, twists[..left])] == posed.goal[cell] }
+
+    @turn(twist.reversed())
+    proof disk.quarters_turn_back(twist.disk, twist.notches, -twist.notches)
+  }
 }

@@ -96,6 +96,12 @@ pub fn Colony.turn(edit self, turning: Disk, notches: Int) {
     }
   }
 
+  claim if notches % disk.quarter == 0 {
+    every cell: Cell {
+      @ground.scent[cell] == (old @ground.scent)[turning.quarters_on(cell, -notches)]
+    }
+  }
+
   @ground.turn(turning, notches)
   angle = disk.angle_of(notches)
   for edit rider in @ants { rider.ride(turning, angle) }

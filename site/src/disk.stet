@@ -65,6 +65,10 @@ pub fn Disk.turned(self, take layer: Layer, notches: Int) -> Layer {
     every cell: Cell { result[@quarters_on(cell, notches)] == layer[cell] }
   }
 
+  claim if notches % quarter == 0 {
+    every cell: Cell { result[cell] == layer[@quarters_on(cell, -notches)] }
+  }
+
   spec before = layer
   var turning: Layer = layer
   (quarters, rest) = ((notches / quarter).floor_mod(4), notches % quarter)
@@ -103,6 +107,8 @@ spec fn Disk.quarter_on(self, cell: Cell) -> Cell {
 pub spec fn Disk.quarters_on(self, cell: Cell, notches: Int) -> Cell {
   opaque
 
+  claim if notches == 0 { result == cell }
+
   match notches.floor_mod(full_turn) / quarter {
     0 => cell
     1 => @quarter_on(cell)
@@ -118,6 +124,17 @@ pub proof fn quarters_turn_back(disk: Disk, there: Int, back: Int) {
   } by {
     comes_around(disk, cell)
     cases there.floor_mod(full_turn) / quarter
+  }
+}
+
+pub proof fn four_quarters_come_around(disk: Disk, notches: Int) {
+  require notches.abs() == quarter
+  claim every cell: Cell {
+    half = disk.quarters_on(disk.quarters_on(cell, notches), notches)
+    disk.quarters_on(disk.quarters_on(half, notches), notches) == cell
+  } by {
+    comes_around(disk, cell)
+    cases notches > 0
   }
 }
 

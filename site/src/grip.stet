@@ -71,6 +71,7 @@ pub fn Grip.has_landed(self) -> Bool {
 
 // Whole turns are left out, and the rest is given the shorter way around.
 pub fn Grip.twist(self) -> Twist {
-  half = disk.full_turn / 2
-  Twist { disk: @disk, notches: half - (half - @notches).floor_mod(disk.full_turn), spot: @spot }
+  clockwise = @notches.floor_mod(disk.full_turn)
+  notches = if clockwise <= disk.full_turn / 2 { clockwise } else { clockwise - disk.full_turn }
+  Twist { disk: @disk, notches, spot: @spot }
 }

@@ -10,6 +10,8 @@ import ./grip { Grip, Twist }
 import ./puzzle { Puzzle, twisted }
 import ./signposts { Signposts }
 
+part proofs/full_circle
+
 // A disk centers itself on a fork that's this near to the pointer.
 const snap: F32 = 10
 
@@ -91,6 +93,12 @@ pub fn World.advance(edit self, seconds: F32, pace: F32 = 1) {
   // A disk that lands by itself loses nothing either.
   claim if @colony.ticks == old @colony.ticks { @colony.keeps_all_of(old @colony) }
 
+  // And it lands as it would have at once.
+  claim if (old self).is_free() { @is_free() }
+  claim if (old self).is_free() and (@grip is not none or @colony.ticks == old @colony.ticks) {
+    @will_land_like(old self)
+  }
+
   // Mistakes stay where they were made, unless a disk lands.
   claim if @grip is not none or old @grip is none { @colony.ground.remembers(old @colony.ground) }
 
@@ -139,6 +147,41 @@ fn World.keeps_to(self, last: Twist, place: Vec2) -> Bool {
   last.disk.radius == @radius and (is_same_spot or (last.disk.middle() - place).length() < snap)
 }
 
+// The latest turn, even if it hasn't landed. One that's canceled or turned back doesn't count.
+spec fn World.last_turn(self) -> Twist? {
+  if @grip is some(held) and held.twist().notches != 0 and not @is_undoing { return held.twist() }
+  @history.last()
+}
+
+// The last turn's disk, if `place` is within three cells of that turn, and the size is the same.
+spec fn World.disk_kept_at(self, place: Vec2) -> Disk? {
+  last = @last_turn() else return none
+  spot = last.spot else return none
+  is_same_size = @puzzle is not none or last.disk.radius == @radius
+  if is_same_size and (spot - place).length() <= 3 { last.disk } else { none }
+}
+
+// The same spot has lifted the same disk, unless the turn before has just solved a puzzle.
+spec fn World.repeats_disk(self, before: World, place: Vec2) -> Bool {
+  kept = before.disk_kept_at(place) else return true
+  @grip?.disk == kept or (before.puzzle is not none and @puzzle is none)
+}
+
+// Any lifted disk is turning by whole quarters.
+spec fn World.is_square(self) -> Bool { (@grip?.notches else 0) % disk.quarter == 0 }
+
+// The scent that a cell will have once such a disk has landed.
+spec fn World.landed_scent(self, cell: Cell) -> Int {
+  twist = @grip?.twist() else return @scent()[cell]
+  @scent()[twist.disk.quarters_on(cell, -twist.notches)]
+}
+
+spec fn World.will_land_like(self, before: World) -> Bool {
+  identical(@last_turn(), before.last_turn())
+    and @radius == before.radius
+    and every cell: Cell { @landed_scent(cell) == before.landed_scent(cell) }
+}
+
 // On a fork the lever is its stem, so a drag says where the ants will think that home is.
 pub fn World.lever_of(self, held: Disk) -> Vec2 {
   @signposts.nearest(held.middle(), 3)?.homeward else vec2(0, -1)
@@ -156,6 +199,9 @@ pub fn World.point(edit self, place: Vec2?) {
 }
 
 pub fn World.press(edit self, place: Vec2) {
+  claim @repeats_disk(old self, place)
+  claim @grip?.disk == @target()
+
   @land()
   @pointer = place
   held = @target() else return
@@ -178,6 +224,10 @@ pub fn World.cancel(edit self) {
 pub fn World.nudge(edit self, by: Vec2) { @point(field.nearest((@pointer else @colony.nest) + by)) }
 
 pub fn World.flick(edit self, notches: Int) {
+  claim if old @pointer is some(place) and notches % (old self).stride() == 0 {
+    @repeats_disk(old self, place) and @grip?.disk == @target()
+  }
+
   if notches % @stride() != 0 { return }
   @land()
   held = @target() else return
@@ -210,6 +260,10 @@ pub fn World.sprinkle(edit self, place: Vec2) {
 
 // Sets the lifted disk down at once, if there is one.
 fn World.land(edit self) {
+  claim @grip is none and identical(@pointer, old @pointer) and @colony.ticks == old @colony.ticks
+  claim if old @puzzle is none { @puzzle is none }
+  claim if old @puzzle is none and (old self).is_square() { @will_land_like(old self) }
+
   twist = (@grip.take() else return).twist()
   if twist.notches == 0 { return }
   if not replace(edit @is_undoing, false) { @history.push(twist) }

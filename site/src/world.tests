@@ -373,3 +373,15 @@ test "turns at any one spot in a puzzle keep to the dial that's shown" (seed: u3
     if other.holds(field.cell_at(spot)) { expect_full_circle(edit world, spot, edit rng) }
   }
 }
+
+// The proof leaves out a play in which the ants get a tick, so this shows that real ones are in it.
+test "paused turns and quick ones are among those that are proved to come full circle" {
+  var world = World.new(1)
+  before = copy world.colony.ground.scent
+  (frame_count, pace) = each((10, F32(0)), (2, F32(1)), (2, F32(4)))
+  frames = List.filled(frame_count, Frame { seconds: 0.1, pace, pointer: none })
+  turn = QuarterTurn { gesture: Gesture.all[each(0..3)], spot: west_fork, frames }
+  for _ in 0..4 { expect play(edit world, turn) }
+  settle(edit world)
+  expect world.history.size == 4 and world.colony.ground.scent == before
+}

@@ -1,0 +1,99 @@
+// The proof that four taps or keys on one spot restore the scent. The page runs none of this.
+part of world
+
+// A quarter turn as a person makes it, and the frames that pass before their next one.
+pub type Gesture = tap | clockwise_key | counterclockwise_key
+pub data Frame { seconds: F32, pace: F32, pointer: Vec2? }
+pub data QuarterTurn { gesture: Gesture, spot: Vec2, frames: List<Frame> }
+
+spec fn QuarterTurn.notches(self) -> Int {
+  if @gesture == :counterclockwise_key { -disk.quarter } else { disk.quarter }
+}
+
+spec fn QuarterTurn.follows(self, before: QuarterTurn) -> Bool {
+  (before.spot - @spot).length() <= 3 and @notches() == before.notches()
+}
+
+// Outside a puzzle, four quarter turns the same way, each within three cells of the last, restore
+// the scent. That's unless the ants get a tick while the disk is down, and so lay some.
+pub fn four_turns_come_full_circle(edit world: World, turns: [QuarterTurn; 4]) -> Bool {
+  proved require world.grip is none and world.puzzle is none
+  proved require turns[1].follows(turns[0])
+    and turns[2].follows(turns[1])
+    and turns[3].follows(turns[2])
+  claim result
+
+  before = copy world.colony.ground.scent
+  if not play(edit world, turns[0]) { return true }
+  spec first = world.last_turn()
+  if not play(edit world, turns[1]) { return true }
+  if not play(edit world, turns[2]) { return true }
+  if not play(edit world, turns[3]) { return true }
+  world.land()
+  proof if first is some(twist) {
+    disk.four_quarters_come_around(twist.disk, -turns[0].notches())
+  }
+
+  prove every cell: Cell { world.scent()[cell] == before[cell] }
+
+  world.colony.ground.scent == before
+}
+
+// Returns false if the ants got a tick while the disk was down.
+fn play(edit world: World, turn: QuarterTurn) -> Bool {
+  proved require world.is_free()
+  claim if result { world.has_made(turn, old world) }
+
+  make(edit world, turn)
+  pass_frames(edit world, turn.frames)
+}
+
+fn make(edit world: World, turn: QuarterTurn) {
+  proved require world.is_free()
+  claim world.has_made(turn, old world)
+
+  world.point(turn.spot)
+  match turn.gesture {
+    :tap => {
+      world.press(turn.spot)
+      world.release()
+    }
+    :clockwise_key => world.flick(disk.quarter)
+    :counterclockwise_key => world.flick(-disk.quarter)
+  }
+}
+
+fn pass_frames(edit world: World, frames: [Frame]) -> Bool {
+  proved require world.is_free()
+  claim if result { world.is_free() and world.will_land_like(old world) }
+
+  for frame in frames {
+    invariant world.is_free() and world.will_land_like(old world)
+
+    ticks = world.colony.ticks
+    world.point(frame.pointer)
+    world.advance(frame.seconds, frame.pace)
+    if world.grip is none and world.colony.ticks != ticks { return false }
+  }
+
+  true
+}
+
+// There's no puzzle, and no hand on a disk.
+spec fn World.is_free(self) -> Bool {
+  @puzzle is none and @grip?.is_held() != true and @is_square()
+}
+
+// The last turn is this one, and it took the disk that the turn before it did, if it was near
+// enough.
+spec fn World.has_made(self, turn: QuarterTurn, before: World) -> Bool {
+  made = @last_turn() else return false
+  @is_free()
+    and made.disk == (before.disk_kept_at(turn.spot) else made.disk)
+    and made.disk.radius == @radius
+    and @radius == before.radius
+    and identical(made.spot, some(turn.spot))
+    and every cell: Cell {
+      @landed_scent(cell) == before.landed_scent(made.disk.quarters_on(cell, -turn.notches()))
+    }
+}

@@ -13,7 +13,8 @@ pub fn Ground.new() -> Ground {
 
 // No cell has fewer mistakes than it had before.
 pub spec fn Ground.remembers(self, before: Ground) -> Bool {
-  every cell: Cell { @mistakes[cell] >= before.mistakes[cell] }
+  @mistake_count() >= before.mistake_count()
+    and every cell: Cell { @mistakes[cell] >= before.mistakes[cell] }
 }
 
 pub spec fn Ground.mistake_count(self) -> Int { @mistakes.sum(count => Int(count)) }

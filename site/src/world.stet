@@ -90,6 +90,9 @@ pub fn World.advance(edit self, seconds: F32, pace: F32 = 1) {
   claim if @grip is not none { @scent() == (old self).scent() }
   claim if old @puzzle is not none and old @grip is none { @scent() == (old self).scent() }
 
+  // A puzzle that's still open has the same goal.
+  claim if @puzzle is some(posed) { (old @puzzle)?.goal == posed.goal }
+
   // A disk that lands by itself loses nothing either.
   claim if @colony.ticks == old @colony.ticks { @colony.keeps_all_of(old @colony) }
 
@@ -99,7 +102,8 @@ pub fn World.advance(edit self, seconds: F32, pace: F32 = 1) {
     @will_land_like(old self)
   }
 
-  // Mistakes stay where they were made, unless a disk lands.
+  // Mistakes never get fewer, and stay where they were made unless a disk lands.
+  claim @colony.ground.mistake_count() >= (old @colony.ground).mistake_count()
   claim if @grip is not none or old @grip is none { @colony.ground.remembers(old @colony.ground) }
 
   if edit @grip is some(held) { held.ease(seconds) }

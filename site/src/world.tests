@@ -385,3 +385,57 @@ test "paused turns and quick ones are among those that are proved to come full c
   settle(edit world)
   expect world.history.size == 4 and world.colony.ground.scent == before
 }
+
+// ## Any play at all
+
+// Does one thing that a person might, somewhere near `middle` so that their disks overlap.
+fn fiddle(edit world: World, middle: Vec2, pace: F32, edit rng: Rng) {
+  place = middle + vec2(F32(rng.float()), F32(rng.float())) * 70 - 35
+  match rng.below(10) {
+    0 => world.press(place)
+    1 => world.point(place)
+    2 => world.release()
+    3 => world.cancel()
+    4 => tap(edit world, place)
+    5 => world.flick([1, disk.quarter, -disk.quarter][rng.below(3)])
+    6 => world.undo()
+    7 => world.radius = 10 + rng.below(51)
+    8 => {
+      world.press(place)
+      world.point(middle)
+    }
+    else => for _ in 0..rng.below(8) { world.advance(0.1, pace) }
+  }
+}
+
+test "after any play in a pause, turning everything back restores the ground" {
+  set_time_limit(120s)
+  seed = each(1..=12)
+  var world = World.new(seed), rng = random.new(seed)
+  before = copy world.colony.ground
+  for _ in 0..60 { fiddle(edit world, vec2(160, 120), 0, edit rng) }
+  world.release()
+  settle(edit world)
+  expect world.colony.ground != before
+  while world.can_undo() { world.undo() }
+  settle(edit world)
+  expect world.colony.ground == before
+}
+
+test "in any play of a puzzle only its dials turn, and giving up restores the scent" {
+  set_time_limit(120s)
+  seed = each(1..=12)
+  var world = World.new(seed), rng = random.new(seed)
+  before = copy world.colony.ground.scent
+  world.puzzles_solved = 2 + seed % 4
+  world.pose_puzzle()
+  dials = scramble_of(world).map(twist => twist.disk)
+  for _ in 0..60 {
+    fiddle(edit world, dials[0].middle(), 1, edit rng)
+    if world.grip is some(held) { expect dials.has(held.disk) }
+  }
+
+  expect world.puzzle is not none and world.colony.ground.scent != before
+  world.give_up()
+  expect world.colony.ground.scent == before and not world.can_undo()
+}

@@ -256,6 +256,33 @@ test "a puzzle's dial is drawn, and tapping it until the roads join solves it" {
   expect tab.is_visible("2 dials have been turned, one after another. Turn them back, last first.")
 }
 
+// Where roads show around a place.
+fn roads_seen(tab: BrowserTab, middle: Vec2) -> List<Bool> {
+  List.filled_by(121, k => is_road(color(tab, middle + vec2(F32(k % 11), F32(k / 11)) * 3 - 15)))
+}
+
+test "Give up puts the roads back, and so do the keys that turn the other way and turn back" {
+  set_time_limit(600s)
+  tab = open_field()
+  tab.click("Pause")
+  wait(200ms)
+  forks =
+    world.World.new(1).signposts.all.map(post => post.at).filter(at => field.has(at, margin: 16))
+  roads = forks.map(place => roads_seen(tab, place))
+  tab.click("Puzzle")
+  wait(200ms)
+  expect forks.map(place => roads_seen(tab, place)) != roads
+  tab.click("Give up")
+  wait(200ms)
+  expect forks.map(place => roads_seen(tab, place)) == roads
+
+  point_at(tab, west_fork)
+  for key in ["e", "q", "w", "z"] { tab.press(key) }
+  point_at(tab, vec2(2, 238))
+  skip(tab, 1s)
+  expect forks.map(place => roads_seen(tab, place)) == roads and not tab.is_disabled("Turn back")
+}
+
 fn is_ringed(tab: BrowserTab, middle: Vec2) -> Bool {
   [vec2(24, 0), vec2(-24, 0), vec2(0, 24)].all(side => shows(tab, middle + side, 2, is_rim))
 }

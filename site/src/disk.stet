@@ -123,7 +123,6 @@ pub proof fn quarters_turn_back(disk: Disk, there: Int, back: Int) {
     disk.quarters_on(disk.quarters_on(cell, there), back) == cell
   } by {
     comes_around(disk, cell)
-    cases there.floor_mod(full_turn) / quarter
   }
 }
 
@@ -134,24 +133,17 @@ pub proof fn four_quarters_come_around(disk: Disk, notches: Int) {
     disk.quarters_on(disk.quarters_on(half, notches), notches) == cell
   } by {
     comes_around(disk, cell)
-    cases notches > 0
   }
 }
 
 pub proof fn four_quarter_turns_restore(disk: Disk, layer: Layer) {
   spec half = disk.turned(disk.turned(layer, quarter), quarter)
   claim disk.turned(disk.turned(half, quarter), quarter) == layer
-
-  spec whole = disk.turned(disk.turned(half, quarter), quarter)
-  prove every cell: Cell { whole[cell] == layer[cell] } by { comes_around(disk, cell) }
 }
 
 pub proof fn four_quarter_turns_back_restore(disk: Disk, layer: Layer) {
   spec half = disk.turned(disk.turned(layer, -quarter), -quarter)
   claim disk.turned(disk.turned(half, -quarter), -quarter) == layer
-
-  spec whole = disk.turned(disk.turned(half, -quarter), -quarter)
-  prove every cell: Cell { whole[cell] == layer[cell] } by { comes_around(disk, cell) }
 }
 
 proof fn comes_around(disk: Disk, cell: Cell) {

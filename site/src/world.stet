@@ -310,7 +310,6 @@ pub fn World.pose_puzzle(edit self) {
   dial_count = min(@puzzles_solved + 1, puzzle.most_dials)
   posed = Puzzle.new(dial_count, @colony.ground.scent, forks, edit @rng)
   for done, twist in posed.scramble {
-    invariant @puzzle is none and @grip is none
     invariant every cell: Cell {
       @scent()[twisted(cell, posed.scramble[..done])] == posed.goal[cell]
     }
@@ -330,7 +329,6 @@ pub fn World.give_up(edit self) {
   posed = @puzzle.take() else return
   twists = posed.scramble[..] + replace(edit @history, [])
   for left, twist in reverse twists {
-    invariant @puzzle is none and @grip is none
     invariant every cell: Cell { @scent()[twisted(cell, twists[..left])] == posed.goal[cell] }
 
     @turn(twist.reversed())

@@ -68,8 +68,6 @@ fn pass_frames(edit world: World, frames: [Frame]) -> Bool {
   claim if result { world.is_free() and world.will_land_like(old world) }
 
   for frame in frames {
-    invariant world.is_free() and world.will_land_like(old world)
-
     ticks = world.colony.ticks
     world.point(frame.pointer)
     world.advance(frame.seconds, frame.pace)

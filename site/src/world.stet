@@ -90,8 +90,11 @@ pub fn World.advance(edit self, seconds: F32, pace: F32 = 1) {
   claim if @grip is not none { @scent() == (old self).scent() }
   claim if old @puzzle is not none and old @grip is none { @scent() == (old self).scent() }
 
-  // A puzzle that's still open has the same goal.
+  // A puzzle that's still open has the same goal. If it has ended, that's the scent until a tick.
   claim if @puzzle is some(posed) { (old @puzzle)?.goal == posed.goal }
+  claim if old @puzzle is some(posed) and @puzzle is none and @colony.ticks == old @colony.ticks {
+    @scent() == posed.goal
+  }
 
   // A disk that lands by itself loses nothing either.
   claim if @colony.ticks == old @colony.ticks { @colony.keeps_all_of(old @colony) }
@@ -304,6 +307,12 @@ pub fn World.take_landed(edit self) -> List<Twist> { replace(edit @landed, []) }
 pub fn World.pose_puzzle(edit self) {
   claim @puzzle is not none
   claim if old @puzzle is none and old @grip is none { @puzzle?.goal == (old self).scent() }
+
+  // A disk that's lifted lands first, and its turn is part of the goal.
+  claim if old @puzzle is none and (old @grip)?.twist() is some(twist) {
+    was = (old self).scent()
+    @puzzle?.goal == if twist.notches == 0 { was } else { twist.disk.turned(was, twist.notches) }
+  }
 
   @give_up()
   forks = @signposts.all.filter(post => post.trust > 0.5).map(post => post.at)

@@ -75,6 +75,18 @@ test "overlapping twists by odd angles are undone exactly, last first" {
   expect world.colony.ground == before and not world.can_undo()
 }
 
+test "a nest that's on a disk's very rim comes back when the disk is turned back" {
+  var world = first_colony(40)
+  nest = world.colony.nest
+  world.point(vec2(163.5, 92.3))
+  world.flick(13)
+  settle(edit world)
+  expect (world.colony.nest - nest).length() > 70
+  world.undo()
+  settle(edit world)
+  expect (world.colony.nest - nest).length() < 0.01
+}
+
 test "ants find a heap that's sprinkled near their roads, and carry from it" {
   var world = World.new(1)
   spot = vec2(215, 178)

@@ -420,18 +420,46 @@ fn fiddle(edit world: World, middle: Vec2, pace: F32, edit rng: Rng) {
   }
 }
 
-test "after any play in a pause, turning everything back restores the ground" {
+// Where the nest, each ant and each signpost is.
+fn standing_places(world: World) -> List<Vec2> {
+  ants = world.colony.ants.map(walker => walker.at)
+  ants + world.signposts.all.map(post => post.at) + [world.colony.nest]
+}
+
+fn farthest_moved(world: World, before: [Vec2]) -> F32 {
+  var farthest: F32 = 0
+  for k, place in standing_places(world) { farthest = max(farthest, (place - before[k]).length()) }
+  farthest
+}
+
+test "turning back brings back all that stood on a disk, even on its rim" {
+  set_time_limit(120s)
+  seed = each(1..=4)
+  var world = World.new(seed), rng = random.new(seed)
+  before = standing_places(world)
+  for _ in 0..60 {
+    world.radius = 10 + rng.below(51)
+    on_rim = if rng.chance(0.5) { world.colony.nest } else { before[rng.below(before.size)] }
+    world.point(on_rim + shading.direction(F32(rng.float()) * math.tau) * F32(world.radius))
+    world.flick(1 + rng.below(disk.full_turn - 1))
+    world.undo()
+    settle(edit world)
+    expect farthest_moved(world, before) < 0.01
+  }
+}
+
+test "after any play in a pause, turning everything back restores the ground and all on it" {
   set_time_limit(120s)
   seed = each(1..=12)
   var world = World.new(seed), rng = random.new(seed)
-  before = copy world.colony.ground
+  (before, places) = (copy world.colony.ground, standing_places(world))
   for _ in 0..60 { fiddle(edit world, vec2(160, 120), 0, edit rng) }
   world.release()
   settle(edit world)
   expect world.colony.ground != before
   while world.can_undo() { world.undo() }
   settle(edit world)
-  expect world.colony.ground == before
+  expect world.colony.ground == before and farthest_moved(world, places) < 0.01
 }
 
 test "in any play of a puzzle only its dials turn, and giving up restores the scent" {

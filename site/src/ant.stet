@@ -161,7 +161,7 @@ fn Ant.walk(edit self, move: Move) {
 pub fn Ant.ride(edit self, turning: Disk, angle: F32) {
   claim identical(@mind, old @mind) and @is_underground == old @is_underground
 
-  if not turning.holds(field.cell_at(@at)) { return }
+  if not turning.is_under(@at) { return }
   (@at, @was_at) = (field.nearest(turning.carry(@at, angle)), turning.carry(@was_at, angle))
   (@heading, @facing) = (@heading + angle, @facing + angle)
 }

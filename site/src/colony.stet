@@ -105,5 +105,5 @@ pub fn Colony.turn(edit self, turning: Disk, notches: Int) {
   @ground.turn(turning, notches)
   angle = disk.angle_of(notches)
   for edit rider in @ants { rider.ride(turning, angle) }
-  if turning.holds(field.cell_at(@nest)) { @nest = field.nearest(turning.carry(@nest, angle)) }
+  if turning.is_under(@nest) { @nest = field.nearest(turning.carry(@nest, angle)) }
 }

@@ -50,6 +50,12 @@ fn Disk.cell_at(self, x: Int, y: Int) -> Cell {
 
 pub fn angle_of(notches: Int) -> F32 { F32(notches) * (tau / F32(full_turn)) }
 
+// Whether something that stands at a place turns with the disk. This goes by the circle and not by
+// the cells, whose ragged edge a turn could carry it over, so that turning back would miss it.
+pub fn Disk.is_under(self, place: Vec2) -> Bool {
+  (place - @middle()).length() < F32(@radius) + 0.5
+}
+
 // Where something that stands on the disk ends up when the disk turns.
 pub fn Disk.carry(self, place: Vec2, angle: F32) -> Vec2 {
   @middle() + (place - @middle()).rotate(direction(angle))

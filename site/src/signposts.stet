@@ -3,7 +3,6 @@
 import shading { Vec2, direction }
 import ./ant { Reading }
 import ./disk { Disk }
-import ./field
 
 // Readings that are this close are of the same fork.
 const same_fork: F32 = 7
@@ -47,7 +46,7 @@ pub fn Signposts.nearest(self, place: Vec2, within: F32) -> Signpost? {
 
 pub fn Signposts.turn(edit self, turning: Disk, angle: F32) {
   for edit post in @all {
-    if not turning.holds(field.cell_at(post.at)) { continue }
+    if not turning.is_under(post.at) { continue }
     post.at = turning.carry(post.at, angle)
     post.homeward = post.homeward.rotate(direction(angle))
   }

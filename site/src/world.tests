@@ -317,6 +317,18 @@ test "a puzzle has only its dials, wherever the last turn was" {
   expect world.target() == world.puzzle?.dial_at(off_center)
 }
 
+test "four quarter turns that are made a notch at a time restore the scent too" {
+  var world = World.new(1)
+  before = copy world.colony.ground.scent
+  world.point(west_fork)
+  for _ in 0..disk.full_turn {
+    world.flick(1)
+    settle(edit world)
+  }
+
+  expect torn_cells(world, before) == 0
+}
+
 // What a hand does between two turns. The ants only lay scent once the disk has landed.
 type Gap = no_time | pause | leave_and_return | let_ants_run
 

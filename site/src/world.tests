@@ -1,4 +1,5 @@
 import math
+import ./ground { Ground }
 
 // The first colony has a fork here, whose stem leads east to the nest.
 const west_fork = vec2(133, 117)
@@ -327,6 +328,48 @@ test "four quarter turns that are made a notch at a time restore the scent too" 
   }
 
   expect torn_cells(world, before) == 0
+}
+
+// A world with no ants, in which each cell's scent is its number, counting from `first`.
+fn numbered_world(first: Cell) -> World {
+  var numbered = Ground.new()
+  numbered.scent = List.filled_by(field.cell_count, cell => u16.wrap(cell - first))
+  World { colony: Colony.new(numbered, field.size / 2, 0, 1), rng: random.new(1) }
+}
+
+// Turns the disk at `spot` by a drag of any length, a key or a tap, and returns how far it went.
+fn turn_somehow(edit world: World, spot: Vec2, edit rng: Rng) -> Int {
+  world.point(spot)
+  match rng.below(4) {
+    0 => {
+      world.press(spot)
+      world.point(spot + shading.direction(F32(rng.float()) * math.tau) * 30)
+      world.release()
+    }
+    1 => if rng.chance(0.5) { tap(edit world, spot) } else { world.flick(-disk.quarter) }
+    else => world.flick(1)
+  }
+
+  (world.grip else panic("no disk is lifted")).notches
+}
+
+test "however many turns a disk is given in a row, it's as true as after a single one" {
+  set_time_limit(120s)
+  radius = each(10, 20, 33, 60)
+  turning = Disk { column: 200, row: 120, radius }
+  first = field.cell(0, turning.row - radius)
+  var world = numbered_world(first), rng = random.new(radius), total = 0
+  world.radius = radius
+  for _ in 0..30 {
+    total += turn_somehow(edit world, turning.middle(), edit rng)
+    settle(edit world)
+    widest: F32 = if total % disk.quarter == 0 { 0.01 } else { 2.2 }
+    for cell in 0..field.cell_count {
+      if not turning.holds(cell) { continue }
+      source = field.middle(Int(world.colony.ground.scent[cell]) + first)
+      expect (turning.carry(source, disk.angle_of(total)) - field.middle(cell)).length() < widest
+    }
+  }
 }
 
 // What a hand does between two turns. The ants only lay scent once the disk has landed.

@@ -80,9 +80,9 @@ fn is_held_up(walker: Ant, held: Disk) -> Bool {
   offset.length() < F32(held.radius) + (if is_approaching { clearance } else { 1.5 })
 }
 
-// Turns a disk of ground with all that's on it, even the nest.
-pub fn Colony.turn(edit self, turning: Disk, notches: Int) {
-  claim @ground.scent == turning.turned(old @ground.scent, notches)
+// Turns a disk of ground with all that's on it, even the nest. It's already `from` notches around.
+pub fn Colony.turn(edit self, turning: Disk, notches: Int, from: Int = 0) {
+  claim @ground.scent == turning.turned_further(old @ground.scent, notches, from)
   claim @ground.crumbs.lying_count() == (old @ground).crumbs.lying_count()
   claim @ground.crumbs.carried == old @ground.crumbs.carried
   claim @ground.crumbs.stored == old @ground.crumbs.stored
@@ -102,7 +102,7 @@ pub fn Colony.turn(edit self, turning: Disk, notches: Int) {
     }
   }
 
-  @ground.turn(turning, notches)
+  @ground.turn(turning, notches, from)
   angle = disk.angle_of(notches)
   for edit rider in @ants { rider.ride(turning, angle) }
   if turning.is_under(@nest) { @nest = field.nearest(turning.carry(@nest, angle)) }

@@ -64,12 +64,12 @@ pub fn Crumbs.bury(edit self) {
 }
 
 // Turning moves the crumbs that are lying on the disk, and changes none of the totals.
-pub fn Crumbs.turn(edit self, disk: Disk, notches: Int) {
+pub fn Crumbs.turn(edit self, disk: Disk, notches: Int, from: Int = 0) {
   claim identical(self, Crumbs { ..old self, lying: @lying })
-  claim @lying == disk.turned(old @lying, notches)
+  claim @lying == disk.turned_further(old @lying, notches, from)
   claim @lying.sum(count => Int(count)) == (old @lying).sum(count => Int(count))
 
-  @lying = disk.turned(@lying, notches)
+  @lying = disk.turned_further(@lying, notches, from)
 }
 
 // How many crumbs have fallen, and how many are lying, carried, stored and buried.

@@ -80,11 +80,11 @@ pub fn Disk.turned(self, take layer: Layer, notches: Int) -> Layer {
   (quarters, rest) = ((notches / quarter).floor_mod(4), notches % quarter)
 
   // A counterclockwise turn takes the clockwise one's steps in reverse, and so undoes it.
-  if rest < 0 { @make_swaps(edit turning, @swaps_to_turn(-rest).reversed()) }
+  if rest > 0 { @make_swaps(edit turning, @swaps_to_turn(rest)) }
   if quarters >= 1 { @turn_quarter(edit turning) }
   if quarters >= 2 { @turn_quarter(edit turning) }
   if quarters >= 3 { @turn_quarter(edit turning) }
-  if rest > 0 { @make_swaps(edit turning, @swaps_to_turn(rest)) }
+  if rest < 0 { @make_swaps(edit turning, @swaps_to_turn(-rest).reversed()) }
   prove every cell: Cell {
     if notches == -quarter { before[@quarter_on(cell)] == turning[cell] }
   } by {
@@ -92,6 +92,17 @@ pub fn Disk.turned(self, take layer: Layer, notches: Int) -> Layer {
   }
 
   turning
+}
+
+// The same, for a disk that has already been turned `from` notches. An odd angle leaves each cell a
+// little out of place, and that mustn't add up. So the disk is turned back, which is exact, and
+// then by the whole angle. Since its quarters come last, more of them can simply follow.
+pub fn Disk.turned_further(self, take layer: Layer, notches: Int, from: Int) -> Layer {
+  claim is_permutation(result, layer)
+  claim every cell: Cell { @holds(cell) or result[cell] == layer[cell] }
+
+  if notches % quarter == 0 { return @turned(layer, notches) }
+  @turned(@turned(layer, -from.floor_mod(full_turn)), (from + notches).floor_mod(full_turn))
 }
 
 // What was x to the right of the middle and y below it is now y to the left and x below.

@@ -57,11 +57,11 @@ test "at every size and angle, a turn is close to a smooth one, and turning back
   turning = in_a_corner(each(10..=60))
   before: Layer = List.filled_by(field.cell_count, cell => u16.wrap(cell - first_numbered(turning)))
   for notches in -full_turn / 2..=full_turn / 2 {
-    turned = turning.turned(before, notches)
+    turned = turning.turned_further(before, notches, 0)
     distances = misses(turning, turned, notches)
     widest: F32 = if notches % quarter == 0 { 0.001 } else { 2.2 }
     expect distances.all(distance => distance < widest)
     expect distances.sum() / F32(distances.size) < 1
-    expect turning.turned(turned, -notches) == before
+    expect turning.turned_further(turned, -notches, notches) == before
   }
 }

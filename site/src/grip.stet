@@ -7,9 +7,12 @@ import ./disk { Disk }
 const slack: F32 = 4
 
 // `spot` is where a person pointed to make the twist, which can be far from the disk's middle.
-pub data Twist { disk: Disk, notches: Int, spot: Vec2? = none }
+// `from` is how many notches the twists just before it have turned the same disk.
+pub data Twist { disk: Disk, notches: Int, spot: Vec2? = none, from: Int = 0 }
 
-pub fn Twist.reversed(self) -> Twist { Twist { disk: @disk, notches: -@notches } }
+pub fn Twist.to(self) -> Int { @from + @notches }
+
+pub fn Twist.reversed(self) -> Twist { Twist { disk: @disk, notches: -@notches, from: @to() } }
 
 // The disk eases from `angle` toward its `notches`. `lever` is the direction on it that follows the
 // pointer, and `height` goes from 0 to 1 as it rises.
@@ -20,17 +23,18 @@ pub type Grip {
   pub readonly height: F32 = 0,
   pub readonly lever: Vec2,
   spot: Vec2?,
+  from: Int,
   pressed_at: Vec2? = none,
   has_dragged: Bool = false,
 }
 
-pub fn Grip.pressed(held: Disk, lever: Vec2, at: Vec2) -> Grip {
-  Grip { disk: held, lever, spot: at, pressed_at: at }
+pub fn Grip.pressed(held: Disk, lever: Vec2, at: Vec2, from: Int = 0) -> Grip {
+  Grip { disk: held, lever, spot: at, from, pressed_at: at }
 }
 
 // A grip that turns the disk and lets go by itself.
 pub fn Grip.flicked(twist: Twist, lever: Vec2) -> Grip {
-  Grip { disk: twist.disk, notches: twist.notches, lever, spot: twist.spot }
+  Grip { disk: twist.disk, notches: twist.notches, lever, spot: twist.spot, from: twist.from }
 }
 
 pub fn Grip.is_held(self) -> Bool { @pressed_at is not none }
@@ -73,5 +77,5 @@ pub fn Grip.has_landed(self) -> Bool {
 pub fn Grip.twist(self) -> Twist {
   clockwise = @notches.floor_mod(disk.full_turn)
   notches = if clockwise <= disk.full_turn / 2 { clockwise } else { clockwise - disk.full_turn }
-  Twist { disk: @disk, notches, spot: @spot }
+  Twist { disk: @disk, notches, spot: @spot, from: @from }
 }

@@ -26,10 +26,10 @@ pub fn Ground.record_mistake(edit self, cell: Cell) {
   if @mistakes[cell] < u16.max_value() { @mistakes[cell] += 1 }
 }
 
-pub fn Ground.turn(edit self, disk: Disk, notches: Int) {
-  claim @scent == disk.turned(old @scent, notches)
-  claim @crumbs.lying == disk.turned(old @crumbs.lying, notches)
-  claim @mistakes == disk.turned(old @mistakes, notches)
+pub fn Ground.turn(edit self, disk: Disk, notches: Int, from: Int = 0) {
+  claim @scent == disk.turned_further(old @scent, notches, from)
+  claim @crumbs.lying == disk.turned_further(old @crumbs.lying, notches, from)
+  claim @mistakes == disk.turned_further(old @mistakes, notches, from)
   claim is_permutation(@mistakes, old @mistakes)
 
   // No crumb is created or destroyed.
@@ -37,7 +37,7 @@ pub fn Ground.turn(edit self, disk: Disk, notches: Int) {
   claim @crumbs.fallen == old @crumbs.fallen and @crumbs.carried == old @crumbs.carried
   claim @crumbs.stored == old @crumbs.stored and @crumbs.buried == old @crumbs.buried
 
-  @scent = disk.turned(@scent, notches)
-  @crumbs.turn(disk, notches)
-  @mistakes = disk.turned(@mistakes, notches)
+  @scent = disk.turned_further(@scent, notches, from)
+  @crumbs.turn(disk, notches, from)
+  @mistakes = disk.turned_further(@mistakes, notches, from)
 }

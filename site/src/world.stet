@@ -194,6 +194,11 @@ pub fn World.lever_of(self, held: Disk) -> Vec2 {
   @signposts.nearest(held.middle(), 3)?.homeward else vec2(0, -1)
 }
 
+// How many notches this disk has been turned since any other one was.
+fn World.turned_so_far(self, held: Disk) -> Int {
+  if @history.last() is some(last) and last.disk == held { last.to() } else { 0 }
+}
+
 // A puzzle's dials only take quarter turns.
 fn World.stride(self) -> Int {
   if @puzzle is none { 1 } else { disk.quarter }
@@ -216,7 +221,7 @@ pub fn World.press(edit self, place: Vec2) {
   // A disk that's pressed well away from its middle is taken by that spot.
   offset = place - held.middle()
   lever = if offset.length() > snap { offset.normalize_or_zero() } else { @lever_of(held) }
-  @grip = Grip.pressed(held, lever, place)
+  @grip = Grip.pressed(held, lever, place, from: @turned_so_far(held))
 }
 
 pub fn World.release(edit self) {
@@ -238,7 +243,8 @@ pub fn World.flick(edit self, notches: Int) {
   if notches % @stride() != 0 { return }
   @land()
   held = @target() else return
-  @grip = Grip.flicked(Twist { disk: held, notches, spot: @pointer }, @lever_of(held))
+  twist = Twist { disk: held, notches, spot: @pointer, from: @turned_so_far(held) }
+  @grip = Grip.flicked(twist, @lever_of(held))
 }
 
 pub fn World.can_undo(self) -> Bool { not @history.is_empty() }
@@ -293,7 +299,7 @@ fn World.land(edit self) {
 fn World.turn(edit self, twist: Twist) {
   proved require @puzzle is none
 
-  @colony.turn(twist.disk, twist.notches)
+  @colony.turn(twist.disk, twist.notches, twist.from)
   @signposts.turn(twist.disk, disk.angle_of(twist.notches))
   @landed.push(twist)
   @revision += 1
@@ -311,7 +317,8 @@ pub fn World.pose_puzzle(edit self) {
   // A disk that's lifted lands first, and its turn is part of the goal.
   claim if old @puzzle is none and (old @grip)?.twist() is some(twist) {
     was = (old self).scent()
-    @puzzle?.goal == if twist.notches == 0 { was } else { twist.disk.turned(was, twist.notches) }
+    turned = twist.disk.turned_further(was, twist.notches, twist.from)
+    @puzzle?.goal == if twist.notches == 0 { was } else { turned }
   }
 
   @give_up()

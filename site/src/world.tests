@@ -130,6 +130,21 @@ test "each puzzle is solved by turning its dials on, last first, while the ants 
   }
 }
 
+test "a tap that comes as the solving turn is landing leaves the mended roads whole" {
+  var world = World.new(1)
+  before = copy world.colony.ground.scent
+  world.pose_puzzle()
+  twist = scramble_of(world)[0]
+  for _ in 0..5 - twist.notches / disk.quarter {
+    expect world.puzzle is not none
+    tap(edit world, twist.disk.middle())
+    for _ in 0..2 { world.advance(0.1, pace: 0) }
+  }
+
+  settle(edit world)
+  expect world.puzzles_solved == 1 and torn_cells(world, before) == 0
+}
+
 test "giving up puts the roads back, whatever was tried" {
   var world = World.new(1)
   world.puzzles_solved = 3

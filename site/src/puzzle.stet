@@ -57,8 +57,14 @@ fn fits(dial: Disk, dials: [Disk]) -> Bool {
 
 pub fn Puzzle.dials(self) -> List<Disk> { @scramble.map(twist => twist.disk) }
 
+pub spec fn Puzzle.has_dial(self, dial: Disk) -> Bool {
+  any twist in @scramble { twist.disk == dial }
+}
+
 // Where two dials overlap, this is the one whose middle is nearer.
 pub fn Puzzle.dial_at(self, place: Vec2) -> Disk? {
+  claim if result is some(dial) { @has_dial(dial) }
+
   under = @dials().filter(dial => dial.holds(field.cell_at(place)))
   under.min_by(dial => (dial.middle() - place).length().ordered_bits())
 }

@@ -46,6 +46,14 @@ pub type World {
   claim every method except [advance] {
     if old @puzzle is some(posed) { (@puzzle?.goal else @colony.ground.scent) == posed.goal }
   }
+  // In a puzzle only its dials are lifted, even by the deed that ends it.
+  claim every method {
+    if old @puzzle is not none and @grip is not none { @puzzle is not none }
+  }
+  claim if @puzzle is some(posed) {
+    (if @grip is some(held) { posed.has_dial(held.disk) })
+      and every twist in @history { posed.has_dial(twist.disk) }
+  }
   // A puzzle's scent is only its goal, moved by the twists that are on record.
   claim if @puzzle is some(posed) {
     every cell: Cell {

@@ -176,10 +176,11 @@ spec fn World.disk_kept_at(self, place: Vec2) -> Disk? {
   if is_same_size and (spot - place).length() <= 3 { last.disk } else { none }
 }
 
-// The same spot has lifted the same disk, unless the turn before has just solved a puzzle.
-spec fn World.repeats_disk(self, before: World, place: Vec2) -> Bool {
-  kept = before.disk_kept_at(place) else return true
-  @grip?.disk == kept or (before.puzzle is not none and @puzzle is none)
+// The target is lifted, and at the same spot that's the same disk. But if the turn before has just
+// solved a puzzle, then no disk is.
+spec fn World.has_lifted_target(self, before: World, place: Vec2) -> Bool {
+  if before.puzzle is not none and @puzzle is none { return @grip is none }
+  @grip?.disk == @target() and if before.disk_kept_at(place) is some(kept) { @grip?.disk == kept }
 }
 
 // Any lifted disk is turning by whole quarters.
@@ -219,12 +220,10 @@ pub fn World.point(edit self, place: Vec2?) {
 }
 
 pub fn World.press(edit self, place: Vec2) {
-  claim @repeats_disk(old self, place)
-  claim @grip?.disk == @target()
+  claim @has_lifted_target(old self, place)
 
-  @land()
   @pointer = place
-  held = @target() else return
+  held = @land_for_next() else return
 
   // A disk that's pressed well away from its middle is taken by that spot.
   offset = place - held.middle()
@@ -245,12 +244,11 @@ pub fn World.nudge(edit self, by: Vec2) { @point(field.nearest((@pointer else @c
 
 pub fn World.flick(edit self, notches: Int) {
   claim if old @pointer is some(place) and notches % (old self).stride() == 0 {
-    @repeats_disk(old self, place) and @grip?.disk == @target()
+    @has_lifted_target(old self, place)
   }
 
   if notches % @stride() != 0 { return }
-  @land()
-  held = @target() else return
+  held = @land_for_next() else return
   twist = Twist { disk: held, notches, spot: @pointer, from: @turned_so_far(held) }
   @grip = Grip.flicked(twist, @lever_of(held))
 }
@@ -277,6 +275,14 @@ pub fn World.sprinkle(edit self, place: Vec2) {
   @land()
   if field.has(place, margin: 6) { @colony.sprinkle(place) }
   @revision += 1
+}
+
+// Lands the lifted disk, and returns the one to lift next. There's none if that solves a puzzle,
+// since the deed was meant for a dial, and another disk would tear the roads that were just mended.
+fn World.land_for_next(edit self) -> Disk? {
+  was_in_puzzle = @puzzle is not none
+  @land()
+  if was_in_puzzle and @puzzle is none { none } else { @target() }
 }
 
 // Sets the lifted disk down at once, if there is one.

@@ -233,6 +233,22 @@ test "a heap falls where it's asked for, and is still there after the GPU has be
   expect shows(tab, bare_soil, 1, is_crumb) and shows_on_trunk(tab, is_road)
 }
 
+test "a disk that's let go while the GPU is lost doesn't follow the pointer afterward" {
+  set_time_limit(300s)
+  tab = open_field()
+  tab.set_gpu_drawing(false)
+  point_at(tab, west_fork)
+  tab.pointer_down()
+  wait(200ms)
+  tab.lose_gpu(missing_for: 1s)
+  wait(200ms)
+  tab.pointer_up()
+  wait(3s)
+  point_at(tab, west_fork + vec2(0, 40))
+  skip(tab, 1s)
+  expect shows_on_trunk(tab, is_road) and not shows(tab, west_fork + vec2(0, 15), 3, is_road)
+}
+
 test "a puzzle's dial is drawn, and tapping it until the roads join solves it" {
   set_time_limit(300s)
   tab = open_field()

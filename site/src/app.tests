@@ -249,6 +249,36 @@ test "a disk that's let go while the GPU is lost doesn't follow the pointer afte
   expect shows_on_trunk(tab, is_road) and not shows(tab, west_fork + vec2(0, 15), 3, is_road)
 }
 
+test "whenever in a drag the GPU goes and comes back, no disk is left in the hand" {
+  set_time_limit(600s)
+  (lost_before, back_after) = each((0, 0), (0, 1), (0, 2), (1, 1), (1, 2), (2, 2))
+  tab = open_field()
+  tab.set_gpu_drawing(false)
+  tab.click("Pause")
+  point_at(tab, west_fork)
+  for step in 0..3 {
+    if step == lost_before {
+      tab.lose_gpu(missing_for: 1s)
+      wait(200ms)
+    }
+
+    match step {
+      0 => tab.pointer_down()
+      1 => point_at(tab, west_fork + vec2(0, 40))
+      else => tab.pointer_up()
+    }
+
+    if step == back_after { wait(3s) }
+  }
+
+  // An interrupted drag turns nothing. Dropping a heap would land a disk that's still held.
+  point_at(tab, west_fork - vec2(0, 40))
+  tab.click("Feed")
+  tap(tab, bare_soil)
+  wait(1s)
+  expect tab.is_disabled("Turn back")
+}
+
 test "a puzzle's dial is drawn, and tapping it until the roads join solves it" {
   set_time_limit(300s)
   tab = open_field()

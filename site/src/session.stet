@@ -65,6 +65,9 @@ task find_gpu {
     if @has_gpu == true {
       await gpu.lost()
       @has_gpu = none
+
+      // No deed is heard until it's back, so a disk that's held now might never be let go.
+      @deeds.push(:cancel)
     }
 
     await sleep(2s)

@@ -342,6 +342,27 @@ test "the wheel zooms in on the nest" {
   expect shows(tab, nest + vec2(0, 22), 1, is_mound)
 }
 
+test "the rim stays under the mouse when zooming out slides the field beneath it" {
+  set_time_limit(300s)
+  tab = open_field()
+  tab.set_gpu_drawing(false)
+  tab.click("Pause")
+  tab.scroll_by(css("canvas"), 0.0, -400.0)
+
+  // With the Feed tool, a drag pans.
+  tab.click("Feed")
+  point_at(tab, vec2(40, 100))
+  tab.pointer_down()
+  point_at(tab, vec2(340, 100))
+  tab.pointer_up()
+  tab.click("Twist")
+  point_at(tab, nest)
+  tab.scroll_by(css("canvas"), 0.0, 2000.0)
+  skip(tab, 200ms)
+  expect shows(tab, nest + vec2(0, 7), 1, is_mound)
+  expect shows(tab, nest + vec2(0, 20.5), 1, is_rim)
+}
+
 // How bright the soil is at some spots near a place, which lie in the direction `toward`.
 fn grit(tab: BrowserTab, middle: Vec2, toward: Vec2) -> List<Int> {
   List.filled_by(28, k => Int(color(tab, middle + vec2(F32(k) / 2 + 0.25, 0.25).rotate(toward)).r))

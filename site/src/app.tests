@@ -363,6 +363,43 @@ test "the rim stays under the mouse when zooming out slides the field beneath it
   expect shows(tab, nest + vec2(0, 20.5), 1, is_rim)
 }
 
+// The pixels in a line across a window that's 400 wide, half way down it.
+fn middle_line(tab: BrowserTab) -> List<TestColor> {
+  skip(tab, 200ms)
+  seen = List.filled_by(200, k => tab.color_at(css("canvas"), F64(k * 2), 240.0))
+  tab.set_gpu_drawing(false)
+  seen
+}
+
+test "however the field slides under a still mouse, it looks as if the mouse had just come there" {
+  set_time_limit(600s)
+  tab = open_field()
+  tab.set_gpu_drawing(false)
+  tab.click("Pause")
+  tab.resize(400, 480)
+  tab.scroll_by(css("canvas"), 0.0, -400.0)
+  if each(true, false) {
+    tab.point_at(css("canvas"), 200.0, 240.0)
+    tab.resize(600, 480)
+  } else {
+    // A second finger makes a drag pan.
+    for finger in 1..=2 {
+      tab.finger_down(css("canvas"), 20.0, 200.0 + F64(finger) * 40, finger)
+    }
+
+    tab.finger_up(2)
+    tab.finger_move(css("canvas"), 390.0, 240.0)
+    tab.finger_up()
+    tab.point_at(css("canvas"), 200.0, 240.0)
+    tab.scroll_by(css("canvas"), 0.0, 2000.0)
+  }
+
+  seen = middle_line(tab)
+  for x in [210.0, 200.0] { tab.point_at(css("canvas"), x, 240.0) }
+  is_unchanged = middle_line(tab) == seen
+  expect is_unchanged
+}
+
 // How bright the soil is at some spots near a place, which lie in the direction `toward`.
 fn grit(tab: BrowserTab, middle: Vec2, toward: Vec2) -> List<Int> {
   List.filled_by(28, k => Int(color(tab, middle + vec2(F32(k) / 2 + 0.25, 0.25).rotate(toward)).r))

@@ -25,22 +25,27 @@ pub view Field() {
       @pointers.cancel(event)
       act(:cancel)
     }
-    on.pointerleave={act(:point(none))}
-    on.wheel.prevent={follow(gestures.wheel(event, always_zooms: true), event)}
+    on.pointerleave={
+      session.set_mouse(none)
+      act(:point(none))
+    }
+    on.wheel.prevent={follow(gestures.wheel(event, always_zooms: true))}
     on.contextmenu.prevent={}
   ></canvas>
 }
 
 fn press(event: PointerEvent) {
+  track(event)
   @pointers.press(event)
   @is_panning = event.button != 0 or @pointers.count() > 1
   if @is_panning { act(:cancel) } else if @tool == :twist { act(:press(place_of(event))) }
 }
 
 fn move(event: PointerEvent) {
+  track(event)
   motion = @pointers.move(event)
   if motion is some(moved) and (@is_panning or @tool == :feed) {
-    follow(moved, event)
+    follow(moved)
   } else if @tool == :twist {
     act(:point(place_of(event)))
   }
@@ -57,16 +62,15 @@ fn lift(event: PointerEvent) {
   )
 }
 
-fn follow(motion: Motion, event: PointerEvent) {
+fn track(event: PointerEvent) {
+  session.set_mouse(if event.touch or @tool == :feed { none } else { pixel_of(event) })
+}
+
+fn follow(motion: Motion) {
   to = vec2(F32(motion.x), F32(motion.y))
-  from = to - vec2(F32(motion.dx), F32(motion.dy))
-  session.move_lens(from, to, F32(motion.scale), window_of(event))
+  session.move_lens(to - vec2(F32(motion.dx), F32(motion.dy)), to, F32(motion.scale))
 }
 
-fn window_of(event: PointerEvent) -> Vec2 {
-  vec2(F32(max(event.width, 1.0)), F32(max(event.height, 1.0)))
-}
+fn pixel_of(event: PointerEvent) -> Vec2 { vec2(F32(event.x), F32(event.y)) }
 
-fn place_of(event: PointerEvent) -> Vec2 {
-  session.lens.place_under(vec2(F32(event.x), F32(event.y)), window_of(event))
-}
+fn place_of(event: PointerEvent) -> Vec2 { session.place_under(pixel_of(event)) }

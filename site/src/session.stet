@@ -39,10 +39,13 @@ pub data Report {
 pub var has_gpu: Bool? = none
 pub var pace = Pace.steady
 pub var radius: Radius = 20
-pub var lens = Lens.new()
+var lens = Lens.new()
 pub var report = Report {}
 var screen: HTMLCanvasElement? = none
 var deeds: List<Deed> = []
+
+// The pixel that a mouse is aiming the disk from. The field can slide under it while it's still.
+var mouse: Vec2? = none
 
 pub fn attach(canvas: HTMLCanvasElement) { @screen = canvas }
 
@@ -50,9 +53,17 @@ pub fn set_pace(chosen: Pace) { @pace = chosen }
 
 pub fn set_radius(cells: Int) { @radius = Radius.of(cells) else @radius }
 
-pub fn move_lens(from: Vec2, to: Vec2, growth: F32, window: Vec2) {
-  @lens.follow(from, to, growth, window)
+pub fn set_mouse(pixel: Vec2?) { @mouse = pixel }
+
+// The canvas's size, in the page's pixels.
+fn window() -> Vec2 {
+  canvas = @screen else panic("there's no canvas yet")
+  vec2(F32(max(canvas.client_width, 1)), F32(max(canvas.client_height, 1)))
 }
+
+pub fn place_under(pixel: Vec2) -> Vec2 { @lens.place_under(pixel, window()) }
+
+pub fn move_lens(from: Vec2, to: Vec2, growth: F32) { @lens.follow(from, to, growth, window()) }
 
 pub fn act(deed: Deed) {
   if @has_gpu == true { @deeds.push(deed) }
@@ -103,6 +114,7 @@ task play {
 fn advance(edit world: World, edit scene: Scene, seconds: F32) {
   world.radius = @radius
   for deed in replace(edit @deeds, []) { carry_out(edit world, edit scene, deed) }
+  if @mouse is some(pixel) { world.point(place_under(pixel)) }
   world.advance(seconds, @pace.rate)
   for twist in world.take_landed() { scene.turn_soil(twist) }
   @report = Report {
@@ -117,7 +129,10 @@ fn advance(edit world: World, edit scene: Scene, seconds: F32) {
 fn carry_out(edit world: World, edit scene: Scene, deed: Deed) {
   match deed {
     :point(place) => world.point(place)
-    :nudge(by) => world.nudge(by)
+    :nudge(by) => {
+      @mouse = none
+      world.nudge(by)
+    }
     :press(place) => world.press(place)
     :release => world.release()
     :cancel => world.cancel()
@@ -138,6 +153,5 @@ fn pose_puzzle(edit world: World) {
 
 fn draw(world: World, edit scene: Scene, canvas: HTMLCanvasElement) {
   graphics.resize_to_display(canvas)
-  window = vec2(F32(max(canvas.client_width, 1)), F32(max(canvas.client_height, 1)))
-  scene.draw(world, @lens.camera(window), canvas)
+  scene.draw(world, @lens.camera(window()), canvas)
 }

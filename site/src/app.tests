@@ -443,3 +443,19 @@ test "the help sheet opens and closes, and a new colony starts its tally again" 
 test "a browser with no GPU is told why there's nothing to see" {
   expect open_tab("/").is_visible("This page needs WebGPU.")
 }
+
+// ## Keys alone
+
+fn press_times(tab: BrowserTab, key: Str, times: Int) {
+  for _ in 0..times { tab.press(key) }
+}
+
+test "the arrow keys move the size slider while it has the focus" {
+  set_time_limit(300s)
+  tab = open_field()
+  tab.set_gpu_drawing(false)
+  tab.focus("Disk size")
+  for key in ["right", "up", "right", "left", "down", "right"] { tab.press(key) }
+  wait(200ms)
+  expect tab.value("Disk size") == "22"
+}

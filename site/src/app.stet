@@ -65,6 +65,8 @@ view Controls() {
       max="60"
       value={Int(session.radius)}
       on.input={session.set_radius(value)}
+      // The page's shortcuts would take the slider's own keys.
+      on.keydown={if event.key.starts_with("Arrow") { event.stop_propagation() }}
     />
     <IconButton label="Turn back" disabled={not session.report.can_undo} on.click={act(:undo)}>
       <Icon name={icons.undo_2}/>

@@ -459,3 +459,35 @@ test "the arrow keys move the size slider while it has the focus" {
   wait(200ms)
   expect tab.value("Disk size") == "22"
 }
+
+fn open_narrow_field() -> BrowserTab {
+  tab = open_field()
+  tab.set_gpu_drawing(false)
+  tab.resize(400, 480)
+  tab.click("Pause")
+  tab
+}
+
+// Whether the picture changes when the aim is taken away, as it is when a mouse leaves the field.
+// The arrows start from the nest, so left and right keep the aim on the middle line.
+fn shows_aim(tab: BrowserTab) -> Bool {
+  aimed = middle_line(tab)
+  tab.point_at(css("canvas"), 200.0, 240.0)
+  tab.hover("Twist")
+  middle_line(tab) != aimed
+}
+
+test "the view follows a disk that the arrow keys take out of a narrow window" {
+  set_time_limit(300s)
+  tab = open_narrow_field()
+  press_times(tab, "left", 30)
+  expect shows_aim(tab)
+}
+
+test "in a puzzle the arrow keys show where they are, even off the dials" {
+  set_time_limit(300s)
+  tab = open_narrow_field()
+  tab.click("Puzzle")
+  press_times(tab, "left", 1)
+  expect shows_aim(tab)
+}

@@ -491,3 +491,13 @@ test "in a puzzle the arrow keys show where they are, even off the dials" {
   press_times(tab, "left", 1)
   expect shows_aim(tab)
 }
+
+test "wherever the arrow keys go, zoomed in or in a puzzle, their aim can be seen" {
+  set_time_limit(600s)
+  tab = open_narrow_field()
+  if each(true, false) { tab.scroll_by(css("canvas"), 0.0, -2000.0) } else { tab.click("Puzzle") }
+  for (key, times) in [("right", 3), ("left", 12), ("right", 40)] {
+    press_times(tab, key, times)
+    expect shows_aim(tab)
+  }
+}

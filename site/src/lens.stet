@@ -35,3 +35,10 @@ pub fn Lens.follow(edit self, from: Vec2, to: Vec2, growth: F32, window: Vec2) {
   @scale = @scale_in(window) * growth
   @middle = held + (window / 2 - to) / @scale_in(window)
 }
+
+// Pans no farther than it must to bring a place well inside the window, as the edges allow.
+pub fn Lens.bring_into_view(edit self, place: Vec2, window: Vec2) {
+  camera = @camera(window)
+  leeway = camera.size * 0.3
+  @middle = (camera.top_left + camera.size / 2).max(place - leeway).min(place + leeway)
+}

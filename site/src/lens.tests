@@ -1,3 +1,4 @@
+import random
 import shading { vec2 }
 
 const window = vec2(768, 480)
@@ -16,4 +17,25 @@ test "the field can't be dragged out of sight, or zoomed out to a dot" {
   expect lens.camera(window).top_left == vec2(0, 0)
   lens.follow(vec2(0, 0), vec2(0, 0), 0.01, window)
   expect lens.camera(window) == Camera2d { top_left: vec2(0, 0), size: field.size }
+}
+
+test "any place can be brought into view, in any window and at any zoom" (seed: u32) {
+  var rng = random.new(seed), lens = Lens.new()
+  size = vec2(F32(rng.float()), F32(rng.float())) * 2000 + 100
+  for _ in 0..5 {
+    lens.follow(size / 2, size / 2, F32(rng.float()) * 5 + 0.1, size)
+    place = vec2(F32(rng.float()), F32(rng.float())) * field.size
+    lens.bring_into_view(place, size)
+    camera = lens.camera(size)
+    share = (place - camera.top_left) / camera.size
+    expect 0 <= share.x <= 1 and 0 <= share.y <= 1
+  }
+}
+
+test "a place that's well in view already moves nothing" {
+  var lens = Lens.new()
+  lens.follow(window / 2, window / 2, 3, window)
+  before = lens.camera(window)
+  lens.bring_into_view(field.size / 2 + vec2(30, -20), window)
+  expect lens.camera(window) == before
 }

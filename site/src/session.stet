@@ -27,6 +27,9 @@ pub table Pace | label: Str | rate: F32 {
   fast         | "Fast"     | 4
 }
 
+// What's aiming the disk. A mouse's pixel is kept, since the field can slide while it's still.
+type Aim = nothing | mouse(pixel: Vec2) | keys
+
 // What the page says about the world. `dials` is none unless there's a puzzle to solve.
 pub data Report {
   stored: Int = 0,
@@ -43,9 +46,7 @@ var lens = Lens.new()
 pub var report = Report {}
 var screen: HTMLCanvasElement? = none
 var deeds: List<Deed> = []
-
-// The pixel that a mouse is aiming the disk from. The field can slide under it while it's still.
-var mouse: Vec2? = none
+var aim = Aim.nothing
 
 pub fn attach(canvas: HTMLCanvasElement) { @screen = canvas }
 
@@ -53,7 +54,7 @@ pub fn set_pace(chosen: Pace) { @pace = chosen }
 
 pub fn set_radius(cells: Int) { @radius = Radius.of(cells) else @radius }
 
-pub fn set_mouse(pixel: Vec2?) { @mouse = pixel }
+pub fn set_mouse(pixel: Vec2?) { @aim = if pixel is some(at) { :mouse(at) } else { :nothing } }
 
 // The canvas's size, in the page's pixels.
 fn window() -> Vec2 {
@@ -114,7 +115,7 @@ task play {
 fn advance(edit world: World, edit scene: Scene, seconds: F32) {
   world.radius = @radius
   for deed in replace(edit @deeds, []) { carry_out(edit world, edit scene, deed) }
-  if @mouse is some(pixel) { world.point(place_under(pixel)) }
+  if @aim is :mouse(pixel) { world.point(place_under(pixel)) }
   world.advance(seconds, @pace.rate)
   for twist in world.take_landed() { scene.turn_soil(twist) }
   @report = Report {
@@ -129,10 +130,7 @@ fn advance(edit world: World, edit scene: Scene, seconds: F32) {
 fn carry_out(edit world: World, edit scene: Scene, deed: Deed) {
   match deed {
     :point(place) => world.point(place)
-    :nudge(by) => {
-      @mouse = none
-      world.nudge(by)
-    }
+    :nudge(by) => nudge(edit world, by)
     :press(place) => world.press(place)
     :release => world.release()
     :cancel => world.cancel()
@@ -145,6 +143,13 @@ fn carry_out(edit world: World, edit scene: Scene, deed: Deed) {
   }
 }
 
+// The lens follows, which is how someone who's using keys looks around.
+fn nudge(edit world: World, by: Vec2) {
+  @aim = :keys
+  world.nudge(by)
+  if world.pointer is some(place) { @lens.bring_into_view(place, window()) }
+}
+
 // The lens goes to the dials, which a narrow or zoomed window might not be showing.
 fn pose_puzzle(edit world: World) {
   world.pose_puzzle()
@@ -153,5 +158,6 @@ fn pose_puzzle(edit world: World) {
 
 fn draw(world: World, edit scene: Scene, canvas: HTMLCanvasElement) {
   graphics.resize_to_display(canvas)
-  scene.draw(world, @lens.camera(window()), canvas)
+  cursor = if @aim is :keys { world.pointer } else { none }
+  scene.draw(world, cursor, @lens.camera(window()), canvas)
 }

@@ -26,7 +26,8 @@ pub fn Scene.new() -> Scene {
 
 pub fn Scene.turn_soil(edit self, twist: Twist) { @soil.turn(twist) }
 
-pub fn Scene.draw(edit self, world: World, camera: Camera2d, canvas: HTMLCanvasElement) {
+// `cursor` is a spot to mark, for someone who has no mouse to show where they're aiming.
+pub fn Scene.draw(edit self, world: World, cursor: Vec2?, camera: Camera2d, canvas: HTMLCanvasElement) {
   if @shown != world.revision {
     @trails.refresh(world.colony.ground)
     @lumps = gpu.Buffer.of(heaps.lumps_in(world.colony.ground.crumbs.lying))
@@ -41,7 +42,7 @@ pub fn Scene.draw(edit self, world: World, camera: Camera2d, canvas: HTMLCanvasE
     @draw_heaps(edit pass, held, blur)
     draw_ants(edit pass, world, held, blur)
     draw_signposts(edit pass, world, held, blur)
-    draw_rims(edit pass, world, blur)
+    draw_rims(edit pass, world, cursor, blur)
   })
 }
 
@@ -123,8 +124,9 @@ fn draw_signposts(edit pass: g.RenderPass, world: World, held: Lifted, blur: F32
   )
 }
 
-fn draw_rims(edit pass: g.RenderPass, world: World, blur: F32) {
+fn draw_rims(edit pass: g.RenderPass, world: World, cursor: Vec2?, blur: F32) {
   var rims = List<Rim>()
+  if cursor is some(middle) { rims.push(Rim { middle, radius: 2, color: marks.brass }) }
   if world.puzzle is some(posed) {
     for dial in posed.dials() { rims.push(Rim.of(dial, marks.brass * 0.5)) }
   }

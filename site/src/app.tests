@@ -501,3 +501,27 @@ test "wherever the arrow keys go, zoomed in or in a puzzle, their aim can be see
     expect shows_aim(tab)
   }
 }
+
+test "a key drops a heap where the arrows are aiming" {
+  set_time_limit(300s)
+  tab = open_field()
+  tab.set_gpu_drawing(false)
+  tab.click("Pause")
+  press_times(tab, "down", 8)
+  tab.press("f")
+  press_times(tab, "up", 8)
+  skip(tab, 200ms)
+  expect shows(tab, nest + vec2(0, 48), 1, is_crumb)
+}
+
+test "keys zoom in on the nest, and out again" {
+  set_time_limit(300s)
+  tab = open_field()
+  tab.set_gpu_drawing(false)
+  tab.click("Pause")
+  for key in ["+", "-"] {
+    press_times(tab, key, 4)
+    skip(tab, 200ms)
+    expect shows(tab, nest + vec2(0, 22), 1, is_mound) == (key == "+")
+  }
+}

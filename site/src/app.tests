@@ -519,9 +519,9 @@ test "keys zoom in on the nest, and out again" {
   tab = open_field()
   tab.set_gpu_drawing(false)
   tab.click("Pause")
-  for key in ["+", "-"] {
+  for key in ["i", "o"] {
     press_times(tab, key, 4)
     skip(tab, 200ms)
-    expect shows(tab, nest + vec2(0, 22), 1, is_mound) == (key == "+")
+    expect shows(tab, nest + vec2(0, 22), 1, is_mound) == (key == "i")
   }
 }

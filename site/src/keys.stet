@@ -4,10 +4,12 @@ import widgets/shortcuts { Command }
 import ./disk
 import ./session { act }
 
-pub type Key = left | right | up | down | clockwise | counterclockwise | notch | undo | pause
+pub type Key = left | right | up | down | clockwise | counterclockwise | notch | undo | feed | zoom_in | zoom_out | pause
 
 // An arrow key moves the disk by this many cells.
 const stride: F32 = 6
+
+const zoom_step: F32 = 1.4
 
 pub const commands: List<Command<Key>> = [
   Command { id: :left, label: "Move the disk left", keys: "left" },
@@ -18,6 +20,9 @@ pub const commands: List<Command<Key>> = [
   Command { id: :counterclockwise, label: "Quarter turn the other way", keys: "q" },
   Command { id: :notch, label: "Turn by one notch", keys: "w" },
   Command { id: :undo, label: "Turn back", keys: "z" },
+  Command { id: :feed, label: "Drop a heap", keys: "f" },
+  Command { id: :zoom_in, label: "Zoom in", keys: "i" },
+  Command { id: :zoom_out, label: "Zoom out", keys: "o" },
   Command { id: :pause, label: "Pause or play", keys: "p" },
 ]
 
@@ -31,6 +36,9 @@ pub fn run(key: Key) {
     :counterclockwise => act(:flick(-disk.quarter))
     :notch => act(:flick(1))
     :undo => act(:undo)
+    :feed => act(:sprinkle_at_pointer)
+    :zoom_in => act(:zoom(zoom_step))
+    :zoom_out => act(:zoom(1 / zoom_step))
     :pause => session.set_pace(if session.pace == :paused { :steady } else { :paused })
   }
 }

@@ -17,6 +17,8 @@ pub type Deed =
   | flick(notches: Int)
   | undo
   | sprinkle(Vec2)
+  | sprinkle_at_pointer
+  | zoom(growth: F32)
   | pose_puzzle
   | give_up
   | start_over
@@ -137,17 +139,32 @@ fn carry_out(edit world: World, edit scene: Scene, deed: Deed) {
     :flick(notches) => world.flick(notches)
     :undo => world.undo()
     :sprinkle(place) => world.sprinkle(place)
+    :sprinkle_at_pointer => if world.pointer is some(place) { world.sprinkle(copy place) }
+    :zoom(growth) => zoom(world, growth)
     :pose_puzzle => pose_puzzle(edit world)
     :give_up => world.give_up()
     :start_over => (world, scene) = (World.new(Random.below(1_000_000)), Scene.new())
   }
 }
 
-// The lens follows, which is how someone who's using keys looks around.
 fn nudge(edit world: World, by: Vec2) {
   @aim = :keys
   world.nudge(by)
-  if world.pointer is some(place) { @lens.bring_into_view(place, window()) }
+  follow_cursor(world)
+}
+
+fn zoom(world: World, growth: F32) {
+  move_lens(window() / 2, window() / 2, growth)
+  follow_cursor(world)
+}
+
+// Where someone who's using keys is aiming.
+fn cursor(world: World) -> Vec2? {
+  if @aim is :keys { world.pointer } else { none }
+}
+
+fn follow_cursor(world: World) {
+  if cursor(world) is some(place) { @lens.bring_into_view(place, window()) }
 }
 
 // The lens goes to the dials, which a narrow or zoomed window might not be showing.
@@ -158,6 +175,5 @@ fn pose_puzzle(edit world: World) {
 
 fn draw(world: World, edit scene: Scene, canvas: HTMLCanvasElement) {
   graphics.resize_to_display(canvas)
-  cursor = if @aim is :keys { world.pointer } else { none }
-  scene.draw(world, cursor, @lens.camera(window()), canvas)
+  scene.draw(world, cursor(world), @lens.camera(window()), canvas)
 }

@@ -11,10 +11,7 @@ var shows_help = false
 var listener = shortcuts.Listener()
 
 view Page() {
-  <main
-    class="dark"
-    on.keydown={if @listener.press(event, keys.commands) is some(key) { keys.run(key) }}
-  >
+  <main class="dark" on.keydown={press_key(event)}>
     <Field/>
     <header>
       <h1>"The Swiveling Fork"</h1>
@@ -25,6 +22,12 @@ view Page() {
     if @shows_help { <Help on.close={@shows_help = false}/> }
     <tooltips.Tooltips/>
   </main>
+}
+
+// A held key repeats faster than a large disk can be turned, so a repeat isn't kept waiting.
+fn press_key(event: KeyEvent) {
+  key = @listener.press(event, keys.commands) else return
+  if not (event.repeat and session.has_deeds_waiting()) { keys.run(key) }
 }
 
 fn hint() -> Text {

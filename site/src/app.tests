@@ -525,3 +525,19 @@ test "keys zoom in on the nest, and out again" {
     expect shows(tab, nest + vec2(0, 22), 1, is_mound) == (key == "i")
   }
 }
+
+// A test's tab gets a frame after each step, so it can't show a repeat being skipped.
+test "a key that's held down goes on turning while the page keeps up" {
+  set_time_limit(300s)
+  tab = open_field()
+  tab.set_gpu_drawing(false)
+  point_at(tab, west_fork)
+  tab.key_down("w")
+  for _ in 0..2 { tab.key_repeat("w") }
+  tab.key_up("w")
+  for turns_back in 1..=3 {
+    tab.press("z")
+    wait(1s)
+    expect tab.is_disabled("Turn back") == (turns_back == 3)
+  }
+}

@@ -72,6 +72,8 @@ pub fn act(deed: Deed) {
   if @has_gpu == true { @deeds.push(deed) }
 }
 
+pub fn has_deeds_waiting() -> Bool { not @deeds.is_empty() }
+
 // A browser may take its GPU away, as after a long sleep, and then have none for a while.
 task find_gpu {
   loop {

@@ -440,6 +440,14 @@ test "the help sheet opens and closes, and a new colony starts its tally again" 
   expect 0 < number(tab, "stored") < before / 2
 }
 
+test "in a short window the help sheet opens at its top" {
+  set_time_limit(300s)
+  tab = open_field()
+  tab.set_gpu_drawing(false)
+  tab.click("How it works")
+  expect 0 < tab.bounding_box(css("h2")).y < 100
+}
+
 test "a browser with no GPU is told why there's nothing to see" {
   expect open_tab("/").is_visible("This page needs WebGPU.")
 }

@@ -5,7 +5,8 @@ import ./keys
 
 pub view Help(on.close) {
   <dialog.Dialog aria-label="How it works" on.close={on.close()}>
-    <h2>"How it works"</h2>
+    // With the focus on Close, a short window would open the sheet at its end.
+    <h2 tabindex="-1" autofocus>"How it works"</h2>
     <svg class="diagram" viewBox="0 0 300 90" role="img" aria-label="A fork whose stem leads home">
       <path class="road" d="M60 45H160L222 10M160 45L222 80"/>
       <path class="arrow" d="M140 35L129 45L140 55"/>
@@ -25,6 +26,6 @@ pub view Help(on.close) {
       "Scroll or pinch to look closer, and drag with two fingers or the right button to look around."
     </p>
     <shortcuts.Sheet commands={keys.commands}/>
-    <footer><button class="primary" autofocus on.click={on.close()}>"Close"</button></footer>
+    <footer><button class="primary" on.click={on.close()}>"Close"</button></footer>
   </dialog.Dialog>
 }

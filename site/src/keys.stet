@@ -4,7 +4,19 @@ import widgets/shortcuts { Command }
 import ./disk
 import ./session { act }
 
-pub type Key = left | right | up | down | clockwise | counterclockwise | notch | undo | feed | zoom_in | zoom_out | pause
+pub type Key =
+  | left
+  | right
+  | up
+  | down
+  | clockwise
+  | counterclockwise
+  | notch
+  | undo
+  | feed
+  | zoom_in
+  | zoom_out
+  | pause
 
 // An arrow key moves the disk by this many cells.
 const stride: F32 = 6

@@ -56,7 +56,9 @@ pub fn set_pace(chosen: Pace) { @pace = chosen }
 
 pub fn set_radius(cells: Int) { @radius = Radius.of(cells) else @radius }
 
-pub fn set_mouse(pixel: Vec2?) { @aim = if pixel is some(at) { :mouse(at) } else { :nothing } }
+pub fn set_mouse(pixel: Vec2?) {
+  @aim = if pixel is some(at) { :mouse(at) } else { :nothing }
+}
 
 // The canvas's size, in the page's pixels.
 fn window() -> Vec2 {

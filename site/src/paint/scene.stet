@@ -27,7 +27,13 @@ pub fn Scene.new() -> Scene {
 pub fn Scene.turn_soil(edit self, twist: Twist) { @soil.turn(twist) }
 
 // `cursor` is a spot to mark, for someone who has no mouse to show where they're aiming.
-pub fn Scene.draw(edit self, world: World, cursor: Vec2?, camera: Camera2d, canvas: HTMLCanvasElement) {
+pub fn Scene.draw(
+  edit self,
+  world: World,
+  cursor: Vec2?,
+  camera: Camera2d,
+  canvas: HTMLCanvasElement,
+) {
   if @shown != world.revision {
     @trails.refresh(world.colony.ground)
     @lumps = gpu.Buffer.of(heaps.lumps_in(world.colony.ground.crumbs.lying))

@@ -174,6 +174,7 @@ test "after ten minutes and a few twists, the colony thrives on forks that point
   for minute in 0..10 {
     if minute is 1 | 3 | 5 and world.signposts.all.first() is some(post) {
       tap(edit world, post.at)
+      settle(edit world)
     }
 
     world.advance(60)

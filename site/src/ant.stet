@@ -52,6 +52,11 @@ pub fn Ant.step(edit self, edit ground: Ground, around: Surroundings, edit rng: 
   claim if around.is_scent_set { ground.scent == old ground.scent }
   claim ground.remembers(old ground)
 
+  // A crumb only leaves the field down the nest's hole, or with an ant that has given up.
+  spec is_at_hole = (around.nest - old @at).length() < 2
+  claim ground.crumbs.stored == old ground.crumbs.stored or is_at_hole
+  claim ground.crumbs.buried == old ground.crumbs.buried or (old @mind).has_given_up()
+
   @was_at = @at
   @facing += ((@heading - @facing + pi).floor_mod(tau) - pi) * 0.55
   @rattled = max(@rattled - 1, 0)

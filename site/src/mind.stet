@@ -103,6 +103,11 @@ pub fn Mind.think(edit self, senses: Senses, edit rng: Rng) -> Move {
     result.mood == :turned_back
   }
 
+  // And then it does turn: a seeker right around, and any other toward the stem.
+  claim if result.mood == :turned_back and senses.fork is some(seen) {
+    identical(result.turn, if @errand == :seeking { pi } else { fork.bearing_of(seen.stem) })
+  }
+
   @count_step(edit rng)
   if @errand == :seeking and senses.crumb is some(bearing) {
     return @moving(bearing.clamp(-0.9, 0.9), :sure, thread_drops)

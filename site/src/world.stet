@@ -291,6 +291,9 @@ fn World.land(edit self) {
   claim if old @puzzle is none { @puzzle is none }
   claim if old @puzzle is none and (old self).is_square() { @will_land_like(old self) }
 
+  // A turn that brings a puzzle's scent back ends the puzzle.
+  claim if @puzzle is some(posed) and @scent() != (old self).scent() { @scent() != posed.goal }
+
   twist = (@grip.take() else return).twist()
   if twist.notches == 0 { return }
   if not replace(edit @is_undoing, false) { @history.push(twist) }

@@ -188,6 +188,33 @@ test "after ten minutes and a few twists, the colony thrives on forks that point
   expect homeward >= 8 and homeward * 4 >= posts.size * 3
 }
 
+// ## Taps too many
+
+// Lets some tenths of a second pass.
+fn wait(edit world: World, tenths: Int, pace: F32 = 0) {
+  for _ in 0..tenths { world.advance(0.1, pace) }
+}
+
+test "four taps on the first puzzle leave its roads whole, and a later one is an ordinary turn" {
+  var world = World.new(1)
+  before = copy world.colony.ground.scent
+  world.pose_puzzle()
+  spot = scramble_of(world)[0].disk.middle()
+  tenths_apart = each(3, 6)
+  for _ in 0..4 {
+    tap(edit world, spot)
+    wait(edit world, tenths_apart)
+  }
+
+  wait(edit world, 30 - tenths_apart)
+  expect world.puzzles_solved == 1 and torn_cells(world, before) == 0 and not world.can_undo()
+  tap(edit world, spot)
+  turning = rim(world) else panic("no rim")
+  settle(edit world)
+  expect turning.radius == world.radius and world.history.size == 1
+  expect torn_cells(world, turning.turned(before, disk.quarter)) == 0
+}
+
 // ## Turning at one spot
 
 fn first_colony(radius: Radius) -> World {

@@ -279,6 +279,12 @@ test "whenever in a drag the GPU goes and comes back, no disk is left in the han
   expect tab.is_disabled("Turn back")
 }
 
+// The page's clock can't be matched exactly, so the dial is looked for around each fork.
+fn find_dial(tab: BrowserTab) -> Vec2 {
+  forks = world.World.new(1).signposts.all.map(post => post.at)
+  forks.first_where(place => is_ringed(tab, place)) else panic("no dial is drawn")
+}
+
 test "a puzzle's dial is drawn, and tapping it until the roads join solves it" {
   set_time_limit(300s)
   tab = open_field()
@@ -287,9 +293,7 @@ test "a puzzle's dial is drawn, and tapping it until the roads join solves it" {
   wait(200ms)
   expect tab.is_visible("One dial has been turned. Tap it until the roads join up.")
 
-  // The page's clock can't be matched exactly, so the dial is looked for around each fork.
-  forks = world.World.new(1).signposts.all.map(post => post.at)
-  dial = forks.first_where(place => is_ringed(tab, place)) else panic("no dial is drawn")
+  dial = find_dial(tab)
   tab.set_gpu_drawing(false)
   for _ in 0..3 {
     if tab.is_visible("Give up") { tap(tab, dial) }
@@ -300,6 +304,66 @@ test "a puzzle's dial is drawn, and tapping it until the roads join solves it" {
   tab.click("Puzzle")
   wait(200ms)
   expect tab.is_visible("2 dials have been turned, one after another. Turn them back, last first.")
+}
+
+// Pauses, poses the first puzzle, and returns its dial's middle. It leaves the drawing off.
+fn pose_first_puzzle(tab: BrowserTab) -> Vec2 {
+  tab.click("Pause")
+  tab.click("Puzzle")
+  wait(200ms)
+  dial = find_dial(tab)
+  tab.set_gpu_drawing(false)
+  dial
+}
+
+test "taps too many on a puzzle turn nothing, and there's no rim until a tap would turn again" {
+  set_time_limit(300s)
+  tab = open_field()
+  dial = pose_first_puzzle(tab)
+  gap = each(300ms, 600ms)
+  for _ in 0..4 {
+    wait(gap)
+    tap(tab, dial)
+  }
+
+  point_at(tab, bare_soil)
+  skip(tab, 600ms)
+  expect not shows(tab, bare_soil + vec2(20.5, 0), 1, is_rim)
+  skip(tab, 2s)
+  expect shows(tab, bare_soil + vec2(20.5, 0), 1, is_rim)
+  expect tab.is_visible("1 puzzle solved. Try another, or twist as you like.")
+  expect tab.is_disabled("Turn back")
+  tab.set_gpu_drawing(false)
+  tap(tab, dial)
+  wait(1s)
+  expect tab.is_enabled("Turn back")
+}
+
+test "a key that's held through the wait after a puzzle turns nothing until it's pressed again" {
+  set_time_limit(300s)
+  tab = open_field()
+  point_at(tab, pose_first_puzzle(tab))
+  tab.key_down("e")
+  if each(true, false) {
+    // The key's solving press is let go, and another begins in the wait.
+    tab.key_up("e")
+    tab.press("e")
+    wait(1500ms)
+    tab.key_down("e")
+    wait(1500ms)
+  }
+
+  for _ in 0..20 {
+    tab.key_repeat("e")
+    wait(200ms)
+  }
+
+  tab.key_up("e")
+  expect tab.is_visible("1 puzzle solved. Try another, or twist as you like.")
+  expect tab.is_disabled("Turn back")
+  tab.press("e")
+  wait(1s)
+  expect tab.is_enabled("Turn back")
 }
 
 // Where roads show around a place.

@@ -215,6 +215,99 @@ test "four taps on the first puzzle leave its roads whole, and a later one is an
   expect torn_cells(world, turning.turned(before, disk.quarter)) == 0
 }
 
+// Poses a puzzle of one dial, and taps that until the turn that will solve it is in the air.
+fn nearly_solve(edit world: World) -> Vec2 {
+  world.pose_puzzle()
+  twist = scramble_of(world)[0]
+  for _ in 0..4 - twist.notches / disk.quarter { tap(edit world, twist.disk.middle()) }
+  twist.disk.middle()
+}
+
+// Returns at the frame in which the solving turn lands.
+fn solve(edit world: World) -> Vec2 {
+  spot = nearly_solve(edit world)
+  while world.puzzle is not none { wait(edit world, 1) }
+  spot
+}
+
+test "however a solving turn lands, nothing turns for two seconds at any pace, and then it does" {
+  set_time_limit(120s)
+  seed = each(0..15)
+  pace = [F32(0), 1, 4][seed % 3]
+  var world = World.new(seed), rng = random.new(seed)
+  spot = nearly_solve(edit world)
+  match seed % 5 {
+    0 => while world.puzzle is not none { wait(edit world, 1, pace) }
+    1 => tap(edit world, spot)
+    2 => world.flick(disk.quarter)
+    3 => world.undo()
+    else => world.sprinkle(spot)
+  }
+
+  expect world.puzzles_solved == 1
+  _ = world.take_landed()
+  for _ in 0..19 {
+    wait(edit world, 1, pace)
+    for _ in 0..4 {
+      fiddle_at_once(edit world, spot, edit rng)
+      expect rim(world) is none
+    }
+  }
+
+  // A drag that begins in the wait turns nothing, even if it outlasts it.
+  world.press(spot)
+  wait(edit world, 2, pace)
+  world.point(spot + vec2(30, 0))
+  world.release()
+  expect world.grip is none and world.take_landed().is_empty() and not world.can_undo()
+  tap(edit world, spot)
+  expect world.grip?.notches == disk.quarter
+}
+
+test "a tap that's ignored isn't one of four quarter turns" {
+  var world = World.new(1)
+  before = copy world.colony.ground.scent
+  spot = solve(edit world)
+  tap(edit world, spot + vec2(2, 0))
+  wait(edit world, 21)
+  for taps in 1..=4 {
+    tap(edit world, spot)
+    settle(edit world)
+    expect (torn_cells(world, before) == 0) == (taps == 4)
+  }
+}
+
+test "feeding works just after a puzzle is solved" {
+  var world = World.new(1)
+  spot = solve(edit world)
+  fallen = world.colony.ground.crumbs.fallen
+  world.sprinkle(spot)
+  expect world.colony.ground.crumbs.fallen >= fallen + 350
+}
+
+test "a puzzle that's posed as the last is solved, or just after, can be turned at once" {
+  var world = World.new(1)
+  _ = nearly_solve(edit world)
+  if each(true, false) {
+    while world.puzzle is not none { wait(edit world, 1) }
+    wait(edit world, 5)
+  }
+
+  world.pose_puzzle()
+  dial = scramble_of(world)[0].disk
+  tap(edit world, dial.middle())
+  expect world.puzzles_solved == 1 and world.grip?.disk == dial
+  expect world.grip?.notches == disk.quarter
+}
+
+test "the ground can be turned at once after giving up" {
+  var world = World.new(1)
+  world.pose_puzzle()
+  world.give_up()
+  tap(edit world, west_fork)
+  expect world.grip?.notches == disk.quarter
+}
+
 // ## Turning at one spot
 
 fn first_colony(radius: Radius) -> World {
@@ -500,8 +593,17 @@ test "paused turns and quick ones are among those that are proved to come full c
 
 // Does one thing that a person might, somewhere near `middle` so that their disks overlap.
 fn fiddle(edit world: World, middle: Vec2, pace: F32, edit rng: Rng) {
+  if rng.chance(0.1) {
+    wait(edit world, rng.below(8), pace)
+  } else {
+    fiddle_at_once(edit world, middle, edit rng)
+  }
+}
+
+// The same, but no time passes.
+fn fiddle_at_once(edit world: World, middle: Vec2, edit rng: Rng) {
   place = middle + vec2(F32(rng.float()), F32(rng.float())) * 70 - 35
-  match rng.below(10) {
+  match rng.below(9) {
     0 => world.press(place)
     1 => world.point(place)
     2 => world.release()
@@ -510,11 +612,10 @@ fn fiddle(edit world: World, middle: Vec2, pace: F32, edit rng: Rng) {
     5 => world.flick([1, disk.quarter, -disk.quarter][rng.below(3)])
     6 => world.undo()
     7 => world.radius = 10 + rng.below(51)
-    8 => {
+    else => {
       world.press(place)
       world.point(middle)
     }
-    else => for _ in 0..rng.below(8) { world.advance(0.1, pace) }
   }
 }
 

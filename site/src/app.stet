@@ -27,7 +27,7 @@ view Page() {
 // A held key repeats faster than a large disk can be turned, so a repeat isn't kept waiting.
 fn press_key(event: KeyEvent) {
   key = @listener.press(event, keys.commands) else return
-  if not (event.repeat and session.has_deeds_waiting()) { keys.run(key) }
+  if not (event.repeat and session.has_deeds_waiting()) { keys.run(key, event.repeat) }
 }
 
 fn hint() -> Text {

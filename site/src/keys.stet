@@ -38,15 +38,15 @@ pub const commands: List<Command<Key>> = [
   Command { id: :pause, label: "Pause or play", keys: "p" },
 ]
 
-pub fn run(key: Key) {
+pub fn run(key: Key, is_repeat: Bool) {
   match key {
     :left => act(:nudge(vec2(-stride, 0)))
     :right => act(:nudge(vec2(stride, 0)))
     :up => act(:nudge(vec2(0, -stride)))
     :down => act(:nudge(vec2(0, stride)))
-    :clockwise => act(:flick(disk.quarter))
-    :counterclockwise => act(:flick(-disk.quarter))
-    :notch => act(:flick(1))
+    :clockwise => act(:flick(disk.quarter, is_repeat))
+    :counterclockwise => act(:flick(-disk.quarter, is_repeat))
+    :notch => act(:flick(1, is_repeat))
     :undo => act(:undo)
     :feed => act(:sprinkle_at_pointer)
     :zoom_in => act(:zoom(zoom_step))

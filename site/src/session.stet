@@ -14,7 +14,7 @@ pub type Deed =
   | press(Vec2)
   | release
   | cancel
-  | flick(notches: Int)
+  | flick(notches: Int, is_repeat: Bool)
   | undo
   | sprinkle(Vec2)
   | sprinkle_at_pointer
@@ -49,6 +49,7 @@ pub var report = Report {}
 var screen: HTMLCanvasElement? = none
 var deeds: List<Deed> = []
 var aim = Aim.nothing
+var was_key_ignored = false
 
 pub fn attach(canvas: HTMLCanvasElement) { @screen = canvas }
 
@@ -140,7 +141,7 @@ fn carry_out(edit world: World, edit scene: Scene, deed: Deed) {
     :press(place) => world.press(place)
     :release => world.release()
     :cancel => world.cancel()
-    :flick(notches) => world.flick(notches)
+    :flick(notches, is_repeat) => flick(edit world, notches, is_repeat)
     :undo => world.undo()
     :sprinkle(place) => world.sprinkle(place)
     :sprinkle_at_pointer => if world.pointer is some(place) { world.sprinkle(copy place) }
@@ -155,6 +156,13 @@ fn nudge(edit world: World, by: Vec2) {
   @aim = :keys
   world.nudge(by)
   follow_cursor(world)
+}
+
+// A key that's held in the wait after a puzzle stays ignored until it's pressed again.
+fn flick(edit world: World, notches: Int, is_repeat: Bool) {
+  if is_repeat and @was_key_ignored { return }
+  world.flick(notches)
+  @was_key_ignored = world.is_waiting()
 }
 
 fn zoom(world: World, growth: F32) {

@@ -18,10 +18,14 @@ const snap: F32 = 10
 // A hand wanders, so a spot that's this near to the one before counts as the same spot.
 const wander: F32 = 3
 
+// A hand goes on tapping for a moment after it has solved a puzzle, and mustn't tear the roads.
+const wait_seconds: F32 = 2
+
 // `tick_part` is how far the clock has got toward the next tick, from 0 to 1. `revision` changes
 // whenever the ground may have. `history` has the twists that can be undone, and `landed` has the
 // twists that the picture hasn't yet been told of.
-// `mended` has the last solved puzzle's dials, whose `afterglow` falls from 1 to 0.
+// `mended` has the last solved puzzle's dials, whose `afterglow` falls from 1 to 0. Nothing can be
+// turned for `wait` more seconds.
 pub type World {
   pub readonly colony: Colony,
   pub readonly signposts: Signposts = Signposts.new(),
@@ -34,6 +38,7 @@ pub type World {
   pub readonly mended: List<Disk> = [],
   pub readonly afterglow: F32 = 0,
   pub radius: Radius = 20,
+  wait: F32 = 0,
   history: List<Twist> = [],
   is_undoing: Bool = false,
   landed: List<Twist> = [],
@@ -54,6 +59,20 @@ pub type World {
     (if @grip is some(held) { posed.has_dial(held.disk) })
       and every twist in @history { posed.has_dial(twist.disk) }
   }
+  // Solving a puzzle starts a wait of two seconds, and nothing else starts one. Only time or a new
+  // puzzle ends it. Until then no disk is lifted, and no deed changes the scent.
+  claim every method except [pose_puzzle] {
+    if old @puzzle is not none and @puzzles_solved > old @puzzles_solved { @wait == 2 }
+  }
+  claim every method {
+    if @wait > 0 { old @wait > 0 or @puzzles_solved > old @puzzles_solved }
+  }
+  claim every method except [advance, tick, pose_puzzle] {
+    if old @wait > 0 {
+      @wait == old @wait and @colony.ground.scent == old @colony.ground.scent
+    }
+  }
+  claim if @wait > 0 { @grip is none and @puzzle is none and @history.is_empty() }
   // A puzzle's scent is only its goal, moved by the twists that are on record.
   claim if @puzzle is some(posed) {
     every cell: Cell {
@@ -90,6 +109,8 @@ pub fn World.new(seed: Int) -> World {
 
 spec fn World.scent(self) -> Layer { @colony.ground.scent }
 
+pub fn World.is_waiting(self) -> Bool { @wait > 0 }
+
 // ## Time
 
 // `pace` is how fast the ants' time runs, where 0 is a pause. A disk still turns during one.
@@ -117,6 +138,10 @@ pub fn World.advance(edit self, seconds: F32, pace: F32 = 1) {
   claim @colony.ground.mistake_count() >= (old @colony.ground).mistake_count()
   claim if @grip is not none or old @grip is none { @colony.ground.remembers(old @colony.ground) }
 
+  // A wait goes by the person's time, whatever the pace.
+  claim if (old self).is_waiting() { identical(@wait, old @wait - seconds) }
+
+  if @is_waiting() { @wait -= seconds }
   if edit @grip is some(held) { held.ease(seconds) }
   if @grip?.has_landed() == true { @land() }
   @afterglow = max(@afterglow - seconds * 0.6, 0)
@@ -145,6 +170,9 @@ fn World.tick(edit self) {
 
 // The disk that a press would lift.
 pub fn World.target(self) -> Disk? {
+  claim if @is_waiting() { result is none }
+
+  if @is_waiting() { return none }
   place = try @pointer
 
   // Signposts drift and are carried off by turns, but four turns only come full circle on one disk.
@@ -177,9 +205,10 @@ spec fn World.disk_kept_at(self, place: Vec2) -> Disk? {
 }
 
 // The target is lifted, and at the same spot that's the same disk. But if the turn before has just
-// solved a puzzle, then no disk is.
+// solved a puzzle, or the wait after one isn't over, then no disk is.
 spec fn World.has_lifted_target(self, before: World, place: Vec2) -> Bool {
-  if before.puzzle is not none and @puzzle is none { return @grip is none }
+  has_solved = before.puzzle is not none and @puzzle is none
+  if has_solved or before.is_waiting() { return @grip is none }
   @grip?.disk == @target() and if before.disk_kept_at(place) is some(kept) { @grip?.disk == kept }
 }
 
@@ -223,7 +252,8 @@ pub fn World.press(edit self, place: Vec2) {
   claim @has_lifted_target(old self, place)
 
   @pointer = place
-  held = @land_for_next() else return
+  @land()
+  held = @target() else return
 
   // A disk that's pressed well away from its middle is taken by that spot.
   offset = place - held.middle()
@@ -248,7 +278,8 @@ pub fn World.flick(edit self, notches: Int) {
   }
 
   if notches % @stride() != 0 { return }
-  held = @land_for_next() else return
+  @land()
+  held = @target() else return
   twist = Twist { disk: held, notches, spot: @pointer, from: @turned_so_far(held) }
   @grip = Grip.flicked(twist, @lever_of(held))
 }
@@ -277,14 +308,6 @@ pub fn World.sprinkle(edit self, place: Vec2) {
   @revision += 1
 }
 
-// Lands the lifted disk, and returns the one to lift next. There's none if that solves a puzzle,
-// since the deed was meant for a dial, and another disk would tear the roads that were just mended.
-fn World.land_for_next(edit self) -> Disk? {
-  was_in_puzzle = @puzzle is not none
-  @land()
-  if was_in_puzzle and @puzzle is none { none } else { @target() }
-}
-
 // Sets the lifted disk down at once, if there is one.
 fn World.land(edit self) {
   claim @grip is none and identical(@pointer, old @pointer) and @colony.ticks == old @colony.ticks
@@ -308,13 +331,13 @@ fn World.land(edit self) {
 
   if @puzzle is some(posed) and posed.is_solved(@colony.ground.scent) {
     (@mended, @afterglow) = (posed.dials(), 1)
-    (@puzzle, @history) = (none, [])
+    (@puzzle, @history, @wait) = (none, [], wait_seconds)
     @puzzles_solved += 1
   }
 }
 
 fn World.turn(edit self, twist: Twist) {
-  proved require @puzzle is none
+  proved require @puzzle is none and not @is_waiting()
 
   @colony.turn(twist.disk, twist.notches, twist.from)
   @signposts.turn(twist.disk, disk.angle_of(twist.notches))
@@ -328,7 +351,7 @@ pub fn World.take_landed(edit self) -> List<Twist> { replace(edit @landed, []) }
 
 // Each puzzle has one more dial than the last that was solved.
 pub fn World.pose_puzzle(edit self) {
-  claim @puzzle is not none
+  claim @puzzle is not none and not @is_waiting()
   claim if old @puzzle is none and old @grip is none { @puzzle?.goal == (old self).scent() }
 
   // A disk that's lifted lands first, and its turn is part of the goal.
@@ -339,6 +362,7 @@ pub fn World.pose_puzzle(edit self) {
   }
 
   @give_up()
+  @wait = 0
   forks = @signposts.all.filter(post => post.trust > 0.5).map(post => post.at)
   dial_count = min(@puzzles_solved + 1, puzzle.most_dials)
   posed = Puzzle.new(dial_count, @colony.ground.scent, forks, edit @rng)

@@ -232,15 +232,16 @@ fn solve(edit world: World) -> Vec2 {
 
 test "however a solving turn lands, nothing turns for two seconds at any pace, and then it does" {
   set_time_limit(120s)
-  seed = each(0..15)
+  seed = each(0..18)
   pace = [F32(0), 1, 4][seed % 3]
   var world = World.new(seed), rng = random.new(seed)
   spot = nearly_solve(edit world)
-  match seed % 5 {
+  match seed / 3 {
     0 => while world.puzzle is not none { wait(edit world, 1, pace) }
     1 => tap(edit world, spot)
     2 => world.flick(disk.quarter)
     3 => world.undo()
+    4 => world.give_up()
     else => world.sprinkle(spot)
   }
 

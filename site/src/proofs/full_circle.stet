@@ -14,10 +14,11 @@ spec fn QuarterTurn.follows(self, before: QuarterTurn) -> Bool {
   (before.spot - @spot).length() <= 3 and @notches() == before.notches()
 }
 
-// Outside a puzzle, four quarter turns the same way, each within three cells of the last, restore
-// the scent. That's unless the ants get a tick while the disk is down, and so lay some.
+// Outside a puzzle and the wait after one, four quarter turns the same way, each within three cells
+// of the last, restore the scent. That's unless the ants get a tick while the disk is down, and so
+// lay some.
 pub fn four_turns_come_full_circle(edit world: World, turns: [QuarterTurn; 4]) -> Bool {
-  proved require world.grip is none and world.puzzle is none
+  proved require world.grip is none and world.puzzle is none and not world.is_waiting()
   proved require turns[1].follows(turns[0])
     and turns[2].follows(turns[1])
     and turns[3].follows(turns[2])
@@ -77,9 +78,9 @@ fn pass_frames(edit world: World, frames: [Frame]) -> Bool {
   true
 }
 
-// There's no puzzle, and no hand on a disk.
+// There's no puzzle, no wait after one, and no hand on a disk.
 spec fn World.is_free(self) -> Bool {
-  @puzzle is none and @grip?.is_held() != true and @is_square()
+  @puzzle is none and not @is_waiting() and @grip?.is_held() != true and @is_square()
 }
 
 // The last turn is this one, and it took the disk that the turn before it did, if it was near

@@ -188,6 +188,37 @@ test "after ten minutes and a few twists, the colony thrives on forks that point
   expect homeward >= 8 and homeward * 4 >= posts.size * 3
 }
 
+// ## Lost crumbs
+
+fn after_a_half_turn() -> World {
+  var world = World.new(1)
+  world.point(west_fork)
+  world.flick(2 * disk.quarter)
+  settle(edit world)
+  world
+}
+
+// The crumbs that a person can find: on the field, in the ants' jaws and in the tally.
+fn crumbs_in_sight(world: World) -> Int {
+  world.colony.ground.crumbs.lying.sum(count => Int(count))
+    + world.colony.ants.count(walker => walker.mind.errand == :carrying)
+    + world.colony.ground.crumbs.stored
+}
+
+test "for two minutes after a half turn, every crumb is lying, carried or stored at every tick" {
+  set_time_limit(120s)
+  var world = after_a_half_turn(), given_up = 0
+  for _ in 0..120 * ticks_per_second {
+    given_up += world.colony.ants.count(
+      walker => walker.mind.errand == :carrying and walker.mind.has_given_up() and walker.pause == 0
+    )
+    world.tick()
+    expect crumbs_in_sight(world) == world.colony.ground.crumbs.fallen
+  }
+
+  expect given_up >= 10
+}
+
 // ## Taps too many
 
 // Lets some tenths of a second pass.

@@ -6,8 +6,7 @@ import ./field { Cell, Layer }
 // This many crumbs fit on one cell.
 pub const deepest = 40
 
-// Each crumb that has fallen is lying on the field, in an ant's jaws, stored in the nest, or buried
-// with an ant that gave up.
+// Each crumb that has fallen is lying on the field, in an ant's jaws or stored in the nest.
 pub type Crumbs {
   pub readonly lying: Layer,
   pub readonly fallen: Int = 0,
@@ -15,7 +14,7 @@ pub type Crumbs {
   pub readonly stored: Int = 0,
   pub readonly buried: Int = 0,
 }
-  claim @fallen == @lying.sum(count => Int(count)) + @carried + @stored + @buried
+  claim @fallen == @lying.sum(count => Int(count)) + @carried + @stored
   claim @carried >= 0
 
 pub fn Crumbs.new() -> Crumbs { Crumbs { lying: field.empty_layer() } }

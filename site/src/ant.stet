@@ -52,10 +52,16 @@ pub fn Ant.step(edit self, edit ground: Ground, around: Surroundings, edit rng: 
   claim if around.is_scent_set { ground.scent == old ground.scent }
   claim ground.remembers(old ground)
 
-  // A crumb only leaves the field down the nest's hole, or with an ant that has given up.
+  // A crumb only leaves the field down the nest's hole.
   spec is_at_hole = (around.nest - old @at).length() < 2
   claim ground.crumbs.stored == old ground.crumbs.stored or is_at_hole
-  claim ground.crumbs.buried == old ground.crumbs.buried or (old @mind).has_given_up()
+
+  // Anywhere else an ant keeps hold of its crumb until it gives up, and then leaves it right there.
+  spec is_giving_up = old @pause <= 0 and (old @mind).has_given_up()
+  claim @load() >= (old self).load() or is_at_hole or is_giving_up
+  claim if is_giving_up and (old self).load() > 0 and (old ground.crumbs).has_room() {
+    ground.crumbs.has_put_down(old ground.crumbs, field.cell_at(old @at))
+  }
 
   @was_at = @at
   @facing += ((@heading - @facing + pi).floor_mod(tau) - pi) * 0.55
@@ -65,7 +71,8 @@ pub fn Ant.step(edit self, edit ground: Ground, around: Surroundings, edit rng: 
   } else if @is_underground {
     @set_out(ground.scent, around.nest, edit rng)
   } else if @mind.has_given_up() {
-    if @mind.errand == :carrying { ground.crumbs.bury() }
+    // If the whole field is full, it holds its crumb until there's room.
+    if @mind.errand == :carrying and not ground.crumbs.put_down(field.cell_at(@at)) { return none }
     self = Ant.in_nest(around.nest, 40)
   } else if (@at - around.nest).length() < mound_radius and not @mind.has_just_set_out() {
     @go_in(edit ground, around, edit rng)

@@ -1,4 +1,5 @@
 import shading { vec2 }
+import ./crumbs
 
 const far_nest = Surroundings { nest: vec2(20, 20), is_scent_set: true }
 
@@ -28,4 +29,45 @@ test "an ant can follow a road to the rim of the largest disk, however that's be
 
     expect (walker.at - road_end).length() < 3
   }
+}
+
+// An ant that has carried a crumb for so long that it's about to give up.
+fn worn_out(at: Vec2, edit ground: Ground, edit rng: Rng) -> Ant {
+  var walker = walking(at, 0)
+  ground.crumbs.drop(0)
+  _ = ground.crumbs.pick_up(0)
+  walker.mind.take_crumb()
+  while not walker.mind.has_given_up() { _ = walker.mind.think(Senses {}, edit rng) }
+  walker
+}
+
+fn fill(edit ground: Ground, cell: field.Cell) {
+  for _ in 0..crumbs.deepest { ground.crumbs.drop(cell) }
+}
+
+test "an ant that gives up leaves its crumb on its cell, or on the nearest one with room" {
+  // The cells within `reach` are full. The ant's neighbors don't wrap around the field's edge.
+  at = each(vec2(100.5, 100.5), vec2(0.5, 100.5), vec2(383.5, 239.5))
+  (reach, distance) = each((F32(-1), F32(0)), (F32(0), F32(1)), (F32(2.9), F32(3)))
+  var ground = Ground.new(), rng = random.new(1)
+  var walker = worn_out(at, edit ground, edit rng)
+  for cell in 0..field.cell_count {
+    if (field.middle(cell) - at).length() <= reach { fill(edit ground, cell) }
+  }
+
+  _ = walker.step(edit ground, far_nest, edit rng)
+  left = ground.crumbs.lying.find(1) else panic("no crumb was left")
+  expect (field.middle(left) - at).length() == distance
+  expect ground.crumbs.carried == 0 and walker.is_underground
+}
+
+test "on a field that's full, an ant that gives up holds its crumb until there's room" {
+  var ground = Ground.new(), rng = random.new(1)
+  var walker = worn_out(vec2(100.5, 100.5), edit ground, edit rng)
+  for cell in 0..field.cell_count { fill(edit ground, cell) }
+  _ = walker.step(edit ground, far_nest, edit rng)
+  expect walker.mind.errand == :carrying and not walker.is_underground
+  expect ground.crumbs.pick_up(7)
+  _ = walker.step(edit ground, far_nest, edit rng)
+  expect ground.crumbs.lying[7] == crumbs.deepest and walker.is_underground
 }

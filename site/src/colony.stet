@@ -86,7 +86,6 @@ pub fn Colony.turn(edit self, turning: Disk, notches: Int, from: Int = 0) {
   claim @ground.crumbs.lying_count() == (old @ground).crumbs.lying_count()
   claim @ground.crumbs.carried == old @ground.crumbs.carried
   claim @ground.crumbs.stored == old @ground.crumbs.stored
-  claim @ground.crumbs.buried == old @ground.crumbs.buried
   claim @keeps_all_of(old self)
   claim @ground.crumbs.fallen == old @ground.crumbs.fallen
   claim is_permutation(@ground.mistakes, old @ground.mistakes)

@@ -12,7 +12,6 @@ pub type Crumbs {
   pub readonly fallen: Int = 0,
   pub readonly carried: Int = 0,
   pub readonly stored: Int = 0,
-  pub readonly buried: Int = 0,
 }
   claim @fallen == @lying.sum(count => Int(count)) + @carried + @stored
   claim @carried >= 0
@@ -22,7 +21,7 @@ pub fn Crumbs.new() -> Crumbs { Crumbs { lying: field.empty_layer() } }
 pub fn Crumbs.lying_count(self) -> Int {
   claim result == @lying.sum(count => Int(count))
 
-  @fallen - @carried - @stored - @buried
+  @fallen - @carried - @stored
 }
 
 // Lets a new crumb fall on a cell, unless that's full. This is the only way to add one.
@@ -54,12 +53,54 @@ pub fn Crumbs.store(edit self) {
   @stored += 1
 }
 
-pub fn Crumbs.bury(edit self) {
+// Lays a carried crumb on a cell, or on the nearest one with room. Returns false if there's none.
+pub fn Crumbs.put_down(edit self, cell: Cell) -> Bool {
   proved require @carried > 0
-  require @carried > 0
+  claim result == (old self).has_room()
+  claim if result { @has_put_down(old self, cell) } else { identical(self, old self) }
 
+  spot = @nearest_room(cell) else return false
+  @lying[spot] += 1
   @carried -= 1
-  @buried += 1
+  true
+}
+
+fn Crumbs.nearest_room(self, cell: Cell) -> Cell? {
+  claim if result is some(spot) { @is_nearest_room(spot, cell) } else { not @has_room() }
+
+  if @lying[cell] < deepest { return cell }
+  var nearest: Cell? = none
+  for other in 0..field.cell_count {
+    invariant if nearest is some(spot) { @lying[spot] < deepest }
+    invariant every seen in 0..other { @lying[seen] >= deepest or is_as_near(nearest, seen, cell) }
+
+    if @lying[other] < deepest and not is_as_near(nearest, other, cell) { nearest = other }
+  }
+
+  nearest
+}
+
+fn is_as_near(one: Cell?, other: Cell, to: Cell) -> Bool {
+  one is some(cell) and field.gap_squared(to, cell) <= field.gap_squared(to, other)
+}
+
+pub spec fn Crumbs.has_room(self) -> Bool {
+  any cell: Cell { @lying[cell] < deepest }
+}
+
+spec fn Crumbs.is_nearest_room(self, spot: Cell, cell: Cell) -> Bool {
+  @lying[spot] < deepest and (spot == cell or @lying[cell] >= deepest) and every other: Cell {
+    @lying[other] >= deepest or field.gap_squared(cell, spot) <= field.gap_squared(cell, other)
+  }
+}
+
+// One crumb fewer is carried, and it lies as near to `cell` as there was room for.
+pub spec fn Crumbs.has_put_down(self, before: Crumbs, cell: Cell) -> Bool {
+  @carried == before.carried - 1 and @stored == before.stored and any spot: Cell {
+    before.is_nearest_room(spot, cell) and every other: Cell {
+      @lying[other] == before.lying[other] + (if other == spot { 1 } else { 0 })
+    }
+  }
 }
 
 // Turning moves the crumbs that are lying on the disk, and changes none of the totals.
@@ -71,7 +112,7 @@ pub fn Crumbs.turn(edit self, disk: Disk, notches: Int, from: Int = 0) {
   @lying = disk.turned_further(@lying, notches, from)
 }
 
-// How many crumbs have fallen, and how many are lying, carried, stored and buried.
-pub spec fn Crumbs.totals(self) -> (Int, Int, Int, Int, Int) {
-  (@fallen, @lying.sum(count => Int(count)), @carried, @stored, @buried)
+// How many crumbs have fallen, and how many are lying, carried and stored.
+pub spec fn Crumbs.totals(self) -> (Int, Int, Int, Int) {
+  (@fallen, @lying.sum(count => Int(count)), @carried, @stored)
 }

@@ -21,6 +21,12 @@ pub fn column(of: Cell) -> Column { of % width }
 
 pub fn row(of: Cell) -> Row { of / width }
 
+// The square of the distance between two cells.
+pub fn gap_squared(one: Cell, other: Cell) -> Int {
+  (across, down) = (column(one) - column(other), row(one) - row(other))
+  across * across + down * down
+}
+
 // Places are measured in cells, so the first cell's middle is at (0.5, 0.5).
 pub fn middle(of: Cell) -> Vec2 { vec2(F32(column(of)) + 0.5, F32(row(of)) + 0.5) }
 

@@ -35,7 +35,7 @@ pub fn Ground.turn(edit self, disk: Disk, notches: Int, from: Int = 0) {
   // No crumb is created or destroyed.
   claim @crumbs.lying_count() == (old @crumbs).lying_count()
   claim @crumbs.fallen == old @crumbs.fallen and @crumbs.carried == old @crumbs.carried
-  claim @crumbs.stored == old @crumbs.stored and @crumbs.buried == old @crumbs.buried
+  claim @crumbs.stored == old @crumbs.stored
 
   @scent = disk.turned_further(@scent, notches, from)
   @crumbs.turn(disk, notches, from)

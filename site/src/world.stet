@@ -300,7 +300,6 @@ pub fn World.sprinkle(edit self, place: Vec2) {
   claim @colony.ground.crumbs.fallen >= was.crumbs.fallen
     and @colony.loads() == (old @colony).loads()
   claim @colony.ground.crumbs.stored == was.crumbs.stored
-  claim @colony.ground.crumbs.buried == was.crumbs.buried
   claim @colony.ground.mistake_count() == was.mistake_count()
 
   @land()

@@ -73,6 +73,16 @@ test "the ants repair a road that's been cut or turned backward" {
   expect repaired >= 10
 }
 
+test "a stray crumb beside a road is found and carried home" {
+  var ground = one_fork()
+  stray = field.cell_at(home + vec2(40, each(F32(0), 5)))
+  ground.crumbs.drop(stray)
+  var colony = Colony.new(ground, home, 1, 1)
+  while colony.ground.crumbs.stored == 0 and colony.ticks < 20 * ticks_per_second { colony.tick() }
+  expect colony.ground.crumbs.stored == 1 and colony.ground.crumbs.lying[stray] == 0
+  expect colony.ground.crumbs.lying_count() == colony.ground.crumbs.fallen - 1
+}
+
 // If an ant knew anything about home, moving the nest would change where it went.
 test "ants walk the same way wherever the nest is, until they step on it" {
   var colony = busy_colony()

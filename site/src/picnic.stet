@@ -9,6 +9,9 @@ import ./scent
 // No heap is wider than this.
 const heap_width: F32 = 12
 
+// Some cell of a heap has at least this many crumbs. Those that lost ants leave lie far thinner.
+const heap_depth = 10
+
 // A heap falls whenever there are fewer than this many, either in all or close to the nest. The
 // close ones are what a colony starts again from, if all of its roads have been cut.
 const heaps_wanted = 22
@@ -62,11 +65,11 @@ fn can_be_reached(place: Vec2, nest: Vec2, roads: [Vec2]) -> Bool {
   })
 }
 
-// One crumb from each heap. A turn can move or split a heap, so they're counted afresh each time.
+// One deep cell of each heap. A turn can move or split a heap, so they're counted afresh each time.
 pub fn heaps_in(crumbs: Layer) -> List<Vec2> {
   var heaps = List<Vec2>()
   for cell in 0..field.cell_count {
-    if crumbs[cell] == 0 { continue }
+    if crumbs[cell] < heap_depth { continue }
     place = field.middle(cell)
     if heaps.all(heap => (heap - place).length() > heap_width + 1) { heaps.push(place) }
   }

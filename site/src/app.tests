@@ -516,6 +516,55 @@ test "a browser with no GPU is told why there's nothing to see" {
   expect open_tab("/").is_visible("This page needs WebGPU.")
 }
 
+// ## Taps and drags
+
+// The west fork is read from here, so this is its disk's middle.
+const fork_middle = vec2(135.5, 116.5)
+
+// Whether a road leads this way from the pixel `middle`.
+fn has_road_toward(tab: BrowserTab, middle: Vec2, toward: Vec2, pixels_per_cell: F32) -> Bool {
+  for out in 7..=11 {
+    for aside in -3..=3 {
+      pixel = middle + vec2(F32(out), F32(aside)).rotate(toward) * pixels_per_cell
+      if is_road(tab.color_at(css("canvas"), F64(pixel.x), F64(pixel.y))) { return true }
+    }
+  }
+
+  false
+}
+
+test "at the closest zoom, a drag of 60 pixels aims the fork's stem" {
+  set_time_limit(300s)
+  tab = open_field()
+  tab.set_gpu_drawing(false)
+  tab.click("Pause")
+  point_at(tab, fork_middle)
+  for _ in 0..6 { tab.scroll_by(css("canvas"), 0.0, -2000.0) }
+  tab.pointer_down()
+  tab.point_at(css("canvas"), 271.0, 233.0 - 60)
+  tab.pointer_up()
+  skip(tab, 1s)
+  expect not has_road_toward(tab, vec2(271, 233), vec2(0, 1), 20)
+  expect has_road_toward(tab, vec2(271, 233), vec2(0, -1), 20)
+}
+
+test "with the whole field on a phone, a finger that slips 8 pixels gives a quarter turn" {
+  set_time_limit(300s)
+  tab = open_field()
+  tab.set_gpu_drawing(false)
+  tab.click("Pause")
+  tab.resize(390, 800)
+  tab.scroll_by(css("canvas"), 0.0, 2000.0)
+  pixels_per_cell = 390 / field.size.x
+  middle = vec2(195, 400) + (fork_middle - field.size / 2) * pixels_per_cell
+  tab.finger_down(css("canvas"), F64(middle.x), F64(middle.y))
+  tab.finger_move(css("canvas"), F64(middle.x) + 8, F64(middle.y))
+  tab.finger_up()
+  skip(tab, 1s)
+  expect has_road_toward(tab, middle, vec2(0, 1), pixels_per_cell)
+  expect not has_road_toward(tab, middle, vec2(1, 0), pixels_per_cell)
+}
+
 // ## Keys alone
 
 fn press_times(tab: BrowserTab, key: Str, times: Int) {

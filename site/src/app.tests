@@ -565,6 +565,53 @@ test "with the whole field on a phone, a finger that slips 8 pixels gives a quar
   expect not has_road_toward(tab, middle, vec2(1, 0), pixels_per_cell)
 }
 
+// Whether a disk has been turned. If so, this turns it back.
+fn take_back_turn(tab: BrowserTab) -> Bool {
+  wait(1s)
+  if tab.is_disabled("Turn back") { return false }
+  tab.press("z")
+  wait(1s)
+  true
+}
+
+// Presses the middle of a cell of bare soil, moves to each of these offsets in pixels, and lets go.
+// The lever there points up, so a drag that aims straight up turns nothing.
+fn does_turn(tab: BrowserTab, path: [(F64, F64)]) -> Bool {
+  tab.point_at(css("canvas"), 81.0, 391.0)
+  tab.pointer_down()
+  for (x, y) in path { tab.point_at(css("canvas"), 81.0 + x, 391.0 + y) }
+  tab.pointer_up()
+  take_back_turn(tab)
+}
+
+test "at any zoom, a press is a tap for 12 pixels, and a drag aims from 12 pixels out" {
+  set_time_limit(600s)
+  tab = open_field()
+  tab.set_gpu_drawing(false)
+  tab.click("Pause")
+  tab.point_at(css("canvas"), 81.0, 391.0)
+  for _ in 0..each(0, 2, 12) { tab.scroll_by(css("canvas"), 0.0, -200.0) }
+  expect does_turn(tab, [(0, -12)])
+  expect not does_turn(tab, [(0, -13)])
+  expect not does_turn(tab, [(0, -13), (0, 0)])
+  expect not does_turn(tab, [(0, -60), (11, 0)])
+  expect does_turn(tab, [(0, -60), (13, 0)])
+}
+
+test "a still press is a tap, however far a zoom slides the field beneath it" {
+  set_time_limit(300s)
+  tab = open_field()
+  tab.set_gpu_drawing(false)
+  tab.click("Pause")
+
+  // The keys zoom on the window's middle, so a drag would aim straight up and turn nothing.
+  tab.point_at(css("canvas"), 385.0, 391.0)
+  tab.pointer_down()
+  press_times(tab, "i", 3)
+  tab.pointer_up()
+  expect take_back_turn(tab)
+}
+
 // ## Keys alone
 
 fn press_times(tab: BrowserTab, key: Str, times: Int) {

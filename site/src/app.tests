@@ -533,19 +533,35 @@ fn has_road_toward(tab: BrowserTab, middle: Vec2, toward: Vec2, pixels_per_cell:
   false
 }
 
+// Presses a pixel, moves to each of these offsets from it, and lets go.
+fn drag(tab: BrowserTab, from: Vec2, offsets: [Vec2]) {
+  tab.point_at(css("canvas"), F64(from.x), F64(from.y))
+  tab.pointer_down()
+  for offset in offsets {
+    tab.point_at(css("canvas"), F64(from.x + offset.x), F64(from.y + offset.y))
+  }
+
+  tab.pointer_up()
+}
+
 test "at the closest zoom, a drag of 60 pixels aims the fork's stem" {
   set_time_limit(300s)
   tab = open_field()
   tab.set_gpu_drawing(false)
   tab.click("Pause")
-  point_at(tab, fork_middle)
-  for _ in 0..6 { tab.scroll_by(css("canvas"), 0.0, -2000.0) }
-  tab.pointer_down()
-  tab.point_at(css("canvas"), 271.0, 233.0 - 60)
-  tab.pointer_up()
+  press_times(tab, "i", 7)
+
+  // With the Feed tool, a drag pans, and these bring the fork to the window's middle.
+  middle = vec2(384, 240)
+  tab.click("Feed")
+  for _ in 0..5 { drag(tab, middle, [(field.size / 2 - fork_middle) * 4]) }
+  tab.click("Twist")
+  drag(tab, middle, [vec2(0, -60)])
   skip(tab, 1s)
-  expect not has_road_toward(tab, vec2(271, 233), vec2(0, 1), 20)
-  expect has_road_toward(tab, vec2(271, 233), vec2(0, -1), 20)
+
+  // The arrow's tip is six cells along the stem.
+  expect is_signpost(tab.color_at(css("canvas"), 384.0, 124.0))
+  expect has_road_toward(tab, middle, vec2(0, -1), 20)
 }
 
 test "with the whole field on a phone, a finger that slips 8 pixels gives a quarter turn" {
@@ -574,28 +590,26 @@ fn take_back_turn(tab: BrowserTab) -> Bool {
   true
 }
 
-// Presses the middle of a cell of bare soil, moves to each of these offsets in pixels, and lets go.
-// The lever there points up, so a drag that aims straight up turns nothing.
-fn does_turn(tab: BrowserTab, path: [(F64, F64)]) -> Bool {
-  tab.point_at(css("canvas"), 81.0, 391.0)
-  tab.pointer_down()
-  for (x, y) in path { tab.point_at(css("canvas"), 81.0 + x, 391.0 + y) }
-  tab.pointer_up()
-  take_back_turn(tab)
-}
-
+// The lever of the nest's disk points up, so a drag that last aimed straight up turns nothing.
 test "at any zoom, a press is a tap for 12 pixels, and a drag aims from 12 pixels out" {
   set_time_limit(600s)
   tab = open_field()
   tab.set_gpu_drawing(false)
   tab.click("Pause")
-  tab.point_at(css("canvas"), 81.0, 391.0)
-  for _ in 0..each(0, 2, 12) { tab.scroll_by(css("canvas"), 0.0, -200.0) }
-  expect does_turn(tab, [(0, -12)])
-  expect not does_turn(tab, [(0, -13)])
-  expect not does_turn(tab, [(0, -13), (0, 0)])
-  expect not does_turn(tab, [(0, -60), (11, 0)])
-  expect does_turn(tab, [(0, -60), (13, 0)])
+  (zooms, nest_pixel) = each((0, vec2(385, 241)), (3, vec2(387, 243)), (7, vec2(394, 250)))
+  press_times(tab, "i", zooms)
+  cases: List<(List<Vec2>, Bool)> = [
+    ([vec2(0, -12)], true),
+    ([vec2(0, -13)], false),
+    ([vec2(0, -13), vec2(0, 0)], false),
+    ([vec2(0, -60), vec2(11, 0)], false),
+    ([vec2(0, -60), vec2(13, 0)], true),
+  ]
+
+  for (offsets, turns) in cases {
+    drag(tab, nest_pixel, offsets)
+    expect take_back_turn(tab) == turns
+  }
 }
 
 test "a still press is a tap, however far a zoom slides the field beneath it" {

@@ -3,8 +3,12 @@
 import shading { Vec2, direction, exp }
 import ./disk { Disk }
 
-// A pointer that stays this close to where it was pressed has only tapped.
-const slack: F32 = 4
+// A hand that stays within this many pixels of where it pressed has only tapped, and one that's
+// this near to the disk's middle isn't aiming anywhere.
+const slack: F32 = 12
+
+// Where a mouse or a finger is on the screen, and the place on the field that's under it.
+pub data Hand { pixel: Vec2, place: Vec2, pixels_per_cell: F32 }
 
 // `spot` is where a person pointed to make the twist, which can be far from the disk's middle.
 // `from` is how many notches the twists just before it have turned the same disk.
@@ -15,7 +19,8 @@ pub fn Twist.to(self) -> Int { @from + @notches }
 pub fn Twist.reversed(self) -> Twist { Twist { disk: @disk, notches: -@notches, from: @to() } }
 
 // The disk eases from `angle` toward its `notches`. `lever` is the direction on it that follows the
-// pointer, and `height` goes from 0 to 1 as it rises.
+// pointer, and `height` goes from 0 to 1 as it rises. `pressed_at` is a pixel, since a zoom can
+// slide the field under a hand that's still.
 pub type Grip {
   pub readonly disk: Disk,
   pub readonly notches: Int = 0,
@@ -28,8 +33,8 @@ pub type Grip {
   has_dragged: Bool = false,
 }
 
-pub fn Grip.pressed(held: Disk, lever: Vec2, at: Vec2, from: Int = 0) -> Grip {
-  Grip { disk: held, lever, spot: at, from, pressed_at: at }
+pub fn Grip.pressed(held: Disk, lever: Vec2, hand: Hand, from: Int = 0) -> Grip {
+  Grip { disk: held, lever, spot: hand.place, from, pressed_at: hand.pixel }
 }
 
 // A grip that turns the disk and lets go by itself.
@@ -39,14 +44,21 @@ pub fn Grip.flicked(twist: Twist, lever: Vec2) -> Grip {
 
 pub fn Grip.is_held(self) -> Bool { @pressed_at is not none }
 
-// Swings the lever toward the pointer by the shorter way, in steps of `stride` notches.
-pub fn Grip.drag(edit self, to: Vec2, stride: Int = 1) {
+// Swings the lever toward the hand by the shorter way, in steps of `stride` notches.
+pub fn Grip.drag(edit self, to: Hand, stride: Int = 1) {
   claim if stride == disk.quarter { (@notches - old @notches) % disk.quarter == 0 }
 
+  // Only the screen says whether it's a drag, and until it is the disk stays as it was.
+  claim if @pressed_at is some(pixel) {
+    @has_dragged == (old @has_dragged or (to.pixel - pixel).length() > 12)
+  }
+
+  claim @has_dragged or @notches == old @notches
+
   pressed_at = @pressed_at else return
-  pull = to - @disk.middle()
-  if (to - pressed_at).length() > slack { @has_dragged = true }
-  if not @has_dragged or pull.length() < slack { return }
+  pull = to.place - @disk.middle()
+  if (to.pixel - pressed_at).length() > slack { @has_dragged = true }
+  if not @has_dragged or pull.length() * to.pixels_per_cell <= slack { return }
 
   lever = @lever.rotate(direction(disk.angle_of(@notches)))
   swing = lever.cross(pull).atan2(lever.dot(pull))
@@ -55,6 +67,9 @@ pub fn Grip.drag(edit self, to: Vec2, stride: Int = 1) {
 
 // A tap gives a quarter turn.
 pub fn Grip.release(edit self) {
+  spec is_tap = (old self).is_held() and not old @has_dragged
+  claim @notches == if is_tap { disk.quarter } else { old @notches }
+
   if @is_held() and not @has_dragged { @notches = disk.quarter }
   @pressed_at = none
 }

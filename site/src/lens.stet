@@ -1,6 +1,7 @@
 // Which part of the field the window shows. A `window` is its size, in the page's pixels.
 import shading { Camera2d, Vec2 }
 import ./field
+import ./grip { Hand }
 
 const most_pixels_per_cell: F32 = 20
 
@@ -24,9 +25,13 @@ pub fn Lens.camera(self, window: Vec2) -> Camera2d {
   Camera2d { top_left: middle - size / 2, size }
 }
 
-pub fn Lens.place_under(self, pixel: Vec2, window: Vec2) -> Vec2 {
+fn Lens.place_under(self, pixel: Vec2, window: Vec2) -> Vec2 {
   camera = @camera(window)
   camera.top_left + pixel / window * camera.size
+}
+
+pub fn Lens.hand_at(self, pixel: Vec2, window: Vec2) -> Hand {
+  Hand { pixel, place: @place_under(pixel, window), pixels_per_cell: @scale_in(window) }
 }
 
 // Zooms and pans so that what was under the pixel `from` comes to be under `to`.

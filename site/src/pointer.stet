@@ -3,6 +3,7 @@
 import browser
 import shading { Vec2, vec2 }
 import extra/gestures { Motion }
+import ./grip { Hand }
 import ./session { act }
 
 pub type Tool = twist | feed
@@ -27,7 +28,7 @@ pub view Field() {
     }
     on.pointerleave={
       session.set_mouse(none)
-      act(:point(none))
+      act(:leave)
     }
     on.wheel.prevent={follow(gestures.wheel(event, always_zooms: true))}
     on.contextmenu.prevent={}
@@ -38,7 +39,7 @@ fn press(event: PointerEvent) {
   track(event)
   @pointers.press(event)
   @is_panning = event.button != 0 or @pointers.count() > 1
-  if @is_panning { act(:cancel) } else if @tool == :twist { act(:press(place_of(event))) }
+  if @is_panning { act(:cancel) } else if @tool == :twist { act(:press(hand_of(event))) }
 }
 
 fn move(event: PointerEvent) {
@@ -47,7 +48,7 @@ fn move(event: PointerEvent) {
   if motion is some(moved) and (@is_panning or @tool == :feed) {
     follow(moved)
   } else if @tool == :twist {
-    act(:point(place_of(event)))
+    act(:move(hand_of(event)))
   }
 }
 
@@ -55,7 +56,7 @@ fn lift(event: PointerEvent) {
   is_tap = @pointers.lift(event)
   act(
     if is_tap and @tool == :feed and not @is_panning {
-      :sprinkle(place_of(event))
+      :sprinkle(hand_of(event).place)
     } else {
       :release
     }
@@ -73,4 +74,4 @@ fn follow(motion: Motion) {
 
 fn pixel_of(event: PointerEvent) -> Vec2 { vec2(F32(event.x), F32(event.y)) }
 
-fn place_of(event: PointerEvent) -> Vec2 { session.place_under(pixel_of(event)) }
+fn hand_of(event: PointerEvent) -> Hand { session.hand_at(pixel_of(event)) }

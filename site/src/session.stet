@@ -4,14 +4,16 @@ import gpu
 import graphics
 import shading { Vec2, vec2 }
 import ./disk { Radius }
+import ./grip { Hand }
 import ./lens { Lens }
 import ./paint/scene { Scene }
 import ./world { World }
 
 pub type Deed =
-  | point(Vec2?)
+  | move(Hand)
+  | leave
   | nudge(Vec2)
-  | press(Vec2)
+  | press(Hand)
   | release
   | cancel
   | flick(notches: Int, is_repeat: Bool)
@@ -67,7 +69,7 @@ fn window() -> Vec2 {
   vec2(F32(max(canvas.client_width, 1)), F32(max(canvas.client_height, 1)))
 }
 
-pub fn place_under(pixel: Vec2) -> Vec2 { @lens.place_under(pixel, window()) }
+pub fn hand_at(pixel: Vec2) -> Hand { @lens.hand_at(pixel, window()) }
 
 pub fn move_lens(from: Vec2, to: Vec2, growth: F32) { @lens.follow(from, to, growth, window()) }
 
@@ -122,7 +124,7 @@ task play {
 fn advance(edit world: World, edit scene: Scene, seconds: F32) {
   world.radius = @radius
   for deed in replace(edit @deeds, []) { carry_out(edit world, edit scene, deed) }
-  if @aim is :mouse(pixel) { world.point(place_under(pixel)) }
+  if @aim is :mouse(pixel) { world.move(hand_at(pixel)) }
   world.advance(seconds, @pace.rate)
   for twist in world.take_landed() { scene.turn_soil(twist) }
   @report = Report {
@@ -136,9 +138,10 @@ fn advance(edit world: World, edit scene: Scene, seconds: F32) {
 
 fn carry_out(edit world: World, edit scene: Scene, deed: Deed) {
   match deed {
-    :point(place) => world.point(place)
+    :move(hand) => world.move(hand)
+    :leave => world.point(none)
     :nudge(by) => nudge(edit world, by)
-    :press(place) => world.press(place)
+    :press(hand) => world.press(hand)
     :release => world.release()
     :cancel => world.cancel()
     :flick(notches, is_repeat) => flick(edit world, notches, is_repeat)

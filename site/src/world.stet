@@ -6,7 +6,7 @@ import ./colony { Colony, ticks_per_second }
 import ./disk { Disk, Radius }
 import ./field { Cell, Layer }
 import ./founding
-import ./grip { Grip, Twist }
+import ./grip { Grip, Hand, Twist }
 import ./puzzle { Puzzle, twisted }
 import ./signposts { Signposts }
 
@@ -242,23 +242,26 @@ fn World.stride(self) -> Int {
   if @puzzle is none { 1 } else { disk.quarter }
 }
 
-pub fn World.point(edit self, place: Vec2?) {
-  @pointer = place
+pub fn World.point(edit self, place: Vec2?) { @pointer = place }
+
+// Moves the pointer, and drags any disk that the hand is holding.
+pub fn World.move(edit self, hand: Hand) {
+  @pointer = hand.place
   stride = @stride()
-  if place is some(to) and edit @grip is some(held) { held.drag(to, stride) }
+  if edit @grip is some(held) { held.drag(hand, stride) }
 }
 
-pub fn World.press(edit self, place: Vec2) {
-  claim @has_lifted_target(old self, place)
+pub fn World.press(edit self, hand: Hand) {
+  claim @has_lifted_target(old self, hand.place)
 
-  @pointer = place
+  @pointer = hand.place
   @land()
   held = @target() else return
 
   // A disk that's pressed well away from its middle is taken by that spot.
-  offset = place - held.middle()
+  offset = hand.place - held.middle()
   lever = if offset.length() > snap { offset.normalize_or_zero() } else { @lever_of(held) }
-  @grip = Grip.pressed(held, lever, place, from: @turned_so_far(held))
+  @grip = Grip.pressed(held, lever, hand, from: @turned_so_far(held))
 }
 
 pub fn World.release(edit self) {

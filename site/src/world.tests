@@ -8,8 +8,10 @@ fn settle(edit world: World) {
   for _ in 0..10 { world.advance(0.1, pace: 0) }
 }
 
+fn hand_on(place: Vec2) -> Hand { Hand { pixel: place * 3, place, pixels_per_cell: 3 } }
+
 fn tap(edit world: World, place: Vec2) {
-  world.press(place)
+  world.press(hand_on(place))
   world.release()
 }
 
@@ -44,7 +46,7 @@ test "four quick taps restore the scent while the ants are running, even if the 
 test "the scent holds still for as long as a disk is held" {
   var world = World.new(1)
   before = copy world.colony.ground.scent
-  world.press(west_fork)
+  world.press(hand_on(west_fork))
   for _ in 0..30 { world.advance(0.1) }
   expect world.colony.ground.scent == before
   world.cancel()
@@ -54,8 +56,8 @@ test "the scent holds still for as long as a disk is held" {
 
 test "a drag points the fork's stem at the pointer" {
   var world = World.new(1)
-  world.press(west_fork)
-  world.point(west_fork + vec2(0, 40))
+  world.press(hand_on(west_fork))
+  world.move(hand_on(west_fork + vec2(0, 40)))
   world.release()
   settle(edit world)
   for _ in 0..30 { world.advance(0.1) }
@@ -101,8 +103,8 @@ test "ants find a heap that's sprinkled near their roads, and carry from it" {
 test "a press that's canceled turns nothing" {
   var world = World.new(1)
   before = copy world.colony.ground
-  world.press(west_fork)
-  world.point(west_fork + vec2(0, 40))
+  world.press(hand_on(west_fork))
+  world.move(hand_on(west_fork + vec2(0, 40)))
   world.cancel()
   settle(edit world)
   expect world.grip is none and world.colony.ground == before
@@ -159,11 +161,11 @@ test "giving up puts the roads back, whatever was tried" {
 test "in a puzzle only the dials turn, and only by quarters" {
   var world = World.new(1)
   world.pose_puzzle()
-  world.press(vec2(2, 2))
+  world.press(hand_on(vec2(2, 2)))
   expect world.grip is none
   middle = scramble_of(world)[0].disk.middle()
-  world.press(middle + vec2(20, 0))
-  world.point(middle + vec2(10, 17))
+  world.press(hand_on(middle + vec2(20, 0)))
+  world.move(hand_on(middle + vec2(10, 17)))
   expect world.grip?.notches == disk.quarter
 }
 
@@ -287,9 +289,9 @@ test "however a solving turn lands, nothing turns for two seconds at any pace, a
   }
 
   // A drag that begins in the wait turns nothing, even if it outlasts it.
-  world.press(spot)
+  world.press(hand_on(spot))
   wait(edit world, 2, pace)
-  world.point(spot + vec2(30, 0))
+  world.move(hand_on(spot + vec2(30, 0)))
   world.release()
   expect world.grip is none and world.take_landed().is_empty() and not world.can_undo()
   tap(edit world, spot)
@@ -457,7 +459,7 @@ test "another size picks its disk afresh" {
 
 test "a press that's canceled, or a turn that's turned back, doesn't count as the last turn" {
   var world = after_a_tap_off_center()
-  world.press(vec2(250, 170))
+  world.press(hand_on(vec2(250, 170)))
   if each(true, false) {
     world.cancel()
   } else {
@@ -472,8 +474,8 @@ test "a press that's canceled, or a turn that's turned back, doesn't count as th
 
 test "a drag keeps to the disk too, by the spot where it began" {
   var world = after_a_tap_off_center()
-  world.press(off_center + vec2(2, 0))
-  world.point(off_center + vec2(40, 30))
+  world.press(hand_on(off_center + vec2(2, 0)))
+  world.move(hand_on(off_center + vec2(40, 30)))
   world.release()
   expect rim(world) == off_center_disk
   tap(edit world, off_center + vec2(4, 0))
@@ -510,8 +512,8 @@ fn turn_somehow(edit world: World, spot: Vec2, edit rng: Rng) -> Int {
   world.point(spot)
   match rng.below(4) {
     0 => {
-      world.press(spot)
-      world.point(spot + shading.direction(F32(rng.float()) * math.tau) * 30)
+      world.press(hand_on(spot))
+      world.move(hand_on(spot + shading.direction(F32(rng.float()) * math.tau) * 30))
       world.release()
     }
     1 => if rng.chance(0.5) { tap(edit world, spot) } else { world.flick(-disk.quarter) }
@@ -614,8 +616,8 @@ test "paused turns and quick ones are among those that are proved to come full c
   var world = World.new(1)
   before = copy world.colony.ground.scent
   (frame_count, pace) = each((10, F32(0)), (2, F32(1)), (2, F32(4)))
-  frames = List.filled(frame_count, Frame { seconds: 0.1, pace, pointer: none })
-  turn = QuarterTurn { gesture: Gesture.all[each(0..3)], spot: west_fork, frames }
+  frames = List.filled(frame_count, Frame { seconds: 0.1, pace, pointer: none, hand: none })
+  turn = QuarterTurn { gesture: Gesture.all[each(0..3)], hand: hand_on(west_fork), frames }
   for _ in 0..4 { expect play(edit world, turn) }
   settle(edit world)
   expect world.history.size == 4 and world.colony.ground.scent == before
@@ -636,8 +638,8 @@ fn fiddle(edit world: World, middle: Vec2, pace: F32, edit rng: Rng) {
 fn fiddle_at_once(edit world: World, middle: Vec2, edit rng: Rng) {
   place = middle + vec2(F32(rng.float()), F32(rng.float())) * 70 - 35
   match rng.below(9) {
-    0 => world.press(place)
-    1 => world.point(place)
+    0 => world.press(hand_on(place))
+    1 => world.move(hand_on(place))
     2 => world.release()
     3 => world.cancel()
     4 => tap(edit world, place)
@@ -645,8 +647,8 @@ fn fiddle_at_once(edit world: World, middle: Vec2, edit rng: Rng) {
     6 => world.undo()
     7 => world.radius = 10 + rng.below(51)
     else => {
-      world.press(place)
-      world.point(middle)
+      world.press(hand_on(place))
+      world.move(hand_on(middle))
     }
   }
 }

@@ -3,15 +3,15 @@ part of world
 
 // A quarter turn as a person makes it, and the frames that pass before their next one.
 pub type Gesture = tap | clockwise_key | counterclockwise_key
-pub data Frame { seconds: F32, pace: F32, pointer: Vec2? }
-pub data QuarterTurn { gesture: Gesture, spot: Vec2, frames: List<Frame> }
+pub data Frame { seconds: F32, pace: F32, pointer: Vec2?, hand: Hand? }
+pub data QuarterTurn { gesture: Gesture, hand: Hand, frames: List<Frame> }
 
 spec fn QuarterTurn.notches(self) -> Int {
   if @gesture == :counterclockwise_key { -disk.quarter } else { disk.quarter }
 }
 
 spec fn QuarterTurn.follows(self, before: QuarterTurn) -> Bool {
-  (before.spot - @spot).length() <= 3 and @notches() == before.notches()
+  (before.hand.place - @hand.place).length() <= 3 and @notches() == before.notches()
 }
 
 // Outside a puzzle and the wait after one, four quarter turns the same way, each within three cells
@@ -53,10 +53,10 @@ fn make(edit world: World, turn: QuarterTurn) {
   proved require world.is_free()
   claim world.has_made(turn, old world)
 
-  world.point(turn.spot)
+  world.point(turn.hand.place)
   match turn.gesture {
     :tap => {
-      world.press(turn.spot)
+      world.press(turn.hand)
       world.release()
     }
     :clockwise_key => world.flick(disk.quarter)
@@ -71,6 +71,7 @@ fn pass_frames(edit world: World, frames: [Frame]) -> Bool {
   for frame in frames {
     ticks = world.colony.ticks
     world.point(frame.pointer)
+    if frame.hand is some(hand) { world.move(hand) }
     world.advance(frame.seconds, frame.pace)
     if world.grip is none and world.colony.ticks != ticks { return false }
   }
@@ -88,10 +89,10 @@ spec fn World.is_free(self) -> Bool {
 spec fn World.has_made(self, turn: QuarterTurn, before: World) -> Bool {
   made = @last_turn() else return false
   @is_free()
-    and made.disk == (before.disk_kept_at(turn.spot) else made.disk)
+    and made.disk == (before.disk_kept_at(turn.hand.place) else made.disk)
     and made.disk.radius == @radius
     and @radius == before.radius
-    and identical(made.spot, some(turn.spot))
+    and identical(made.spot, some(turn.hand.place))
     and every cell: Cell {
       @landed_scent(cell) == before.landed_scent(made.disk.quarters_on(cell, -turn.notches()))
     }

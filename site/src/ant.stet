@@ -77,7 +77,7 @@ pub fn Ant.step(edit self, edit ground: Ground, around: Surroundings, edit rng: 
   } else if (@at - around.nest).length() < mound_radius and not @mind.has_just_set_out() {
     @go_in(edit ground, around, edit rng)
   } else if @mind.errand == :seeking and ground.crumbs.pick_up(field.cell_at(@at)) {
-    @mind.take_crumb()
+    @mind.take_crumb(is_stray: not senses.smells_heap(ground.crumbs.lying, @at))
     (@heading, @pause) = (@heading + pi, 8)
   } else {
     return @travel(edit ground, around, edit rng)

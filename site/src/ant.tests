@@ -71,3 +71,18 @@ test "on a field that's full, an ant that gives up holds its crumb until there's
   _ = walker.step(edit ground, far_nest, edit rng)
   expect ground.crumbs.lying[7] == crumbs.deepest and walker.is_underground
 }
+
+test "an ant lays a road from a crumb at the foot of a heap, but none from a stray one" {
+  var ground = Ground.new(), rng = random.new(1), walker = walking(vec2(100.5, 100.5), 0)
+  for x in 60..=100 { scent.dab(edit ground.scent, vec2(F32(x), 100.5), 15) }
+  before = copy ground.scent
+  ground.crumbs.drop(field.cell(100, 100))
+  is_by_heap = each(true, false)
+  if is_by_heap { fill(edit ground, field.cell(104, 100)) }
+  for _ in 0..30 {
+    _ = walker.step(edit ground, Surroundings { ..far_nest, is_scent_set: false }, edit rng)
+  }
+
+  expect walker.mind.errand == :carrying and walker.at.x < 85
+  expect (ground.scent != before) == is_by_heap
+}

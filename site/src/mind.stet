@@ -85,7 +85,9 @@ pub fn Mind.has_just_set_out(self) -> Bool { @errand == :seeking and @steps < 30
 
 pub fn Mind.is_reading_forks(self) -> Bool { @heedless == 0 }
 
-pub fn Mind.take_crumb(edit self) {
+// An ant lays no road from a stray crumb. That would lead to nothing, and draw ants from a repair.
+pub fn Mind.take_crumb(edit self, is_stray: Bool = false) {
+  if is_stray { @confidence = 0 }
   (@errand, @committed, @heedless, @times_turned_back) = (:carrying, 0, fork_length, 0)
   (@strayed, @patience) = (0, @usual_patience())
 }

@@ -2,15 +2,13 @@
 import math { tau }
 import random { Rng }
 import shading { Vec2, direction, vec2 }
+import ./crumbs { heap_depth }
 import ./field { Layer }
 import ./ground { Ground }
 import ./scent
 
 // No heap is wider than this.
 const heap_width: F32 = 12
-
-// Some cell of a heap has at least this many crumbs. Those that lost ants leave lie far thinner.
-const heap_depth = 10
 
 // A heap falls whenever there are fewer than this many, either in all or close to the nest. The
 // close ones are what a colony starts again from, if all of its roads have been cut.

@@ -2,6 +2,7 @@
 // and is given as an angle from the way that it faces.
 import random { Rng }
 import shading { Vec2, direction, vec2 }
+import ./crumbs { heap_depth }
 import ./field { Layer }
 import ./fork { Fork, ray_count }
 import ./mind { Lure, Mind, Senses, Trail }
@@ -77,19 +78,28 @@ pub fn fork_at(smells: Layer, at: Vec2, facing: Vec2) -> Fork? {
 }
 
 fn nearest_crumb(crumbs: Layer, at: Vec2, facing: Vec2) -> F32? {
+  toward = try way_to_pile(crumbs, at, 1)
+  facing.cross(toward).atan2(facing.dot(toward))
+}
+
+pub fn smells_heap(crumbs: Layer, at: Vec2) -> Bool {
+  way_to_pile(crumbs, at, heap_depth) is not none
+}
+
+// The way to the nearest cell in reach that has at least `depth` crumbs.
+fn way_to_pile(crumbs: Layer, at: Vec2, depth: Int) -> Vec2? {
   here = field.cell_at(at)
   (column, row) = (field.column(here), field.row(here))
   var nearest: Vec2? = none, least = F32(crumb_reach * crumb_reach)
   for y in max(row - crumb_reach, 0)..min(row + crumb_reach + 1, field.height) {
     for x in max(column - crumb_reach, 0)..min(column + crumb_reach + 1, field.width) {
-      if crumbs[field.cell(x, y)] == 0 { continue }
+      if crumbs[field.cell(x, y)] < depth { continue }
       offset = vec2(F32(x) + 0.5, F32(y) + 0.5) - at
       if offset.length_squared() < least { (nearest, least) = (offset, offset.length_squared()) }
     }
   }
 
-  toward = try nearest
-  facing.cross(toward).atan2(facing.dot(toward))
+  nearest
 }
 
 // An ant sniffs at one far spot with each step. From a road it only looks 35 to 60 degrees to one

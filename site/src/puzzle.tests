@@ -1,4 +1,14 @@
 import shading { vec2 }
+import ./scent
+
+pub fn road_on(dial: Disk, smells: Layer) -> Int {
+  var count = 0
+  for cell, parts in smells {
+    if F32(parts) / 256 >= scent.road and dial.holds(cell) { count += 1 }
+  }
+
+  count
+}
 
 test "each dial overlaps another, with forks in a corner or with none at all" (seed: u8) {
   var rng = random.new(seed)

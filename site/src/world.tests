@@ -132,6 +132,16 @@ test "each puzzle is solved by turning its dials on, last first, while the ants 
   }
 }
 
+test "each of six dials holds at least 50 cells of road, in any new colony" {
+  set_time_limit(120s)
+  var world = World.new(each(1..=20))
+  before = copy world.colony.ground.scent
+  world.puzzles_solved = 5
+  world.pose_puzzle()
+  expect scramble_of(world).size == 6
+  for twist in scramble_of(world) { expect puzzle.road_on(twist.disk, before) >= 50 }
+}
+
 test "a tap that comes as the solving turn is landing leaves the mended roads whole" {
   var world = World.new(1)
   before = copy world.colony.ground.scent

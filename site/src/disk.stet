@@ -41,6 +41,15 @@ pub fn Disk.holds(self, cell: Cell) -> Bool {
   @reaches(x, y)
 }
 
+// How many cells each of its rows has on either side of the middle one, from the top row down.
+pub fn Disk.half_widths(self) -> List<Int> {
+  List.filled_by(2 * @radius + 1, down => {
+    var half: Int = @radius
+    while not @reaches(half, down - @radius) { half -= 1 }
+    half
+  })
+}
+
 fn Disk.cell_at(self, x: Int, y: Int) -> Cell {
   require @reaches(x, y)
   claim @offset(result) == (x, y) and @holds(result)

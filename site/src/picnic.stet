@@ -80,9 +80,7 @@ fn road_points(smells: Layer) -> List<Vec2> {
   for row in 0..field.height by 2 {
     for column in 0..field.width by 2 {
       cell = field.cell(column, row)
-      if F32(smells[cell]) > scent.road * F32(scent.parts_per_drop) {
-        points.push(field.middle(cell))
-      }
+      if scent.is_road(smells[cell]) { points.push(field.middle(cell)) }
     }
   }
 

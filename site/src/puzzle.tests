@@ -13,7 +13,8 @@ pub fn road_on(dial: Disk, smells: Layer) -> Int {
 test "each dial overlaps another, with forks in a corner or with none at all" (seed: u8) {
   var rng = random.new(seed)
   forks: List<Vec2> = if seed % 2 == 0 { [] } else { [vec2(3, 3), vec2(30, 8), vec2(60, 30)] }
-  dials = Puzzle.new(most_dials, field.empty_layer(), forks, edit rng).dials()
+  all_road = List.filled(field.cell_count, u16(1000))
+  dials = Puzzle.new(most_dials, all_road, forks, edit rng).dials()
   expect dials.size == most_dials
   for dial in dials {
     expect dials.any(other => other != dial and (other.middle() - dial.middle()).length() < 42)

@@ -15,6 +15,8 @@ pub const road: F32 = 1.6
 
 const dab_radius: F32 = 1.6
 
+pub fn is_road(parts: u16) -> Bool { F32(parts) > road * F32(parts_per_drop) }
+
 // The amount at a place, blended from the four nearest cells. There's none off the field.
 pub fn at(scent: Layer, place: Vec2) -> F32 {
   if not field.has(place, margin: 1) { return 0 }

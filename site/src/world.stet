@@ -351,7 +351,7 @@ pub fn World.take_landed(edit self) -> List<Twist> { replace(edit @landed, []) }
 
 // ## Puzzles
 
-// Each puzzle has one more dial than the last that was solved.
+// Each puzzle that's been solved adds a dial, if the roads have room for it.
 pub fn World.pose_puzzle(edit self) {
   claim @puzzle is not none and not @is_waiting()
   claim if old @puzzle is none and old @grip is none { @puzzle?.goal == (old self).scent() }

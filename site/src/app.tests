@@ -504,6 +504,35 @@ test "the help sheet opens and closes, and a new colony starts its tally again" 
   expect 0 < number(tab, "stored") < before / 2
 }
 
+const question = "Start a new colony?"
+
+test "New colony asks first, and Escape keeps the tally and Turn back" {
+  set_time_limit(300s)
+  tab = open_field()
+  skip(tab, 3s)
+  tab.click("Pause")
+  wait(200ms)
+  (roads, stored) = (roads_seen(tab, west_fork), number(tab, "stored"))
+  tab.set_gpu_drawing(false)
+  tap(tab, west_fork)
+  tab.click("New colony")
+  tab.press("e")
+  tab.press("escape")
+  wait(1s)
+  expect number(tab, "stored") == stored and not tab.is_visible(question)
+  tab.click("Turn back")
+  skip(tab, 1s)
+  expect roads_seen(tab, west_fork) == roads and tab.is_disabled("Turn back")
+
+  tab.set_gpu_drawing(false)
+  tab.click("New colony")
+  expect tab.is_visible(question) and tab.is_focused("Cancel")
+  expect tab.has_text(css("dialog"), "roads, the record of mistakes and the puzzles solved will go")
+  tab.click("Start over")
+  wait(200ms)
+  expect 0 < number(tab, "stored") < stored
+}
+
 test "in a short window the help sheet opens at its top" {
   set_time_limit(300s)
   tab = open_field()

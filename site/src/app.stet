@@ -1,11 +1,15 @@
 // The page: the field, a few words above it, and a bar of controls below.
 import icons { Icon }
+import widgets/dialog
 import widgets/shortcuts
 import widgets/tooltips
 import ./help { Help }
 import ./keys
 import ./pointer { Field }
 import ./session { Pace, act }
+
+// Nothing on the page throws the colony away until the person has been asked, and has said yes.
+claim before session.start_over() { dialog.confirm returned true }
 
 var shows_help = false
 var listener = shortcuts.Listener()
@@ -84,7 +88,7 @@ view Controls() {
     } else {
       <button on.click={act(:give_up)}>"Give up"</button>
     }
-    <IconButton label="New colony" on.click={act(:start_over)}>
+    <IconButton label="New colony" on.click={session.start_over()}>
       <Icon name={icons.sprout}/>
     </IconButton>
     <IconButton label="How it works" on.click={@shows_help = true}>

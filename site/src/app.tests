@@ -533,6 +533,31 @@ test "New colony asks first, and Escape keeps the tally and Turn back" {
   expect 0 < number(tab, "stored") < stored
 }
 
+// The arrows aim first, since a mouse's aim goes when it leaves the field for the button.
+test "while New colony asks, no key acts, and any way of declining keeps an open puzzle" {
+  set_time_limit(600s)
+  tab = open_field()
+  tap(tab, pose_first_puzzle(tab))
+  tab.focus("New colony")
+  tab.press("left")
+  wait(1s)
+  (page, picture) = (tab.screen(), middle_line(tab))
+  expect tab.is_visible("Give up") and tab.is_enabled("Turn back")
+  for way in ["escape", "enter", "click"] {
+    tab.press_in("New colony", "enter")
+    expect tab.is_visible(question)
+
+    // This takes the focus from Cancel.
+    if way == "click" { tab.click(css("dialog h2")) }
+    for key in ["z", "e", "q", "w", "f", "i", "p", "left", "up"] { tab.press(key) }
+    if way == "click" { tab.click("Cancel") } else { tab.press(way) }
+    wait(1s)
+    expect tab.screen() == page
+    is_unchanged = middle_line(tab) == picture
+    expect is_unchanged
+  }
+}
+
 test "in a short window the help sheet opens at its top" {
   set_time_limit(300s)
   tab = open_field()

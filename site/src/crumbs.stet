@@ -6,7 +6,7 @@ import ./field { Cell, Layer }
 // This many crumbs fit on one cell.
 pub const deepest = 40
 
-// Some cell of a heap has at least this many. The stray crumbs that lost ants leave lie far thinner.
+// Some cell of a heap has at least this many. The strays that lost ants leave lie far thinner.
 pub const heap_depth = 10
 
 // Each crumb that has fallen is lying on the field, in an ant's jaws or stored in the nest.

@@ -23,7 +23,6 @@ pub type Deed =
   | zoom(growth: F32)
   | pose_puzzle
   | give_up
-  | start_over
 
 pub table Pace | label: Str | rate: F32 {
   paused       | "Pause"    | 0
@@ -52,6 +51,7 @@ var screen: HTMLCanvasElement? = none
 var deeds: List<Deed> = []
 var aim = Aim.nothing
 var was_key_ignored = false
+var is_starting_over = false
 
 pub fn attach(canvas: HTMLCanvasElement) { @screen = canvas }
 
@@ -76,6 +76,9 @@ pub fn move_lens(from: Vec2, to: Vec2, growth: F32) { @lens.follow(from, to, gro
 pub fn act(deed: Deed) {
   if @has_gpu == true { @deeds.push(deed) }
 }
+
+// This isn't a deed, so that there's just one way to it, for the claim in app.stet to guard.
+pub fn start_over() { @is_starting_over = true }
 
 pub fn has_deeds_waiting() -> Bool { not @deeds.is_empty() }
 
@@ -123,7 +126,11 @@ task play {
 
 fn advance(edit world: World, edit scene: Scene, seconds: F32) {
   world.radius = @radius
-  for deed in replace(edit @deeds, []) { carry_out(edit world, edit scene, deed) }
+  for deed in replace(edit @deeds, []) { carry_out(edit world, deed) }
+  if replace(edit @is_starting_over, false) {
+    (world, scene) = (World.new(Random.below(1_000_000)), Scene.new())
+  }
+
   if @aim is :mouse(pixel) { world.move(hand_at(pixel)) }
   world.advance(seconds, @pace.rate)
   for twist in world.take_landed() { scene.turn_soil(twist) }
@@ -136,7 +143,7 @@ fn advance(edit world: World, edit scene: Scene, seconds: F32) {
   }
 }
 
-fn carry_out(edit world: World, edit scene: Scene, deed: Deed) {
+fn carry_out(edit world: World, deed: Deed) {
   match deed {
     :move(hand) => world.move(hand)
     :leave => world.point(none)
@@ -151,7 +158,6 @@ fn carry_out(edit world: World, edit scene: Scene, deed: Deed) {
     :zoom(growth) => zoom(world, growth)
     :pose_puzzle => pose_puzzle(edit world)
     :give_up => world.give_up()
-    :start_over => (world, scene) = (World.new(Random.below(1_000_000)), Scene.new())
   }
 }
 

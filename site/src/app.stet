@@ -24,6 +24,7 @@ view Page() {
     </header>
     if session.has_gpu == true { <Controls/> }
     if @shows_help { <Help on.close={@shows_help = false}/> }
+    <dialog.ConfirmDialog/>
     <tooltips.Tooltips/>
   </main>
 }
@@ -88,7 +89,7 @@ view Controls() {
     } else {
       <button on.click={act(:give_up)}>"Give up"</button>
     }
-    <IconButton label="New colony" on.click={session.start_over()}>
+    <IconButton label="New colony" on.click={ask_to_start_over()}>
       <Icon name={icons.sprout}/>
     </IconButton>
     <IconButton label="How it works" on.click={@shows_help = true}>
@@ -100,6 +101,19 @@ view Controls() {
 fn pose_puzzle() {
   pointer.choose(:twist)
   act(:pose_puzzle)
+}
+
+action ask_to_start_over() {
+  skip if running
+
+  is_sure = await dialog.confirm(
+    "Start a new colony?",
+    detail: "The roads, the record of mistakes and the puzzles solved will go.",
+    accept: "Start over",
+    is_destructive: true,
+  )
+
+  if is_sure { session.start_over() }
 }
 
 view IconButton(label: Str, children: view(), ...button) {

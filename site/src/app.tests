@@ -1,5 +1,5 @@
 import shading { Vec2, vec2 }
-import test_tabs { BrowserTab, TestColor, css, open_blank_tab, open_tab, wait }
+import test_tabs { BrowserTab, TestColor, css, open_blank_tab, open_tab, role, wait }
 import ./world
 import ./field
 import ./founding
@@ -500,6 +500,7 @@ test "the help sheet opens and closes, and a new colony starts its tally again" 
   wait(10s)
   before = number(tab, "stored")
   tab.click("New colony")
+  tab.click("Start over")
   wait(200ms)
   expect 0 < number(tab, "stored") < before / 2
 }
@@ -538,13 +539,12 @@ test "while New colony asks, no key acts, and any way of declining keeps an open
   set_time_limit(600s)
   tab = open_field()
   tap(tab, pose_first_puzzle(tab))
-  tab.focus("New colony")
+  tab.hover("Twist")
   tab.press("left")
   wait(1s)
-  (page, picture) = (tab.screen(), middle_line(tab))
-  expect tab.is_visible("Give up") and tab.is_enabled("Turn back")
+  (words, picture) = (tab.texts(css("main > header")), middle_line(tab))
   for way in ["escape", "enter", "click"] {
-    tab.press_in("New colony", "enter")
+    tab.press_in(role(:button, "New colony"), "enter")
     expect tab.is_visible(question)
 
     // This takes the focus from Cancel.
@@ -552,7 +552,8 @@ test "while New colony asks, no key acts, and any way of declining keeps an open
     for key in ["z", "e", "q", "w", "f", "i", "p", "left", "up"] { tab.press(key) }
     if way == "click" { tab.click("Cancel") } else { tab.press(way) }
     wait(1s)
-    expect tab.screen() == page
+    expect tab.texts(css("main > header")) == words and not tab.is_visible(question)
+    expect tab.is_visible("Give up") and tab.is_enabled("Turn back")
     is_unchanged = middle_line(tab) == picture
     expect is_unchanged
   }

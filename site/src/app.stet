@@ -11,6 +11,8 @@ import ./session { Pace, act }
 // Nothing on the page throws the colony away until the person has been asked, and has said yes.
 claim before session.start_over() { dialog.confirm returned true }
 
+with session.Frames = session.EveryFrame {}
+
 var shows_help = false
 var listener = shortcuts.Listener()
 

@@ -3,6 +3,7 @@ import test_tabs { BrowserTab, TestColor, css, open_blank_tab, open_tab, role, w
 import ./world
 import ./field
 import ./founding
+import ./session { Frames }
 
 with test_tabs
 
@@ -763,7 +764,6 @@ test "keys zoom in on the nest, and out again" {
   }
 }
 
-// A test's tab gets a frame after each step, so it can't show a repeat being skipped.
 test "a key that's held down goes on turning while the page keeps up" {
   set_time_limit(300s)
   tab = open_field()
@@ -777,4 +777,36 @@ test "a key that's held down goes on turning while the page keeps up" {
     wait(1s)
     expect tab.is_disabled("Turn back") == (turns_back == 3)
   }
+}
+
+type FakeFrames { is_stalled: Bool = false }
+
+FakeFrames is Frames {
+  fn is_missed(self) -> Bool { @is_stalled }
+}
+
+// The first tab shows what one notch looks like.
+test "a key that repeats twice before the next frame turns one notch" with Frames = FakeFrames {} {
+  set_time_limit(300s)
+  var pictures = List<List<Bool>>()
+  for repeats in [0, 2] {
+    tab = open_field()
+    tab.click("Pause")
+    point_at(tab, west_fork)
+    wait(200ms)
+    before = roads_seen(tab, west_fork)
+    tab.set_gpu_drawing(false)
+    Frames.is_stalled = true
+    tab.key_down("w")
+    for _ in 0..repeats { tab.key_repeat("w") }
+    tab.key_up("w")
+    Frames.is_stalled = false
+    skip(tab, 1s)
+    pictures.push(roads_seen(tab, west_fork))
+    tab.set_gpu_drawing(false)
+    expect pictures.last() != before and take_back_turn(tab) and not take_back_turn(tab)
+    tab.close()
+  }
+
+  expect pictures[1] == pictures[0]
 }

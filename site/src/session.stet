@@ -42,6 +42,17 @@ pub data Report {
   puzzles_solved: Int = 0,
 }
 
+// A test's tab gets a frame after each step, so it can only fall behind by faking this.
+pub port Frames {
+  is_missed() -> Bool
+}
+
+pub data EveryFrame {}
+
+pub EveryFrame is Frames {
+  fn is_missed(self) -> Bool { false }
+}
+
 pub var has_gpu: Bool? = none
 pub var pace = Pace.steady
 pub var radius: Radius = 20
@@ -106,6 +117,7 @@ task play {
   var last_frame = await Window.next_frame()
   loop {
     now = await Window.next_frame()
+    if Frames.is_missed() { continue }
 
     // A hidden tab gets no frames, so the gap is limited.
     seconds = F32(min(now - last_frame, 250.0) / 1000.0)

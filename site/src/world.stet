@@ -61,8 +61,8 @@ pub type World {
   }
   // Solving a puzzle starts a wait of two seconds, and nothing else starts one. Only time or a new
   // puzzle ends it. Until then no disk is lifted, and no deed changes the scent.
-  claim every method except [pose_puzzle] {
-    if old @puzzle is not none and @puzzles_solved > old @puzzles_solved { @wait == 2 }
+  claim every method except [give_up] {
+    if old @puzzle is not none and @puzzle is none { @wait == 2 }
   }
   claim every method {
     if @wait > 0 { old @wait > 0 or @puzzles_solved > old @puzzles_solved }

@@ -369,6 +369,7 @@ pub fn World.pose_puzzle(edit self) {
   dial_count = min(@puzzles_solved + 1, puzzle.most_dials)
   posed = Puzzle.new(dial_count, @colony.ground.scent, forks, edit @rng)
   for done, twist in posed.scramble {
+    // The scent is the goal, moved by the twists so far. Giving up goes back the same way.
     invariant every cell: Cell {
       @scent()[twisted(cell, posed.scramble[..done])] == posed.goal[cell]
     }

@@ -52,6 +52,16 @@ pub fn Ant.step(edit self, edit ground: Ground, around: Surroundings, edit rng: 
   claim if around.is_scent_set { ground.scent == old ground.scent }
   claim ground.remembers(old ground)
 
+  // It takes a crumb just from the cell that it's standing on, and no cell loses one otherwise.
+  claim every cell: field.Cell {
+    is_taken = @load() > (old self).load() and cell == field.cell_at(old @at)
+    if is_taken {
+      ground.crumbs.lying[cell] + 1 == (old ground.crumbs.lying)[cell]
+    } else {
+      ground.crumbs.lying[cell] >= (old ground.crumbs.lying)[cell]
+    }
+  }
+
   // A crumb only leaves the field down the nest's hole.
   spec is_at_hole = (around.nest - old @at).length() < 2
   claim ground.crumbs.stored == old ground.crumbs.stored or is_at_hole

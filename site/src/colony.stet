@@ -2,6 +2,7 @@
 import random { Rng }
 import shading { Vec2 }
 import ./ant { Ant, Reading, Surroundings }
+import ./cake { Cake }
 import ./disk { Disk }
 import ./field { Cell }
 import ./ground { Ground }
@@ -11,7 +12,8 @@ import ./scent
 pub const ticks_per_second = 20
 
 // `readings` are the forks that were read in the last tick. While `is_scent_set`, the scent is
-// neither laid nor faded, so only a turn can change it.
+// neither laid nor faded, so only a turn can change it. `bites` counts the crumbs that ants have
+// picked up inside the rings of the `cakes`, which only a round's colony has.
 pub type Colony {
   pub readonly ground: Ground,
   pub readonly nest: Vec2,
@@ -19,6 +21,8 @@ pub type Colony {
   pub readonly readings: List<Reading> = [],
   pub readonly ticks: Int = 0,
   pub readonly turn_arounds: Int = 0,
+  pub readonly cakes: List<Cake> = [],
+  pub readonly bites: Int = 0,
   pub is_scent_set: Bool = false,
   rng: Rng,
 }
@@ -35,6 +39,8 @@ pub fn Colony.new(take ground: Ground, nest: Vec2, ant_count: Size, seed: Int) -
   Colony { ground, nest, ants, rng }
 }
 
+pub fn Colony.mark_cakes(edit self, cakes: [Cake]) { (@cakes, @bites) = (cakes, 0) }
+
 pub spec fn Colony.loads(self) -> [Int] { @ants.map(walker => walker.load()) }
 
 // Things may have moved, but no crumb or mistake has come or gone, and each ant has the same load.
@@ -44,11 +50,20 @@ pub spec fn Colony.keeps_all_of(self, before: Colony) -> Bool {
     and @ground.mistake_count() == before.ground.mistake_count()
 }
 
+// An ant that stood in a ring with empty jaws now has a crumb in them.
+spec fn is_bite(before: Ant, after: Ant, cakes: [Cake]) -> Bool {
+  after.load() > before.load() and any one in cakes { one.holds(field.cell_at(before.at)) }
+}
+
 // Ants that are on a `lifted` disk cling to it, and those that reach its rim wait there.
 pub fn Colony.tick(edit self, lifted: Disk? = none) {
   claim @ground.crumbs.fallen == old @ground.crumbs.fallen
   claim if old @is_scent_set { @ground.scent == old @ground.scent }
   claim @ground.remembers(old @ground)
+
+  // Every bite is counted once, even where two rings overlap, and nothing else is.
+  claim @bites
+    == old @bites + range_list(0, @ants.size).count(k => is_bite((old @ants)[k], @ants[k], @cakes))
 
   @ticks += 1
   @readings.clear()
@@ -56,10 +71,17 @@ pub fn Colony.tick(edit self, lifted: Disk? = none) {
   for edit walker in @ants {
     if lifted is some(held) and is_held_up(walker, held) {
       walker.was_at = walker.at
-    } else if walker.step(edit @ground, around, edit @rng) is some(reading) {
+      continue
+    }
+
+    (stood_on, had_crumb) = (field.cell_at(walker.at), walker.mind.errand == :carrying)
+    if walker.step(edit @ground, around, edit @rng) is some(reading) {
       @readings.push(reading)
       if reading.is_turned_back { @turn_arounds += 1 }
     }
+
+    has_picked_up = walker.mind.errand == :carrying and not had_crumb
+    if has_picked_up and cake.is_in_a_ring(stood_on, @cakes) { @bites += 1 }
   }
 
   if @ticks % 4 == 0 and not @is_scent_set { scent.fade(edit @ground.scent) }

@@ -231,3 +231,29 @@ test "when a whole scene is turned and shifted, each ant's walk is turned and sh
 
   expect steps > 5000 and moods.size == mind.Mood.all.size
 }
+
+// ## Bites
+
+// These rings overlap on the southern heap.
+const southern_cakes: List<Cake> = [Cake { column: 224, row: 151 }, Cake { column: 221, row: 150 }]
+
+fn southern_crumbs(colony: Colony) -> Int {
+  colony.ground.crumbs.lying[field.cell(0, 140)..].sum(count => Int(count))
+}
+
+test "each crumb that leaves a cake is one bite, even in two rings, and other heaps don't count" {
+  var colony = busy_colony()
+  colony.mark_cakes(southern_cakes[..each(1, 2)])
+  (in_cake, in_all) = (southern_crumbs(colony), colony.ground.crumbs.lying_count())
+  run(edit colony, 10)
+  expect colony.bites == in_cake - southern_crumbs(colony)
+  expect 0 < colony.bites < in_all - colony.ground.crumbs.lying_count()
+}
+
+test "to an ant a cake is an ordinary heap" {
+  var plain = busy_colony(), marked = busy_colony()
+  marked.mark_cakes(southern_cakes)
+  run(edit plain, 10)
+  run(edit marked, 10)
+  expect marked.ants == plain.ants and marked.ground == plain.ground and plain.bites == 0
+}

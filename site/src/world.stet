@@ -2,11 +2,13 @@
 // knows nothing of the page or the GPU.
 import random { Rng }
 import shading { Vec2, vec2 }
+import ./cake { Cake }
 import ./colony { Colony, ticks_per_second }
 import ./disk { Disk, Radius }
 import ./field { Cell, Layer }
 import ./founding
 import ./grip { Grip, Hand, Twist }
+import ./plan
 import ./puzzle { Puzzle, twisted }
 import ./signposts { Signposts }
 
@@ -21,11 +23,14 @@ const wander: F32 = 3
 // A hand goes on tapping for a moment after it has solved a puzzle, and mustn't tear the roads.
 const wait_seconds: F32 = 2
 
+// What a round allows: this many twists, and no tick after the `last_tick`.
+pub data Bounds { twists: Size, last_tick: Int }
+
 // `tick_part` is how far the clock has got toward the next tick, from 0 to 1. `revision` changes
 // whenever the ground may have. `history` has the twists that can be undone, and `landed` has the
 // twists that the picture hasn't yet been told of.
 // `mended` has the last solved puzzle's dials, whose `afterglow` falls from 1 to 0. Nothing can be
-// turned for `wait` more seconds.
+// turned for `wait` more seconds. Only a round's world has `bounds`.
 pub type World {
   pub readonly colony: Colony,
   pub readonly signposts: Signposts = Signposts.new(),
@@ -37,6 +42,7 @@ pub type World {
   pub readonly puzzles_solved: Int = 0,
   pub readonly mended: List<Disk> = [],
   pub readonly afterglow: F32 = 0,
+  pub readonly bounds: Bounds? = none,
   pub radius: Radius = 20,
   wait: F32 = 0,
   history: List<Twist> = [],
@@ -147,10 +153,12 @@ pub fn World.advance(edit self, seconds: F32, pace: F32 = 1) {
   @afterglow = max(@afterglow - seconds * 0.6, 0)
 
   @tick_part += seconds * pace * F32(ticks_per_second)
-  while @tick_part >= 1 {
+  while @tick_part >= 1 and not @is_stopped() {
     @tick_part -= 1
     @tick()
   }
+
+  if @is_stopped() { @tick_part = 0 }
 }
 
 fn World.tick(edit self) {
@@ -178,7 +186,8 @@ pub fn World.target(self) -> Disk? {
   // Signposts drift and are carried off by turns, but four turns only come full circle on one disk.
   if @history.last() is some(last) and @keeps_to(last, place) { return last.disk }
   if @puzzle is some(posed) { return posed.dial_at(place) }
-  Disk.around(@signposts.nearest(place, snap)?.at else place, @radius)
+  fresh = Disk.around(@signposts.nearest(place, snap)?.at else place, @radius)
+  if @can_start_twist(fresh) { fresh } else { none }
 }
 
 // Whether a turn at `place` is of the same disk as the `last` one.
@@ -349,10 +358,39 @@ fn World.turn(edit self, twist: Twist) {
 
 pub fn World.take_landed(edit self) -> List<Twist> { replace(edit @landed, []) }
 
+// ## Rounds
+
+// A round's colony, whose ants stand still while it's planned.
+pub fn World.for_round(seed: Int, cakes: [Cake], twists: Size) -> World {
+  var world = World.new(seed)
+  world.colony.mark_cakes(cakes)
+  world.bounds = Bounds { twists, last_tick: world.colony.ticks }
+  world
+}
+
+pub fn World.is_stopped(self) -> Bool {
+  @bounds is some(bounds) and @colony.ticks >= bounds.last_tick
+}
+
+// What the turns so far come to. One that has been let go counts, even if it hasn't landed.
+pub fn World.twists(self) -> List<Twist> {
+  if @grip is some(held) and not held.is_held() and not @is_undoing {
+    return plan.from_turns(@history + [held.twist()])
+  }
+
+  plan.from_turns(@history)
+}
+
+fn World.can_start_twist(self, turning: Disk) -> Bool {
+  bounds = @bounds else return true
+  @twists().size < bounds.twists and @colony.cakes.all(one => one.is_clear_of(turning))
+}
+
 // ## Puzzles
 
 // Each puzzle that's been solved adds a dial, if the roads have room for it.
 pub fn World.pose_puzzle(edit self) {
+  proved require @bounds is none
   claim @puzzle is not none and not @is_waiting()
   claim if old @puzzle is none and old @grip is none { @puzzle?.goal == (old self).scent() }
 

@@ -3,26 +3,12 @@ import browser
 import gpu
 import graphics
 import shading { Vec2, vec2 }
+import ./deed { Deed }
 import ./disk { Radius }
 import ./grip { Hand }
 import ./lens { Lens }
 import ./paint/scene { Scene }
 import ./world { World }
-
-pub type Deed =
-  | move(Hand)
-  | leave
-  | nudge(Vec2)
-  | press(Hand)
-  | release
-  | cancel
-  | flick(notches: Int, is_repeat: Bool)
-  | undo
-  | sprinkle(Vec2)
-  | sprinkle_at_pointer
-  | zoom(growth: F32)
-  | pose_puzzle
-  | give_up
 
 pub table Pace | label: Str | rate: F32 {
   paused       | "Pause"    | 0
@@ -156,34 +142,20 @@ fn advance(edit world: World, edit scene: Scene, seconds: F32) {
 }
 
 fn carry_out(edit world: World, deed: Deed) {
+  // A key that's held in the wait after a puzzle stays ignored until it's pressed again.
+  if deed is :flick(_, true) and @was_key_ignored { return }
+
+  deed.apply(edit world)
   match deed {
-    :move(hand) => world.move(hand)
-    :leave => world.point(none)
-    :nudge(by) => nudge(edit world, by)
-    :press(hand) => world.press(hand)
-    :release => world.release()
-    :cancel => world.cancel()
-    :flick(notches, is_repeat) => flick(edit world, notches, is_repeat)
-    :undo => world.undo()
-    :sprinkle(place) => world.sprinkle(place)
-    :sprinkle_at_pointer => if world.pointer is some(place) { world.sprinkle(copy place) }
+    :nudge(_) => {
+      @aim = :keys
+      follow_cursor(world)
+    }
+    :flick(_, _) => @was_key_ignored = world.is_waiting()
     :zoom(growth) => zoom(world, growth)
-    :pose_puzzle => pose_puzzle(edit world)
-    :give_up => world.give_up()
+    :pose_puzzle => show_dials(world)
+    else => {}
   }
-}
-
-fn nudge(edit world: World, by: Vec2) {
-  @aim = :keys
-  world.nudge(by)
-  follow_cursor(world)
-}
-
-// A key that's held in the wait after a puzzle stays ignored until it's pressed again.
-fn flick(edit world: World, notches: Int, is_repeat: Bool) {
-  if is_repeat and @was_key_ignored { return }
-  world.flick(notches)
-  @was_key_ignored = world.is_waiting()
 }
 
 fn zoom(world: World, growth: F32) {
@@ -201,8 +173,7 @@ fn follow_cursor(world: World) {
 }
 
 // The lens goes to the dials, which a narrow or zoomed window might not be showing.
-fn pose_puzzle(edit world: World) {
-  world.pose_puzzle()
+fn show_dials(world: World) {
   if world.puzzle?.dials().first() is some(dial) { @lens = Lens.new(middle: dial.middle()) }
 }
 

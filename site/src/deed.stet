@@ -1,0 +1,39 @@
+// The things that a person can do, and what each does to a world.
+import shading { Vec2 }
+import ./grip { Hand }
+import ./world { World }
+
+pub type Deed =
+  | move(Hand)
+  | leave
+  | nudge(Vec2)
+  | press(Hand)
+  | release
+  | cancel
+  | flick(notches: Int, is_repeat: Bool)
+  | undo
+  | sprinkle(Vec2)
+  | sprinkle_at_pointer
+  | zoom(growth: F32)
+  | pose_puzzle
+  | give_up
+
+pub fn Deed.apply(self, edit world: World) {
+  proved require world.bounds is none or self is not :pose_puzzle
+
+  match self {
+    :move(hand) => world.move(hand)
+    :leave => world.point(none)
+    :nudge(by) => world.nudge(by)
+    :press(hand) => world.press(hand)
+    :release => world.release()
+    :cancel => world.cancel()
+    :flick(notches, _) => world.flick(notches)
+    :undo => world.undo()
+    :sprinkle(place) => world.sprinkle(place)
+    :sprinkle_at_pointer => if world.pointer is some(place) { world.sprinkle(copy place) }
+    :pose_puzzle => world.pose_puzzle()
+    :give_up => world.give_up()
+    :zoom(_) => {}
+  }
+}

@@ -17,6 +17,9 @@ pub type Deed =
   | zoom(growth: F32)
   | pose_puzzle
   | give_up
+  | go
+  | try_again
+  | show_hint
 
 pub fn Deed.apply(self, edit world: World) {
   proved require world.bounds is none or self is not :pose_puzzle
@@ -34,6 +37,6 @@ pub fn Deed.apply(self, edit world: World) {
     :sprinkle_at_pointer => if world.pointer is some(place) { world.sprinkle(copy place) }
     :pose_puzzle => world.pose_puzzle()
     :give_up => world.give_up()
-    :zoom(_) => {}
+    :zoom(_) | :go | :try_again | :show_hint => {}
   }
 }

@@ -243,7 +243,9 @@ pub fn World.lever_of(self, held: Disk) -> Vec2 {
 
 // How many notches this disk has been turned since any other one was.
 fn World.turned_so_far(self, held: Disk) -> Int {
-  if @history.last() is some(last) and last.disk == held { last.to() } else { 0 }
+  // In a round, whole turns of another disk don't count, so the ground is just what a run's will be.
+  latest = if @bounds is none { @history.last() } else { @twists().last() }
+  if latest is some(last) and last.disk == held { last.to() } else { 0 }
 }
 
 // A puzzle's dials only take quarter turns.
@@ -320,7 +322,7 @@ pub fn World.sprinkle(edit self, place: Vec2) {
 }
 
 // Sets the lifted disk down at once, if there is one.
-fn World.land(edit self) {
+pub fn World.land(edit self) {
   claim @grip is none and identical(@pointer, old @pointer) and @colony.ticks == old @colony.ticks
   claim if old @puzzle is none { @puzzle is none }
   claim if old @puzzle is none and (old self).is_square() { @will_land_like(old self) }
@@ -366,6 +368,19 @@ pub fn World.for_round(seed: Int, cakes: [Cake], twists: Size) -> World {
   world.colony.mark_cakes(cakes)
   world.bounds = Bounds { twists, last_tick: world.colony.ticks }
   world
+}
+
+// A copy of this world with the `twists` made, in which the ants run for some `ticks` and nothing
+// can be turned.
+pub fn World.set_off(self, twists: [Twist], ticks: Size) -> World {
+  var twisted_colony = copy @colony, posts = copy @signposts
+  for twist in twists {
+    twisted_colony.turn(twist.disk, twist.notches)
+    posts.turn(twist.disk, disk.angle_of(twist.notches))
+  }
+
+  bounds = Bounds { twists: 0, last_tick: @colony.ticks + ticks }
+  World { colony: twisted_colony, signposts: posts, bounds, rng: @rng }
 }
 
 pub fn World.is_stopped(self) -> Bool {

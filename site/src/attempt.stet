@@ -1,0 +1,86 @@
+// A round as it's played: planned, run, and tried again.
+import ./colony { ticks_per_second }
+import ./deed { Deed }
+import ./grip { Twist }
+import ./round { Number, Round }
+import ./world { World }
+
+pub const run_seconds = 60
+const run_ticks = run_seconds * ticks_per_second
+
+pub type Stage = planning | running | won | lost
+
+// Hint is offered once a run has been lost.
+pub type Hint = withheld | offered | shown
+
+// `start` is the round's world as it opens, and `draft` is the one that the person twists. The ants
+// only ever walk in `run`, which Go makes and Try again throws away.
+pub type Attempt {
+  pub readonly number: Number,
+  pub readonly round: Round,
+  start: World,
+  draft: World,
+  run: World? = none,
+  pub readonly hint: Hint = :withheld,
+}
+
+pub fn Attempt.new(number: Number) -> Attempt {
+  chosen = round.numbered(number)
+  start = World.for_round(chosen.seed, chosen.cakes, chosen.twists)
+  Attempt { number, round: chosen, start, draft: start }
+}
+
+// The world that's on show.
+pub fn Attempt.world(self) -> read World {
+  if @run is some(running) { running } else { @draft }
+}
+
+pub fn Attempt.stage(self) -> Stage {
+  running = @run else return :planning
+  if not running.is_stopped() { return :running }
+  if @bites() <= @round.limit { :won } else { :lost }
+}
+
+pub fn Attempt.bites(self) -> Int { @world().colony.bites }
+
+pub fn Attempt.twists_left(self) -> Int { @round.twists - @draft.twists().size }
+
+fn Attempt.ticks_run(self) -> Int { @world().colony.ticks - @start.colony.ticks }
+
+pub fn Attempt.seconds_left(self) -> Int { (run_ticks - @ticks_run()).ceil_div(ticks_per_second) }
+
+pub fn Attempt.advance(edit self, seconds: F32, pace: F32 = 1) {
+  if edit @run is some(running) {
+    running.advance(seconds, pace)
+  } else {
+    @draft.advance(seconds, pace)
+  }
+
+  if @stage() == :lost and @hint == :withheld { @hint = :offered }
+}
+
+pub fn Attempt.carry_out(edit self, deed: Deed) {
+  match deed {
+    :go => @go()
+    :try_again => if @run.take() is some(ended) { @draft.point(ended.pointer) }
+    :show_hint => if @hint == :offered { @hint = :shown }
+    :sprinkle(_) | :sprinkle_at_pointer | :pose_puzzle | :give_up => {}
+    else => if edit @run is some(running) {
+      deed.apply(edit running)
+    } else {
+      deed.apply(edit @draft)
+    }
+  }
+}
+
+// Each turn rounds off the places of the ants that ride it, and in a minute the least difference
+// grows into another result. So a run doesn't go on from the draft, but makes its twists afresh.
+fn Attempt.go(edit self) {
+  if @run is not none { return }
+  @draft.land()
+  var running = @start.set_off(@draft.twists(), run_ticks)
+  running.point(@draft.pointer)
+  @run = running
+}
+
+pub fn Attempt.take_landed(edit self) -> List<Twist> { @draft.take_landed() }

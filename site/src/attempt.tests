@@ -1,0 +1,183 @@
+import random { Rng }
+import shading { Vec2, vec2 }
+import ./disk
+import ./field
+import ./grip { Hand }
+
+// These are forks in the first colony. The southern one leads to round 1's cake.
+const south_fork = vec2(159, 165)
+const west_fork = vec2(133, 117)
+
+fn hand_on(place: Vec2) -> Hand { Hand { pixel: place * 3, place, pixels_per_cell: 3 } }
+
+pub fn tap(edit attempt: Attempt, place: Vec2, times: Int = 1) {
+  for _ in 0..times {
+    attempt.carry_out(:press(hand_on(place)))
+    attempt.carry_out(:release)
+  }
+}
+
+// Presses Go, and waits for the run's end.
+pub fn run_out(edit attempt: Attempt, frame: F32 = 0.25, pace: F32 = 1) {
+  attempt.carry_out(:go)
+  while attempt.stage() == :running { attempt.advance(frame, pace) }
+}
+
+pub fn are_alike(one: World, other: World) -> Bool {
+  one.colony.ground == other.colony.ground
+    and one.colony.ants == other.colony.ants
+    and one.colony.bites == other.colony.bites
+    and one.colony.turn_arounds == other.colony.turn_arounds
+}
+
+test "with no twist round 1 is lost, however long it's thought about, and then there's a hint" {
+  var attempt = Attempt.new(1)
+  attempt.advance(each(F32(0), 60))
+  attempt.carry_out(:show_hint)
+  expect attempt.hint == :withheld
+  run_out(edit attempt)
+  expect attempt.stage() == :lost and attempt.bites() == 228 and attempt.hint == :offered
+  attempt.carry_out(:show_hint)
+  attempt.carry_out(:try_again)
+  expect attempt.hint == :shown
+}
+
+test "one tap or three on the southern fork win round 1" {
+  (taps, bites) = each((1, 20), (3, 28))
+  var attempt = Attempt.new(1)
+  tap(edit attempt, south_fork, taps)
+  run_out(edit attempt)
+  expect attempt.bites() == bites
+  expect attempt.stage() == :won and attempt.hint == :withheld
+}
+
+test "as many bites as the limit is a win, and one more isn't" {
+  var attempt = Attempt.new(1)
+  run_out(edit attempt)
+  attempt.round.limit = 228
+  expect attempt.stage() == :won
+  attempt.round.limit = 227
+  expect attempt.stage() == :lost
+}
+
+test "in a run the ants behave as ever for 60 seconds, and then they stop" {
+  var attempt = Attempt.new(1), plain = World.new(1)
+  attempt.carry_out(:go)
+  expect attempt.seconds_left() == 60
+  attempt.advance(59.5)
+  expect attempt.seconds_left() == 1 and attempt.stage() == :running
+  attempt.advance(10)
+  plain.advance(60)
+  expect attempt.seconds_left() == 0 and attempt.world().colony.ants == plain.colony.ants
+  expect attempt.world().colony.ground == plain.colony.ground
+}
+
+test "pace, frames, earlier tries and turns that were taken back make no difference to a run" {
+  set_time_limit(120s)
+  var plain = Attempt.new(1), attempt = Attempt.new(1)
+  tap(edit plain, south_fork)
+  run_out(edit plain)
+  match each(0..4) {
+    0 => tap(edit attempt, west_fork, 4)
+    1 => tap(edit attempt, south_fork, 4)
+    2 => {
+      attempt.carry_out(:press(hand_on(west_fork)))
+      attempt.carry_out(:move(hand_on(west_fork + vec2(30, 36))))
+      expect attempt.world().grip?.notches == 3
+      attempt.carry_out(:release)
+      attempt.carry_out(:undo)
+    }
+    else => {
+      run_out(edit attempt)
+      attempt.carry_out(:try_again)
+    }
+  }
+
+  tap(edit attempt, south_fork)
+  for (frame, pace) in [(F32(0.25), F32(4)), (0.007, 1)] {
+    attempt.carry_out(:go)
+    attempt.advance(7.03, pace)
+    attempt.advance(100, pace: 0)
+    run_out(edit attempt, frame, pace)
+    expect are_alike(attempt.world(), plain.world())
+    attempt.carry_out(:try_again)
+  }
+}
+
+test "Go lands a disk that's still held, and Try again keeps its twist to turn back" {
+  var attempt = Attempt.new(1)
+  attempt.carry_out(:press(hand_on(west_fork)))
+  attempt.carry_out(:move(hand_on(west_fork + vec2(30, 30))))
+  attempt.carry_out(:go)
+  at_go = copy attempt.world()
+  expect at_go.colony.ground != attempt.start.colony.ground and attempt.take_landed().size == 1
+  attempt.advance(each(F32(10), 70))
+  expect attempt.world().colony.ground.mistakes != at_go.colony.ground.mistakes
+  attempt.carry_out(:try_again)
+  expect attempt.stage() == :planning and attempt.twists_left() == 0
+  expect are_alike(attempt.world(), at_go)
+  attempt.carry_out(:undo)
+  for _ in 0..10 { attempt.advance(0.1) }
+  expect attempt.twists_left() == 1 and attempt.world().colony.ground == attempt.start.colony.ground
+}
+
+test "a run has the ground that was planned, even with a whole turn between two odd ones" {
+  var attempt = Attempt.new(1)
+  attempt.draft = World.for_round(1, attempt.round.cakes, 2)
+  for _ in 0..2 {
+    attempt.carry_out(:move(hand_on(west_fork)))
+    attempt.carry_out(:flick(1, false))
+    tap(edit attempt, south_fork, 4)
+  }
+
+  attempt.carry_out(:go)
+  expect attempt.draft.twists().map(twist => twist.notches) == [2]
+  expect attempt.world().colony.ground == attempt.draft.colony.ground
+}
+
+// Something that a person might do on the field, near `middle` so that their disks overlap.
+pub fn any_deed(middle: Vec2, edit rng: Rng) -> Deed {
+  place = middle + vec2(F32(rng.float()), F32(rng.float())) * 50 - 25
+  match rng.below(12) {
+    0 | 1 => :press(hand_on(place))
+    2 | 3 => :move(hand_on(place))
+    4 => :release
+    5 => :cancel
+    6 | 7 => :flick([1, disk.quarter, -disk.quarter][rng.below(3)], false)
+    8 => :undo
+    9 => :sprinkle(place)
+    10 => :sprinkle_at_pointer
+    else => :pose_puzzle
+  }
+}
+
+test "after any planning a run starts from the ground that was shown, and no deed changes it" {
+  set_time_limit(120s)
+  seed = each(0..16)
+  var attempt = Attempt.new(1 + seed % round.count), rng = random.new(seed)
+  middle = attempt.round.hint[0]
+  for _ in 0..80 {
+    attempt.carry_out(any_deed(middle, edit rng))
+    attempt.advance(F32(rng.below(3)) * 0.2)
+    expect attempt.twists_left() >= 0
+  }
+
+  attempt.carry_out(:go)
+  (was, now) = (copy attempt.start.colony.ground, copy attempt.world().colony.ground)
+  expect now == attempt.draft.colony.ground and now.crumbs.fallen == was.crumbs.fallen
+  for cell in 0..field.cell_count {
+    if attempt.round.cakes.any(one => one.holds(cell)) {
+      expect now.crumbs.lying[cell] == was.crumbs.lying[cell] and now.scent[cell] == was.scent[cell]
+    }
+  }
+
+  var untouched = copy attempt
+  for _ in 0..40 {
+    attempt.carry_out(any_deed(middle, edit rng))
+    expect attempt.world().grip is none and attempt.world().target() is none
+    attempt.advance(0.1)
+    untouched.advance(0.1)
+  }
+
+  expect are_alike(attempt.world(), untouched.world())
+}

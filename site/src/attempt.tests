@@ -8,7 +8,7 @@ import ./grip { Hand }
 const south_fork = vec2(159, 165)
 const west_fork = vec2(133, 117)
 
-fn hand_on(place: Vec2) -> Hand { Hand { pixel: place * 3, place, pixels_per_cell: 3 } }
+pub fn hand_on(place: Vec2) -> Hand { Hand { pixel: place * 3, place, pixels_per_cell: 3 } }
 
 pub fn tap(edit attempt: Attempt, place: Vec2, times: Int = 1) {
   for _ in 0..times {

@@ -1,6 +1,7 @@
 // The things that a person can do, and what each does to a world.
 import shading { Vec2 }
 import ./grip { Hand }
+import ./round { Number }
 import ./world { World }
 
 pub type Deed =
@@ -17,6 +18,8 @@ pub type Deed =
   | zoom(growth: F32)
   | pose_puzzle
   | give_up
+  | open_round(Number)
+  | leave_round
   | go
   | try_again
   | show_hint
@@ -37,6 +40,8 @@ pub fn Deed.apply(self, edit world: World) {
     :sprinkle_at_pointer => if world.pointer is some(place) { world.sprinkle(copy place) }
     :pose_puzzle => world.pose_puzzle()
     :give_up => world.give_up()
-    :zoom(_) | :go | :try_again | :show_hint => {}
+
+    // These are for the lens, the game or a round to carry out.
+    :zoom(_) | :open_round(_) | :leave_round | :go | :try_again | :show_hint => {}
   }
 }

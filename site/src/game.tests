@@ -1,0 +1,53 @@
+import random
+import shading { Vec2, vec2 }
+import ./attempt { any_deed, are_alike, hand_on }
+
+fn tap(edit game: Game, place: Vec2) {
+  game.carry_out(:press(hand_on(place)))
+  game.carry_out(:release)
+  settle(edit game)
+}
+
+fn settle(edit game: Game) {
+  for _ in 0..10 { game.advance(0.1, 0) }
+}
+
+test "whatever is done in rounds, Leave brings back the colony, its puzzle and Turn back" {
+  set_time_limit(120s)
+  var game = Game.new(), rng = random.new(each(1..=3))
+  game.set_radius(35)
+  game.carry_out(:pose_puzzle)
+  untapped = copy game.own.colony.ground
+  dials = game.own.puzzle?.dials() else panic("no puzzle")
+  tap(edit game, dials[0].middle())
+  before = copy game.own
+  expect before.colony.ground != untapped
+
+  game.carry_out(:open_round(3))
+  game.set_radius(50)
+  for deed in [Deed.go, :try_again, :give_up, :open_round(4), :go, :leave_round] {
+    for _ in 0..40 {
+      game.carry_out(any_deed(dials[0].middle(), edit rng))
+      game.advance(0.125, 4)
+    }
+
+    expect game.world().radius == 20 and game.world().puzzle is none
+    game.carry_out(deed)
+  }
+
+  expect are_alike(game.world(), before) and game.world().radius == 35
+  expect game.world().puzzle?.dials() == dials
+  game.carry_out(:undo)
+  settle(edit game)
+  expect game.world().colony.ground == untapped
+}
+
+test "a disk that's held as a round opens is put back unturned" {
+  var game = Game.new()
+  before = copy game.own
+  game.carry_out(:press(hand_on(vec2(133, 117))))
+  game.carry_out(:move(hand_on(vec2(133, 157))))
+  for deed in [Deed.open_round(1), :release, :leave_round] { game.carry_out(deed) }
+  settle(edit game)
+  expect game.world().grip is none and are_alike(game.world(), before)
+}

@@ -16,7 +16,8 @@ main > header p { margin: 0; color: #c9c1b8; }
 .tally dt { font-size: 0.75rem; color: #a9a199; }
 .tally dd { margin: 0; font-size: 1.15rem; font-variant-numeric: tabular-nums; }
 #stored { color: #f6d58c; }
-#sent-back { color: #ff8f9c; }
+#sent-back, #bites.over { color: #ff8f9c; }
+.score { position: static; margin-top: 4px; text-align: left; }
 
 .controls {
   position: fixed; left: 50%; bottom: 10px; translate: -50%;
@@ -25,6 +26,8 @@ main > header p { margin: 0; color: #c9c1b8; }
   border: 1px solid #ffffff18; border-radius: 14px; background: #14110fd0;
 }
 .controls input { width: 90px; }
+
+.rounds li { justify-content: space-between; padding-block: 6px; }
 
 .diagram { display: block; width: 100%; max-width: 320px; margin: 0 auto; }
 .diagram path { fill: none; stroke-linecap: round; stroke-linejoin: round; }

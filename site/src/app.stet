@@ -3,6 +3,7 @@ import icons { Icon }
 import widgets/dialog
 import widgets/shortcuts
 import widgets/tooltips
+import ./guard
 import ./help { Help }
 import ./keys
 import ./pointer { Field }
@@ -14,6 +15,7 @@ claim before session.start_over() { dialog.confirm returned true }
 with session.Frames = session.EveryFrame {}
 
 var shows_help = false
+var shows_rounds = false
 var listener = shortcuts.Listener()
 
 view Page() {
@@ -22,10 +24,14 @@ view Page() {
     <header>
       <h1>"The Swiveling Fork"</h1>
       <p role="status">{hint()}</p>
-      if session.has_gpu == true { <Tally/> }
+      if session.has_gpu == true {
+        if session.report.round is some(report) { <guard.Score report={report}/> }
+        <Tally/>
+      }
     </header>
     if session.has_gpu == true { <Controls/> }
     if @shows_help { <Help on.close={@shows_help = false}/> }
+    if @shows_rounds { <guard.RoundList on.close={@shows_rounds = false}/> }
     <dialog.ConfirmDialog/>
     <tooltips.Tooltips/>
   </main>
@@ -39,6 +45,7 @@ fn press_key(event: KeyEvent) {
 
 fn hint() -> Text {
   if session.has_gpu == false { return "This page needs WebGPU." }
+  if session.report.round is some(report) { return guard.status(report) }
   if pointer.tool == :feed { return "Tap to drop a heap of crumbs." }
   match session.report.dials {
     some(1) => "One dial has been turned. Tap it until the roads join up."
@@ -61,23 +68,7 @@ view Tally() {
 
 view Controls() {
   <div class="controls" role="group" aria-label="Controls">
-    <div class="segmented">
-      <button aria-pressed={pointer.tool == :twist} on.click={pointer.choose(:twist)}>
-        "Twist"
-      </button>
-      <button aria-pressed={pointer.tool == :feed} on.click={pointer.choose(:feed)}>"Feed"</button>
-    </div>
-    <input
-      type="range"
-      aria-label="Disk size"
-      data-tip="Disk size"
-      min="10"
-      max="60"
-      value={Int(session.radius)}
-      on.input={session.set_radius(value)}
-      // The page's shortcuts would take the slider's own keys.
-      on.keydown={if event.key.starts_with("Arrow") { event.stop_propagation() }}
-    />
+    if session.report.round is none { <Tools/> }
     <IconButton label="Turn back" disabled={not session.report.can_undo} on.click={act(:undo)}>
       <Icon name={icons.undo_2}/>
     </IconButton>
@@ -86,18 +77,45 @@ view Controls() {
       <PaceButton pace={:steady}><Icon name={icons.play}/></PaceButton>
       <PaceButton pace={:fast}><Icon name={icons.fast_forward}/></PaceButton>
     </div>
-    if session.report.dials is none {
-      <button class="primary" on.click={pose_puzzle()}>"Puzzle"</button>
+    if session.report.round is some(report) {
+      <guard.Buttons report={report}/>
     } else {
-      <button on.click={act(:give_up)}>"Give up"</button>
+      <ColonyButtons/>
     }
-    <IconButton label="New colony" on.click={ask_to_start_over()}>
-      <Icon name={icons.sprout}/>
-    </IconButton>
+    <button on.click={@shows_rounds = true}>"Guard the cake"</button>
     <IconButton label="How it works" on.click={@shows_help = true}>
       <Icon name={icons.info}/>
     </IconButton>
   </div>
+}
+
+view Tools() {
+  <div class="segmented">
+    <button aria-pressed={pointer.tool == :twist} on.click={pointer.choose(:twist)}>"Twist"</button>
+    <button aria-pressed={pointer.tool == :feed} on.click={pointer.choose(:feed)}>"Feed"</button>
+  </div>
+  <input
+    type="range"
+    aria-label="Disk size"
+    data-tip="Disk size"
+    min="10"
+    max="60"
+    value={Int(session.radius)}
+    on.input={session.set_radius(value)}
+    // The page's shortcuts would take the slider's own keys.
+    on.keydown={if event.key.starts_with("Arrow") { event.stop_propagation() }}
+  />
+}
+
+view ColonyButtons() {
+  if session.report.dials is none {
+    <button class="primary" on.click={pose_puzzle()}>"Puzzle"</button>
+  } else {
+    <button on.click={act(:give_up)}>"Give up"</button>
+  }
+  <IconButton label="New colony" on.click={ask_to_start_over()}>
+    <Icon name={icons.sprout}/>
+  </IconButton>
 }
 
 fn pose_puzzle() {

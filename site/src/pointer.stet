@@ -8,11 +8,14 @@ import ./session { act }
 
 pub type Tool = twist | feed
 
-pub var tool = Tool.twist
+var choice = Tool.twist
 var pointers = gestures.Pointers.new()
 var is_panning = false
 
-pub fn choose(chosen: Tool) { @tool = chosen }
+// There's no feeding in a round.
+pub live tool = if session.report.round is none { @choice } else { Tool.twist }
+
+pub fn choose(chosen: Tool) { @choice = chosen }
 
 pub view Field() {
   <canvas

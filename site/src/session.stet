@@ -3,11 +3,14 @@ import browser
 import gpu
 import graphics
 import shading { Vec2, vec2 }
+import ./attempt { Attempt, Hint, Stage }
 import ./deed { Deed }
 import ./disk { Radius }
+import ./game { Game }
 import ./grip { Hand }
 import ./lens { Lens }
 import ./paint/scene { Scene }
+import ./round { Number }
 import ./world { World }
 
 pub table Pace | label: Str | rate: F32 {
@@ -26,6 +29,27 @@ pub data Report {
   can_undo: Bool = false,
   dials: Int? = none,
   puzzles_solved: Int = 0,
+  round: RoundReport? = none,
+}
+
+pub data RoundReport {
+  number: Number,
+  stage: Stage,
+  limit: Int,
+  twists_left: Int,
+  bites: Int,
+  seconds_left: Int,
+  hint: Hint,
+}
+
+// How the person was watching their own colony when they left it for a round.
+data Watching { pace: Pace, lens: Lens }
+
+// The soil keeps a groove from each turn, so a round has a scene of its own.
+data Scenes { own: Scene, round: Scene? = none }
+
+fn Scenes.on_show(self) -> edit Scene {
+  if edit @round is some(scene) { scene } else { @own }
 }
 
 // A test's tab gets a frame after each step, so it can only fall behind by faking this.
@@ -49,6 +73,7 @@ var deeds: List<Deed> = []
 var aim = Aim.nothing
 var was_key_ignored = false
 var is_starting_over = false
+var set_aside: Watching? = none
 
 pub fn attach(canvas: HTMLCanvasElement) { @screen = canvas }
 
@@ -99,7 +124,7 @@ task find_gpu {
 task play {
   run while @screen is some(canvas)
 
-  var world: World? = none, scene: Scene? = none
+  var game: Game? = none, scenes: Scenes? = none
   var last_frame = await Window.next_frame()
   loop {
     now = await Window.next_frame()
@@ -109,43 +134,60 @@ task play {
     seconds = F32(min(now - last_frame, 250.0) / 1000.0)
     last_frame = now
     if @has_gpu != true {
-      scene = none
+      scenes = none
       continue
     }
 
-    if world is none { world = World.new(1) }
-    if scene is none { scene = Scene.new() }
-    if edit world is some(running) and edit scene is some(drawn) {
+    if game is none { game = Game.new() }
+    if scenes is none { scenes = Scenes { own: Scene.new() } }
+    if edit game is some(running) and edit scenes is some(drawn) {
       advance(edit running, edit drawn, seconds)
-      draw(running, edit drawn, canvas)
+      draw(running, edit drawn.on_show(), canvas)
     }
   }
 }
 
-fn advance(edit world: World, edit scene: Scene, seconds: F32) {
-  world.radius = @radius
-  for deed in replace(edit @deeds, []) { carry_out(edit world, deed) }
-  if replace(edit @is_starting_over, false) {
-    (world, scene) = (World.new(Random.below(1_000_000)), Scene.new())
+fn advance(edit game: Game, edit scenes: Scenes, seconds: F32) {
+  game.set_radius(@radius)
+  for deed in replace(edit @deeds, []) { carry_out(edit game, edit scenes, deed) }
+  if replace(edit @is_starting_over, false) and game.attempt is none {
+    game.start_over(Random.below(1_000_000))
+    scenes.own = Scene.new()
   }
 
-  if @aim is :mouse(pixel) { world.move(hand_at(pixel)) }
-  world.advance(seconds, @pace.rate)
-  for twist in world.take_landed() { scene.turn_soil(twist) }
+  if game.attempt is not none and scenes.round is none { scenes.round = Scene.new() }
+  if @aim is :mouse(pixel) { game.carry_out(:move(hand_at(pixel))) }
+  game.advance(seconds, @pace.rate)
+  for twist in game.take_landed() { scenes.on_show().turn_soil(twist) }
+  world = game.world()
   @report = Report {
     stored: world.colony.ground.crumbs.stored,
     turn_arounds: world.colony.turn_arounds,
     can_undo: world.can_undo(),
     dials: world.puzzle.map(posed => posed.scramble.size),
     puzzles_solved: world.puzzles_solved,
+    round: game.attempt.map(played => report_on(played)),
   }
 }
 
-fn carry_out(edit world: World, deed: Deed) {
+fn report_on(played: Attempt) -> RoundReport {
+  RoundReport {
+    number: played.number,
+    stage: played.stage(),
+    limit: played.round.limit,
+    twists_left: played.twists_left(),
+    bites: played.bites(),
+    seconds_left: played.seconds_left(),
+    hint: played.hint,
+  }
+}
+
+fn carry_out(edit game: Game, edit scenes: Scenes, deed: Deed) {
   // A key that's held in the wait after a puzzle stays ignored until it's pressed again.
   if deed is :flick(_, true) and @was_key_ignored { return }
 
-  deed.apply(edit world)
+  game.carry_out(deed)
+  world = game.world()
   match deed {
     :nudge(_) => {
       @aim = :keys
@@ -154,6 +196,15 @@ fn carry_out(edit world: World, deed: Deed) {
     :flick(_, _) => @was_key_ignored = world.is_waiting()
     :zoom(growth) => zoom(world, growth)
     :pose_puzzle => show_dials(world)
+    :open_round(_) => {
+      if @set_aside is none { @set_aside = Watching { pace: @pace, lens: @lens } }
+      scenes.round = none
+    }
+    :leave_round => {
+      if @set_aside.take() is some(was) { (@pace, @lens) = (was.pace, was.lens) }
+      scenes.round = none
+    }
+    :go | :try_again => scenes.on_show().forget_ground()
     else => {}
   }
 }
@@ -177,7 +228,7 @@ fn show_dials(world: World) {
   if world.puzzle?.dials().first() is some(dial) { @lens = Lens.new(middle: dial.middle()) }
 }
 
-fn draw(world: World, edit scene: Scene, canvas: HTMLCanvasElement) {
+fn draw(game: Game, edit scene: Scene, canvas: HTMLCanvasElement) {
   graphics.resize_to_display(canvas)
-  scene.draw(world, cursor(world), @lens.camera(window()), canvas)
+  scene.draw(game.world(), cursor(game.world()), @lens.camera(window()), canvas)
 }

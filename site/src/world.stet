@@ -243,7 +243,8 @@ pub fn World.lever_of(self, held: Disk) -> Vec2 {
 
 // How many notches this disk has been turned since any other one was.
 fn World.turned_so_far(self, held: Disk) -> Int {
-  // In a round, whole turns of another disk don't count, so the ground is just what a run's will be.
+  // In a round, whole turns of another disk don't count, so the ground is just what a run's will
+  // be.
   latest = if @bounds is none { @history.last() } else { @twists().last() }
   if latest is some(last) and last.disk == held { last.to() } else { 0 }
 }

@@ -26,6 +26,9 @@ pub fn Scene.new() -> Scene {
 
 pub fn Scene.turn_soil(edit self, twist: Twist) { @soil.turn(twist) }
 
+// Call this before it draws another world, whose revision might be the same.
+pub fn Scene.forget_ground(edit self) { @shown = none }
+
 // `cursor` is a spot to mark, for someone who has no mouse to show where they're aiming.
 pub fn Scene.draw(
   edit self,

@@ -1,0 +1,221 @@
+import shading { Vec2, vec2 }
+import test_tabs { BrowserTab, TestColor, css, open_blank_tab, wait }
+import ./world { World }
+
+with test_tabs
+
+// These are places in the first colony, which is round 1's too.
+const south_fork = vec2(159, 165)
+const west_fork = vec2(133, 117)
+
+// In the usual window the field fits exactly, at three pixels to a cell. Drawing is slow, so it's
+// off until `look`.
+fn open_page(width: Int = 1152, height: Int = 720) -> BrowserTab {
+  tab = open_blank_tab()
+  tab.add_gpu()
+  tab.resize(width, height)
+  tab.set_frame_rate(4)
+  tab.visit("/")
+  tab.set_gpu_drawing(false)
+  wait(1s)
+  tab
+}
+
+fn open_round(tab: BrowserTab, number: Int) {
+  tab.click("Guard the cake")
+  tab.click("Round {number}")
+  wait(500ms)
+}
+
+fn point_at(tab: BrowserTab, place: Vec2) {
+  tab.point_at(css("canvas"), F64(place.x) * 3, F64(place.y) * 3)
+}
+
+fn tap(tab: BrowserTab, place: Vec2, times: Int = 1) {
+  point_at(tab, place)
+  for _ in 0..times {
+    tab.pointer_down()
+    tab.pointer_up()
+  }
+}
+
+fn figure(tab: BrowserTab, id: Str) -> Int {
+  tab.texts(css("#{id}"))[0].replace(",", "").to_int() else panic("not a number")
+}
+
+// Waits for a run to end, and returns its bites and the crumbs home.
+fn finish(tab: BrowserTab) -> (Int, Int) {
+  wait(1s)
+  for _ in 0..60 {
+    if figure(tab, "seconds-left") > 0 { wait(1s) }
+  }
+
+  expect figure(tab, "seconds-left") == 0
+  (figure(tab, "bites"), figure(tab, "stored"))
+}
+
+fn run_fast(tab: BrowserTab) -> (Int, Int) {
+  tab.click("Fast")
+  tab.click("Go")
+  finish(tab)
+}
+
+test "with no twist, round 1 is lost after a minute's thought, and then Hint is offered" {
+  set_time_limit(600s)
+  tab = open_page()
+  open_round(tab, 1)
+  stored = figure(tab, "stored")
+  wait(60s)
+  expect figure(tab, "limit") == 60 and figure(tab, "twists-left") == 1
+  expect figure(tab, "stored") == stored and tab.is_disabled("Try again")
+
+  // Go ends the pause.
+  tab.click("Pause")
+  tab.click("Go")
+  wait(20s)
+  expect figure(tab, "seconds-left") == 40 and not tab.is_visible("Hint")
+  tab.click("Fast")
+  ending = finish(tab)
+  expect tab.is_visible("Round 1 is lost, with 228 bites.") and not tab.is_visible("Next round")
+  expect finish(tab) == ending
+  tab.click("Hint")
+  expect tab.has_text(css("main > header"), "marked in green")
+}
+
+test "one tap wins round 1 with the same result, whatever the pace, the frames or the turns before" {
+  set_time_limit(900s)
+  tab = open_page()
+  open_round(tab, 1)
+  tap(tab, west_fork)
+  expect figure(tab, "twists-left") == 0
+  tap(tab, south_fork)
+  tap(tab, west_fork, 3)
+  expect figure(tab, "twists-left") == 1
+  tap(tab, south_fork)
+  tab.click("Fast")
+  tab.click("Go")
+  wait(5s)
+  tab.click("Pause")
+  seconds_left = figure(tab, "seconds-left")
+  wait(3s)
+  expect figure(tab, "seconds-left") == seconds_left > 0
+  tab.click("Fast")
+  first = finish(tab)
+  expect tab.is_visible("Round 1 is won, with 20 bites.")
+
+  // Nothing can be turned or turned back in this run.
+  tab.click("Try again")
+  tab.set_frame_rate(13)
+  tab.click("Go")
+  for fork in [south_fork, west_fork] { tap(tab, fork) }
+  for key in ["z", "e", "f"] { tab.press(key) }
+  expect tab.is_disabled("Turn back") and finish(tab) == first
+
+  tab.set_frame_rate(4)
+  tab.click("Try again")
+  tab.click("Turn back")
+  point_at(tab, west_fork)
+  tab.pointer_down()
+  point_at(tab, west_fork + vec2(30, 36))
+  tab.pointer_up()
+  expect figure(tab, "twists-left") == 0
+  tab.press("z")
+  tap(tab, south_fork)
+  expect run_fast(tab) == first
+
+  tab.click("Next round")
+  expect tab.has_text(css("main > header"), "Round 2:") and figure(tab, "limit") == 50
+}
+
+fn look(tab: BrowserTab) {
+  tab.set_gpu_drawing(true)
+  wait(500ms)
+}
+
+// The pixels in a grid over the square that reaches 24 cells from a place.
+fn picture(tab: BrowserTab, middle: Vec2) -> List<TestColor> {
+  look(tab)
+  seen = List.filled_by(17 * 17, k => {
+    pixel = (middle + vec2(F32(k % 17), F32(k / 17)) * 3 - 24) * 3
+    tab.color_at(css("canvas"), F64(pixel.x), F64(pixel.y))
+  })
+
+  tab.set_gpu_drawing(false)
+  seen
+}
+
+test "beside a ring there's no rim and nothing turns, and a round has no feeding or puzzles" {
+  set_time_limit(600s)
+  tab = open_page()
+  labels = ["Feed", "Disk size", "Puzzle", "New colony"]
+  tab.click("Feed")
+  open_round(tab, 1)
+  expect labels.all(label => not tab.is_visible(label))
+  beside_ring = vec2(151, 185)
+  before = picture(tab, beside_ring)
+  tap(tab, beside_ring)
+  for key in ["e", "f"] { tab.press(key) }
+  wait(1s)
+  is_unchanged = picture(tab, beside_ring) == before
+  expect is_unchanged and figure(tab, "twists-left") == 1 and tab.is_disabled("Turn back")
+
+  point_at(tab, south_fork)
+  has_rim = picture(tab, beside_ring) != before
+  expect has_rim
+  tab.click("Leave")
+  expect labels.all(label => tab.is_visible(label))
+  expect tab.is_visible("Tap to drop a heap of crumbs.")
+}
+
+test "Leave brings back a paused colony with its size, its puzzle and Turn back" {
+  set_time_limit(600s)
+  tab = open_page()
+  tab.click("Pause")
+  tab.type("Disk size", "35")
+  tab.click("Puzzle")
+
+  // The dial is on one of the forks, and a tap anywhere else turns nothing.
+  forks = World.new(1).signposts.all.map(post => post.at)
+  var dial = west_fork
+  for fork in forks {
+    if tab.is_enabled("Turn back") { break }
+    dial = fork
+    tap(tab, fork)
+    wait(1s)
+  }
+
+  tab.hover("Twist")
+  expect tab.is_visible("Give up") and tab.is_enabled("Turn back")
+  (words, before) = (tab.texts(css("main > header")), picture(tab, dial))
+  open_round(tab, 3)
+  for key in ["left", "e", "i"] { tab.press(key) }
+  expect figure(tab, "twists-left") == 0
+  tab.click("Go")
+  wait(20s)
+  tab.click("Leave")
+  tab.hover("Twist")
+  wait(2s)
+  is_unchanged = picture(tab, dial) == before
+  expect is_unchanged and tab.texts(css("main > header")) == words
+  expect tab.value("Disk size") == "35" and tab.is_visible("Give up")
+  tab.click("Turn back")
+  wait(1s)
+  has_turned = picture(tab, dial) != before
+  expect has_turned and tab.is_disabled("Turn back")
+}
+
+test "Try again shows the ground and the ants as they were at Go" {
+  set_time_limit(600s)
+  tab = open_page()
+  open_round(tab, 1)
+  tap(tab, south_fork, 2)
+  tab.hover("Go")
+  wait(1s)
+  at_go = picture(tab, south_fork)
+  tab.click("Go")
+  wait(10s)
+  has_changed = picture(tab, south_fork) != at_go
+  tab.click("Try again")
+  is_back = picture(tab, south_fork) == at_go
+  expect has_changed and is_back and tab.is_enabled("Turn back")
+}

@@ -1,4 +1,5 @@
 // The person's own colony, and any round that they've set it aside for.
+import shading { Vec2 }
 import ./attempt { Attempt }
 import ./deed { Deed }
 import ./disk { Radius }
@@ -18,6 +19,10 @@ pub fn Game.new() -> Game { Game { own: World.new(1) } }
 // The world that's on show.
 pub fn Game.world(self) -> read World {
   if @attempt is some(played) { played.world() } else { @own }
+}
+
+pub fn Game.hinted_forks(self) -> List<Vec2> {
+  if @attempt is some(played) and played.hint == :shown { played.round.hint } else { [] }
 }
 
 pub fn Game.advance(edit self, seconds: F32, pace: F32) {

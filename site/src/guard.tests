@@ -219,3 +219,29 @@ test "Try again shows the ground and the ants as they were at Go" {
   is_back = picture(tab, south_fork) == at_go
   expect has_changed and is_back and tab.is_enabled("Turn back")
 }
+
+fn is_pink(seen: TestColor) -> Bool { seen.r > 230 and 100 < seen.g < 150 and seen.b > 180 }
+
+fn is_green(seen: TestColor) -> Bool { seen.r < 190 and seen.g > 230 and seen.b < 90 }
+
+// Whether such a color is this many cells to the left and to the right of a cell's middle.
+fn is_ringed(tab: BrowserTab, cell: Vec2, radius: F32, is_wanted: fn(TestColor) -> Bool) -> Bool {
+  [-radius, radius].all(aside => {
+    pixel = (cell + vec2(aside, 0) + 0.5) * 3
+    is_wanted(tab.color_at(css("canvas"), F64(pixel.x), F64(pixel.y)))
+  })
+}
+
+test "a cake has a ring, and Hint marks a fork until the round is left" {
+  set_time_limit(600s)
+  tab = open_page()
+  open_round(tab, 1)
+  _ = run_fast(tab)
+  for button in ["Pause", "Hint", "Try again", "Leave"] {
+    tab.click(button)
+    look(tab)
+    expect is_ringed(tab, vec2(151, 202), 8, is_pink) == (button != "Leave")
+    expect is_ringed(tab, south_fork, 10, is_green) == (button is "Hint" | "Try again")
+    tab.set_gpu_drawing(false)
+  }
+}

@@ -230,5 +230,11 @@ fn show_dials(world: World) {
 
 fn draw(game: Game, edit scene: Scene, canvas: HTMLCanvasElement) {
   graphics.resize_to_display(canvas)
-  scene.draw(game.world(), cursor(game.world()), @lens.camera(window()), canvas)
+  scene.draw(
+    game.world(),
+    cursor(game.world()),
+    game.hinted_forks(),
+    @lens.camera(window()),
+    canvas,
+  )
 }

@@ -1,5 +1,6 @@
-// What's drawn over the ground for the viewer's sake: signposts, and the rim of a disk.
+// What's drawn over the ground for the viewer's sake: signposts, rings, and the rim of a disk.
 import shading { Quad, Rgb, Rgba, Vec2, direction, exp, fract, rgb, saturate, smoothstep, vec2 }
+import ../cake { Cake }
 import ../disk { Disk }
 import ../signposts { Signpost }
 import ./ants { alarm_color, line_distance }
@@ -29,6 +30,30 @@ pub fn signpost_color(post: Signpost, place: Vec2, time: F32, blur: F32) -> Rgba
 
 // How much of a pixel a shape covers, given how far outside the shape its middle is.
 fn covers(outside: F32, blur: F32) -> F32 { saturate(0.5 - outside / blur) }
+
+// ## Rings
+
+// A ring with no `dashes` is solid.
+pub data Ring { middle: Vec2, radius: F32, color: Rgb, dashes: F32 = 0 }
+
+pub fn Ring.around_cake(guarded: Cake) -> Ring {
+  Ring { middle: guarded.middle(), radius: F32(cake.ring_radius), color: rgb(1, 0.2, 0.6) }
+}
+
+pub fn Ring.around_fork(middle: Vec2) -> Ring {
+  Ring { middle, radius: 10, color: rgb(0.35, 1, 0.02), dashes: 10 }
+}
+
+pub fn Ring.quad(self) -> Quad { Quad.square(@middle, @radius + 6) }
+
+// It's never thinner than two pixels, and has a dark edge. The color is premultiplied.
+pub fn Ring.color_at(self, place: Vec2, blur: F32) -> Rgba {
+  offset = place - @middle
+  outside = (offset.length() - @radius).abs() - max(0.55, blur)
+  dash = smoothstep(-0.6, -0.3, (offset.y.atan2(offset.x) * @dashes).cos())
+  edge = shading.black.with_alpha(smoothstep(1.2, 0, outside) * 0.6)
+  edge.mix(@color.opaque(), covers(outside, blur)) * dash
+}
 
 // ## Rims
 

@@ -11,7 +11,7 @@ import ../world { World }
 import ./ants { Figure }
 import ./heaps { Lump }
 import ./lifted { Lifted }
-import ./marks { Rim }
+import ./marks { Rim, Ring }
 import ./soil { Soil }
 import ./trails { Trails }
 
@@ -30,10 +30,12 @@ pub fn Scene.turn_soil(edit self, twist: Twist) { @soil.turn(twist) }
 pub fn Scene.forget_ground(edit self) { @shown = none }
 
 // `cursor` is a spot to mark, for someone who has no mouse to show where they're aiming.
+// `hinted` has the forks that a round's Hint marks.
 pub fn Scene.draw(
   edit self,
   world: World,
   cursor: Vec2?,
+  hinted: [Vec2],
   camera: Camera2d,
   canvas: HTMLCanvasElement,
 ) {
@@ -51,6 +53,7 @@ pub fn Scene.draw(
     @draw_heaps(edit pass, held, blur)
     draw_ants(edit pass, world, held, blur)
     draw_signposts(edit pass, world, held, blur)
+    draw_rings(edit pass, world, hinted, blur)
     draw_rims(edit pass, world, cursor, blur)
   })
 }
@@ -130,6 +133,17 @@ fn draw_signposts(edit pass: g.RenderPass, world: World, held: Lifted, blur: F32
     :premultiplied,
     post => marks.signpost_quad(post),
     (pixel, post) => marks.signpost_color(post, pixel.position_2d(), time, blur),
+  )
+}
+
+fn draw_rings(edit pass: g.RenderPass, world: World, hinted: [Vec2], blur: F32) {
+  rings = world.colony.cakes.map(Ring.around_cake) + hinted.map(Ring.around_fork)
+  if rings.is_empty() { return }
+  pass.draw_quads(
+    gpu.Buffer.of(rings),
+    :premultiplied,
+    ring => ring.quad(),
+    (pixel, ring) => ring.color_at(pixel.position_2d(), blur),
   )
 }
 

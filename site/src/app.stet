@@ -58,7 +58,7 @@ fn hint() -> Text {
 }
 
 view Tally() {
-  <dl class="tally">
+  <dl class="tally" id="tally">
     <div><dt>"Crumbs home"</dt><dd id="stored">{session.report.stored.with_commas()}</dd></div>
     <div>
       <dt>"Ants sent back"</dt><dd id="sent-back">{session.report.turn_arounds.with_commas()}</dd>

@@ -1,4 +1,5 @@
 // A round as it's played: planned, run, and tried again.
+import shading { Vec2 }
 import ./colony { ticks_per_second }
 import ./deed { Deed }
 import ./grip { Twist }
@@ -33,6 +34,11 @@ pub fn Attempt.new(number: Number) -> Attempt {
 // The world that's on show.
 pub fn Attempt.world(self) -> read World {
   if @run is some(running) { running } else { @draft }
+}
+
+// What has to be in view for the round to be played.
+pub fn Attempt.sights(self) -> List<Vec2> {
+  @round.cakes.map(one => one.middle()) + @round.hint + [@start.colony.nest]
 }
 
 pub fn Attempt.stage(self) -> Stage {

@@ -1,5 +1,7 @@
 import shading { Vec2, vec2 }
 import test_tabs { BrowserTab, TestColor, css, open_blank_tab, wait }
+import ./field
+import ./lens { Lens, Margins }
 import ./world { World }
 
 with test_tabs
@@ -242,6 +244,54 @@ test "a cake has a ring, and Hint marks a fork until the round is left" {
     look(tab)
     expect is_ringed(tab, vec2(151, 202), 8, is_pink) == (button != "Leave")
     expect is_ringed(tab, south_fork, 10, is_green) == (button is "Hint" | "Try again")
+    tab.set_gpu_drawing(false)
+  }
+}
+
+// An element's top left and bottom right corners.
+fn corners(tab: BrowserTab, selector: Str) -> (Vec2, Vec2) {
+  box = tab.bounding_box(css(selector))
+  (vec2(F32(box.x), F32(box.y)), vec2(F32(box.x + box.width), F32(box.y + box.height)))
+}
+
+fn is_mound(seen: TestColor) -> Bool { seen.r > 110 and seen.r > seen.g > seen.b }
+
+// A lens only says where to look, and the pixels say that each thing is really there.
+test "each round opens with its rings and its nest in view, clear of the words and the controls" {
+  set_time_limit(1200s)
+  (width, height) = each((1152, 720), (390, 760), (760, 390))
+  (tab, window) = (open_page(width, height), vec2(F32(width), F32(height)))
+  nest = field.size / 2 + 0.5
+  for number in 1..=round.count {
+    for _ in 0..3 { tab.press("i") }
+    open_round(tab, number)
+    look(tab)
+    (words, tally, controls) =
+      (corners(tab, "main > header"), corners(tab, "#tally"), corners(tab, ".controls"))
+    bottom = window.y - controls.0.y
+    choices = [
+      Margins { top: words.1.y, bottom },
+      Margins { left: words.1.x, top: tally.1.y, bottom },
+    ]
+    sights = round.numbered(number).cakes.map(one => one.middle()) + [nest]
+    camera = Lens.framing(sights + round.numbered(number).hint, choices, window).camera(window)
+    scale = window.x / camera.size.x
+    for place in sights {
+      middle = (place - camera.top_left) * scale
+      seen = [vec2(8, 0), vec2(-8, 0), vec2(0, 8), vec2(0, -8)].map(side => {
+        pixel = middle + side * scale
+        tab.color_at(css("canvas"), F64(pixel.x), F64(pixel.y))
+      })
+
+      expect if place == nest { seen.any(is_mound) } else { seen.all(is_pink) }
+      reach = (if place == nest { F32(13) } else { 9 }) * scale
+      (low, high) = (middle - reach, middle + reach)
+      expect low.x >= 0 and low.y >= 0 and high.x <= window.x and high.y <= window.y
+      for (from, to) in [words, tally, controls] {
+        expect high.x <= from.x or high.y <= from.y or to.x <= low.x or to.y <= low.y
+      }
+    }
+
     tab.set_gpu_drawing(false)
   }
 }

@@ -1,28 +1,65 @@
 // Which part of the field the window shows. A `window` is its size, in the page's pixels.
-import shading { Camera2d, Vec2 }
+import shading { Camera2d, Vec2, vec2 }
 import ./field
 import ./grip { Hand }
 
 const most_pixels_per_cell: F32 = 20
 
-// `scale` is in pixels to a cell, and is none until the viewer has zoomed.
-pub type Lens { middle: Vec2, scale: F32? = none }
+// A place that's framed is shown with this many cells around it, which takes in a ring or the
+// mound.
+const surround: F32 = 14
+
+// The pixels along the window's edges that a round leaves to the words and the controls. The rest
+// of the window is the room.
+pub data Margins { left: F32 = 0, top: F32 = 0, bottom: F32 = 0 }
+
+fn Margins.room(self, window: Vec2) -> Vec2 {
+  (window - vec2(@left, @top + @bottom)).max(vec2(1, 1))
+}
+
+fn Margins.middle(self, window: Vec2) -> Vec2 { vec2(@left, @top) + @room(window) / 2 }
+
+// `middle` is the place in the room's middle. `scale` is in pixels to a cell, and is none until the
+// view has been zoomed or framed.
+pub type Lens { middle: Vec2, scale: F32? = none, margins: Margins = Margins {} }
 
 pub fn Lens.new(middle: Vec2 = field.size / 2) -> Lens { Lens { middle } }
 
+// Shows all of the `places` within whichever of the margins leaves them largest.
+pub fn Lens.framing(places: [Vec2], choices: [Margins], window: Vec2) -> Lens {
+  var low = field.size, high = Vec2.zero()
+  for place in places {
+    (low, high) = (low.min(place - surround), high.max(place + surround))
+  }
+
+  lenses = choices.map(margins => Lens.fitted(low, high, margins, window))
+  lenses.min_by(lens => (-lens.scale_in(window)).ordered_bits()) else panic("no margins")
+}
+
+// It zooms out and pans from the usual view no more than it must.
+fn Lens.fitted(low: Vec2, high: Vec2, margins: Margins, window: Vec2) -> Lens {
+  (usual, room) = (Lens.new(), margins.room(window))
+  fitting = room / (high - low)
+  scale = min(usual.scale_in(window), min(fitting.x, fitting.y))
+  half = room / scale / 2
+  middle = usual.place_under(margins.middle(window), window).max(high - half).min(low + half)
+  Lens { middle, scale, margins }
+}
+
 // A tall window starts zoomed in, since the ants would be specks if it showed the whole width.
 fn Lens.scale_in(self, window: Vec2) -> F32 {
-  whole_field = min(window.x / field.size.x, window.y / field.size.y)
+  room = @margins.room(window)
+  whole_field = min(room.x / field.size.x, room.y / field.size.y)
   wanted = @scale else window.y / field.size.y * 0.75
   max(min(wanted, most_pixels_per_cell), whole_field)
 }
 
-// Each way, the field either covers the window or is in the middle of it.
+// Each way, the field either covers the room or is in the middle of it.
 pub fn Lens.camera(self, window: Vec2) -> Camera2d {
-  size = window / @scale_in(window)
-  leeway = (field.size - size).max(Vec2.zero()) / 2
+  scale = @scale_in(window)
+  leeway = (field.size - @margins.room(window) / scale).max(Vec2.zero()) / 2
   middle = @middle.max(field.size / 2 - leeway).min(field.size / 2 + leeway)
-  Camera2d { top_left: middle - size / 2, size }
+  Camera2d { top_left: middle - @margins.middle(window) / scale, size: window / scale }
 }
 
 fn Lens.place_under(self, pixel: Vec2, window: Vec2) -> Vec2 {
@@ -38,12 +75,11 @@ pub fn Lens.hand_at(self, pixel: Vec2, window: Vec2) -> Hand {
 pub fn Lens.follow(edit self, from: Vec2, to: Vec2, growth: F32, window: Vec2) {
   held = @place_under(from, window)
   @scale = @scale_in(window) * growth
-  @middle = held + (window / 2 - to) / @scale_in(window)
+  @middle = held + (@margins.middle(window) - to) / @scale_in(window)
 }
 
-// Pans no farther than it must to bring a place well inside the window, as the edges allow.
+// Pans no farther than it must to bring a place well inside the room, as the edges allow.
 pub fn Lens.bring_into_view(edit self, place: Vec2, window: Vec2) {
-  camera = @camera(window)
-  leeway = camera.size * 0.3
-  @middle = (camera.top_left + camera.size / 2).max(place - leeway).min(place + leeway)
+  leeway = @margins.room(window) / @scale_in(window) * 0.3
+  @middle = @place_under(@margins.middle(window), window).max(place - leeway).min(place + leeway)
 }

@@ -39,3 +39,30 @@ test "a place that's well in view already moves nothing" {
   lens.bring_into_view(field.size / 2 + vec2(30, -20), window)
   expect lens.camera(window) == before
 }
+
+test "framed places are inside the margins with room for the mound, in any window" (seed: u32) {
+  var rng = random.new(seed)
+  size = vec2(F32(rng.float()), F32(rng.float())) * 2000 + 320
+  margins = Margins {
+    left: F32(rng.below(200)),
+    top: F32(rng.below(200)),
+    bottom: F32(rng.below(100)),
+  }
+
+  places = List.filled_by(
+    1 + rng.below(5),
+    _ => vec2(F32(rng.float()), F32(rng.float())) * (field.size - 28) + 14,
+  )
+  var lens = Lens.framing(places, [margins, Margins { left: size.x }], size)
+  low = lens.place_under(vec2(margins.left, margins.top), size) + 13
+  high = lens.place_under(size - vec2(0, margins.bottom), size) - 13
+  expect places.all(place => low.x < place.x < high.x and low.y < place.y < high.y)
+}
+
+test "zooming in on a framed view keeps the same place under the pointer" {
+  var lens = Lens.framing([vec2(151, 202)], [Margins { top: 150, bottom: 60 }], window)
+  pixel = vec2(200, 300)
+  before = lens.place_under(pixel, window)
+  lens.follow(pixel, pixel, 3, window)
+  expect (lens.place_under(pixel, window) - before).length() < 0.01
+}

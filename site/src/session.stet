@@ -2,13 +2,14 @@
 import browser
 import gpu
 import graphics
+import page
 import shading { Vec2, vec2 }
 import ./attempt { Attempt, Hint, Stage }
 import ./deed { Deed }
 import ./disk { Radius }
 import ./game { Game }
 import ./grip { Hand }
-import ./lens { Lens }
+import ./lens { Lens, Margins }
 import ./paint/scene { Scene }
 import ./round { Number }
 import ./world { World }
@@ -74,6 +75,9 @@ var aim = Aim.nothing
 var was_key_ignored = false
 var is_starting_over = false
 var set_aside: Watching? = none
+
+// The window for which the round was last framed.
+var framed_in: Vec2? = none
 
 pub fn attach(canvas: HTMLCanvasElement) { @screen = canvas }
 
@@ -142,6 +146,13 @@ task play {
     if scenes is none { scenes = Scenes { own: Scene.new() } }
     if edit game is some(running) and edit scenes is some(drawn) {
       advance(edit running, edit drawn, seconds)
+      if running.attempt is some(played) and @framed_in != window() {
+        // The round's words and controls have to be on the page before they can be measured.
+        await next_draw()
+        if @has_gpu != true { continue }
+        frame(played)
+      }
+
       draw(running, edit drawn.on_show(), canvas)
     }
   }
@@ -198,6 +209,7 @@ fn carry_out(edit game: Game, edit scenes: Scenes, deed: Deed) {
     :pose_puzzle => show_dials(world)
     :open_round(_) => {
       if @set_aside is none { @set_aside = Watching { pace: @pace, lens: @lens } }
+      @framed_in = none
       scenes.round = none
     }
     :leave_round => {
@@ -205,6 +217,7 @@ fn carry_out(edit game: Game, edit scenes: Scenes, deed: Deed) {
       scenes.round = none
     }
     :go | :try_again => scenes.on_show().forget_ground()
+    :show_hint => @framed_in = none
     else => {}
   }
 }
@@ -227,6 +240,18 @@ fn follow_cursor(world: World) {
 fn show_dials(world: World) {
   if world.puzzle?.dials().first() is some(dial) { @lens = Lens.new(middle: dial.middle()) }
 }
+
+// A round goes below the words or beside them, and above the controls.
+fn frame(played: Attempt) {
+  (words, tally) = (box_of("main > header"), box_of("#tally"))
+  below_words = F32(words.y + words.height)
+  bottom = window().y - F32(box_of(".controls").y)
+  beside = Margins { left: F32(words.x + words.width), top: F32(tally.y + tally.height), bottom }
+  @lens = Lens.framing(played.sights(), [Margins { top: below_words, bottom }, beside], window())
+  @framed_in = window()
+}
+
+fn box_of(selector: Str) -> page.Rect { page.rect(selector) else panic("there's no {selector}") }
 
 fn draw(game: Game, edit scene: Scene, canvas: HTMLCanvasElement) {
   graphics.resize_to_display(canvas)

@@ -47,7 +47,7 @@ pub fn Attempt.stage(self) -> Stage {
   if @bites() <= @round.limit { :won } else { :lost }
 }
 
-pub fn Attempt.bites(self) -> Int { @world().colony.bites }
+pub fn Attempt.bites(self) -> Size { @world().colony.bites }
 
 pub fn Attempt.twists_left(self) -> Int { @round.twists - @draft.twists().size }
 

@@ -22,7 +22,7 @@ pub type Colony {
   pub readonly ticks: Int = 0,
   pub readonly turn_arounds: Int = 0,
   pub readonly cakes: List<Cake> = [],
-  pub readonly bites: Int = 0,
+  pub readonly bites: Size = 0,
   pub is_scent_set: Bool = false,
   rng: Rng,
 }

@@ -14,7 +14,14 @@ pub view RoundList(on.close) {
     <p>"Plan a few twists that will keep the ants from the cakes for a minute."</p>
     <ol class="list rounds">
       for number in 1..=round.count {
-        <li><button on.click={open(number)}>"Round {number}"</button></li>
+        <li>
+          <button on.click={open(number)}>"Round {number}"</button>
+          if session.wins.best(number) is some(bites) {
+            <span class="success">"Won, with {bites.with_noun("bite", "bites")}"</span>
+          } else {
+            <span class="muted">"Not won yet"</span>
+          }
+        </li>
       }
     </ol>
     <footer><button on.click={on.close()}>"Close"</button></footer>

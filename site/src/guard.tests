@@ -1,5 +1,6 @@
-import shading { Vec2, vec2 }
+import shading { Camera2d, Vec2, vec2 }
 import test_tabs { BrowserTab, TestColor, css, open_blank_tab, wait }
+import ./attempt { Attempt }
 import ./field
 import ./lens { Lens, Margins }
 import ./world { World }
@@ -7,6 +8,7 @@ import ./world { World }
 with test_tabs
 
 // These are places in the first colony, which is round 1's too.
+const nest = vec2(192.5, 120.5)
 const south_fork = vec2(159, 165)
 const west_fork = vec2(133, 117)
 
@@ -28,6 +30,16 @@ fn open_round(tab: BrowserTab, number: Int) {
   tab.click("Round {number}")
   wait(500ms)
 }
+
+// What the list says of each round.
+fn listed(tab: BrowserTab) -> List<Text> {
+  tab.click("Guard the cake")
+  results = tab.texts(css(".rounds span"))
+  tab.click("Close")
+  results
+}
+
+const none_won: List<Text> = List.filled(8, "Not won yet")
 
 fn point_at(tab: BrowserTab, place: Vec2) {
   tab.point_at(css("canvas"), F64(place.x) * 3, F64(place.y) * 3)
@@ -81,7 +93,7 @@ test "with no twist, round 1 is lost after a minute's thought, and then Hint is 
   expect tab.is_visible("Round 1 is lost, with 228 bites.") and not tab.is_visible("Next round")
   expect finish(tab) == ending
   tab.click("Hint")
-  expect tab.has_text(css("main > header"), "marked in green")
+  expect tab.has_text(css("main > header"), "marked in green") and listed(tab) == none_won
 }
 
 test "one tap wins round 1 with the same result, whatever the pace, the frames or the turns before" {
@@ -127,6 +139,63 @@ test "one tap wins round 1 with the same result, whatever the pace, the frames o
 
   tab.click("Next round")
   expect tab.has_text(css("main > header"), "Round 2:") and figure(tab, "limit") == 50
+}
+
+test "the fewest bites in a win are kept over a reload, a worse win and New colony" {
+  set_time_limit(900s)
+  tab = open_page()
+  for (taps, bites, best) in [(3, 28, 28), (1, 20, 20), (3, 28, 20)] {
+    open_round(tab, 1)
+    tap(tab, south_fork, taps)
+    expect run_fast(tab).0 == bites
+    tab.reload()
+    tab.set_gpu_drawing(false)
+    wait(1s)
+    expect listed(tab)[0] == "Won, with {best} bites"
+  }
+
+  tab.click("New colony")
+  tab.click("Start over")
+  expect listed(tab)[0] == "Won, with 20 bites" and listed(tab)[1..] == none_won[1..]
+}
+
+test "a winning run that's cut short counts for nothing" {
+  set_time_limit(600s)
+  tab = open_page()
+  tab.click("Fast")
+  for way in ["Try again", "Leave", "Round 2"] {
+    open_round(tab, 1)
+    tap(tab, south_fork)
+    tab.click("Go")
+    wait(2s)
+    if way == "Round 2" { open_round(tab, 2) } else { tab.click(way) }
+    expect listed(tab) == none_won
+  }
+}
+
+test "the last round can be won on the page, and no next one is offered" {
+  set_time_limit(600s)
+  tab = open_page()
+  open_round(tab, 8)
+  camera = framed(tab, 8)
+  for k, fork in round.numbered(8).hint {
+    tap(tab, (fork - camera.top_left) / camera.size * field.size, round.winning_taps[7][k])
+  }
+
+  _ = run_fast(tab)
+  expect tab.is_visible("Round 8 is won, with 59 bites.") and not tab.is_visible("Next round")
+  expect listed(tab)[7] == "Won, with 59 bites" and listed(tab)[..7] == none_won[..7]
+}
+
+test "if what's saved can't be read, no round is won yet" {
+  set_time_limit(300s)
+  tab = open_page()
+  for text in ["", "cake", "[20]", `{"fewest_bites":[[2,-5]]}`, `{"fewest_bites":[[2,5],[9,5]]}`] {
+    tab.store(:local, "wins", `{"fewest_bites":[[2,1]]}`)
+    expect listed(tab)[1] == "Won, with 1 bite"
+    tab.store(:local, "wins", text)
+    expect listed(tab) == none_won
+  }
 }
 
 fn look(tab: BrowserTab) {
@@ -203,7 +272,7 @@ test "Leave brings back a paused colony with its size, its puzzle and Turn back"
   tab.click("Turn back")
   wait(1s)
   has_turned = picture(tab, dial) != before
-  expect has_turned and tab.is_disabled("Turn back")
+  expect has_turned and tab.is_disabled("Turn back") and listed(tab) == none_won
 }
 
 test "Try again shows the ground and the ants as they were at Go" {
@@ -254,6 +323,15 @@ fn corners(tab: BrowserTab, selector: Str) -> (Vec2, Vec2) {
   (vec2(F32(box.x), F32(box.y)), vec2(F32(box.x + box.width), F32(box.y + box.height)))
 }
 
+// The view that a round should have just opened with.
+fn framed(tab: BrowserTab, number: Int) -> Camera2d {
+  (words, window) = (corners(tab, "main > header").1, corners(tab, "canvas").1)
+  bottom = window.y - corners(tab, ".controls").0.y
+  beside = Margins { left: words.x, top: corners(tab, "#tally").1.y, bottom }
+  choices = [Margins { top: words.y, bottom }, beside]
+  Lens.framing(Attempt.new(number).sights(), choices, window).camera(window)
+}
+
 fn is_mound(seen: TestColor) -> Bool { seen.r > 110 and seen.r > seen.g > seen.b }
 
 // A lens only says where to look, and the pixels say that each thing is really there.
@@ -261,20 +339,14 @@ test "each round opens with its rings and its nest in view, clear of the words a
   set_time_limit(1200s)
   (width, height) = each((1152, 720), (390, 760), (760, 390))
   (tab, window) = (open_page(width, height), vec2(F32(width), F32(height)))
-  nest = field.size / 2 + 0.5
   for number in 1..=round.count {
     for _ in 0..3 { tab.press("i") }
     open_round(tab, number)
     look(tab)
     (words, tally, controls) =
       (corners(tab, "main > header"), corners(tab, "#tally"), corners(tab, ".controls"))
-    bottom = window.y - controls.0.y
-    choices = [
-      Margins { top: words.1.y, bottom },
-      Margins { left: words.1.x, top: tally.1.y, bottom },
-    ]
     sights = round.numbered(number).cakes.map(one => one.middle()) + [nest]
-    camera = Lens.framing(sights + round.numbered(number).hint, choices, window).camera(window)
+    camera = framed(tab, number)
     scale = window.x / camera.size.x
     for place in sights {
       middle = (place - camera.top_left) * scale
@@ -294,4 +366,11 @@ test "each round opens with its rings and its nest in view, clear of the words a
 
     tab.set_gpu_drawing(false)
   }
+}
+
+test "How it works explains the rounds" {
+  set_time_limit(300s)
+  tab = open_page()
+  tab.click("How it works")
+  expect tab.has_text(css("dialog"), "You win if they take no more bites than the limit.")
 }

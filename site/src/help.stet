@@ -25,6 +25,18 @@ pub view Help(on.close) {
     <p>
       "Scroll or pinch to look closer, and drag with two fingers or the right button to look around."
     </p>
+    <h3>"Guard the cake"</h3>
+    <p>
+      "Each of eight rounds has its own colony, with cakes in pink rings. A bite is an ant picking up "
+      "a crumb inside a ring. First plan your twists, while the ants stand still. Turns of one disk in "
+      "a row are one twist, and a whole turn is none. A disk can’t overlap a ring."
+    </p>
+    <p>
+      "Then press Go, and the ants run for 60 seconds. You win if they take no more bites than the "
+      "limit. The same twists always give the same result, so press Try again and change them. After "
+      "a loss, Hint marks the forks of a winning plan. Leave brings back your own colony as it was."
+    </p>
+    <h3>"Keys"</h3>
     <shortcuts.Sheet commands={keys.commands}/>
     <footer><button class="primary" on.click={on.close()}>"Close"</button></footer>
   </dialog.Dialog>

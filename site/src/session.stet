@@ -4,6 +4,7 @@ import gpu
 import graphics
 import page
 import shading { Vec2, vec2 }
+import storage
 import ./attempt { Attempt, Hint, Stage }
 import ./deed { Deed }
 import ./disk { Radius }
@@ -12,6 +13,7 @@ import ./grip { Hand }
 import ./lens { Lens, Margins }
 import ./paint/scene { Scene }
 import ./round { Number }
+import ./wins { Wins }
 import ./world { World }
 
 pub table Pace | label: Str | rate: F32 {
@@ -78,6 +80,11 @@ var set_aside: Watching? = none
 
 // The window for which the round was last framed.
 var framed_in: Vec2? = none
+
+live saved = storage.slot("wins", Wins.new())
+
+// A slot would keep its last value if another tab saved something that can't be read.
+pub live wins = if @saved.is_unreadable { Wins.new() } else { @saved.value }
 
 pub fn attach(canvas: HTMLCanvasElement) { @screen = canvas }
 
@@ -168,7 +175,12 @@ fn advance(edit game: Game, edit scenes: Scenes, seconds: F32) {
 
   if game.attempt is not none and scenes.round is none { scenes.round = Scene.new() }
   if @aim is :mouse(pixel) { game.carry_out(:move(hand_at(pixel))) }
+  was_running = game.attempt?.stage() == :running
   game.advance(seconds, @pace.rate)
+  if was_running and game.attempt is some(played) and played.stage() == :won {
+    save_win(played.number, played.bites())
+  }
+
   for twist in game.take_landed() { scenes.on_show().turn_soil(twist) }
   world = game.world()
   @report = Report {
@@ -180,6 +192,8 @@ fn advance(edit game: Game, edit scenes: Scenes, seconds: F32) {
     round: game.attempt.map(played => report_on(played)),
   }
 }
+
+fn save_win(number: Number, bites: Size) { @saved.change(it => it.add(number, bites)) }
 
 fn report_on(played: Attempt) -> RoundReport {
   RoundReport {

@@ -1,6 +1,6 @@
 // A round as it's played: planned, run, and tried again.
 import shading { Vec2 }
-import ./colony { ticks_per_second }
+import ./colony { Colony, ticks_per_second }
 import ./deed { Deed }
 import ./grip { Twist }
 import ./round { Number, Round }
@@ -24,6 +24,29 @@ pub type Attempt {
   run: World? = none,
   pub readonly hint: Hint = :withheld,
 }
+  // A run is the round's first colony with the plan's twists, left to itself for up to 60 seconds.
+  // So no pace, frame, earlier try or turn that was taken back makes any difference to it.
+  claim every method { identical((@start, @round), (old @start, old @round)) }
+  claim if @run is some(running) {
+    ticks = running.colony.ticks - @start.colony.ticks
+    ticks >= 0
+      and if planned_colony(@start, @draft) returns planned {
+        world.lives_to(planned, ticks, running.colony)
+      }
+  }
+  claim if @run is some(running) {
+    running.is_run() and running.bounds?.last_tick == @start.colony.ticks + 60 * ticks_per_second
+  }
+  // The ants stand still while it's planned, and Try again brings back the draft as it was at Go.
+  claim @draft.is_stopped()
+  claim every method {
+    if old @run is not none { identical(@draft.colony, old @draft.colony) }
+  }
+
+// Only claims use this.
+fn planned_colony(start: World, draft: World) -> Colony {
+  world.with_twists(start.colony, draft.twists())
+}
 
 pub fn Attempt.new(number: Number) -> Attempt {
   chosen = round.numbered(number)
@@ -42,6 +65,9 @@ pub fn Attempt.sights(self) -> List<Vec2> {
 }
 
 pub fn Attempt.stage(self) -> Stage {
+  claim (result == :won)
+    == (@run is not none and @ticks_run() == 60 * ticks_per_second and @bites() <= @round.limit)
+
   running = @run else return :planning
   if not running.is_stopped() { return :running }
   if @bites() <= @round.limit { :won } else { :lost }
@@ -57,7 +83,12 @@ pub fn Attempt.seconds_left(self) -> Int { (run_ticks - @ticks_run()).ceil_div(t
 
 pub fn Attempt.advance(edit self, seconds: F32, pace: F32 = 1) {
   if edit @run is some(running) {
+    spec so_far = running.colony
     running.advance(seconds, pace)
+    proof if planned_colony(@start, @draft) returns planned {
+      (first, more) = (so_far.ticks - @start.colony.ticks, running.colony.ticks - so_far.ticks)
+      world.lives_on(planned, first, so_far, more, running.colony)
+    }
   } else {
     @draft.advance(seconds, pace)
   }

@@ -13,6 +13,7 @@ import ./puzzle { Puzzle, twisted }
 import ./signposts { Signposts }
 
 part proofs/full_circle
+part proofs/left_alone
 
 // A disk centers itself on a fork that's this near to the pointer.
 const snap: F32 = 10
@@ -95,6 +96,14 @@ pub type World {
   claim if @is_undoing {
     @grip is some(held) and not held.is_held() and held.notches % disk.full_turn != 0
   }
+  // A round's bounds stay, and its ants never get a tick beyond the last.
+  claim every method { @bounds == old @bounds }
+  claim if @bounds is some(bounds) { @puzzle is none and @colony.ticks <= bounds.last_tick }
+  // In a run nothing can be turned or turned back, so only time or feeding could change the colony.
+  claim if @bounds?.twists == 0 { @grip is none and @history.is_empty() }
+  claim every method except [advance, tick, sprinkle] {
+    if @bounds?.twists == 0 { identical(@colony, old @colony) }
+  }
 
 // A twist leaves the history when it's undone, but stays in the ground until its disk lands.
 spec fn until_undone(cell: Cell, lifted: Grip?, is_undoing: Bool) -> Cell {
@@ -147,6 +156,12 @@ pub fn World.advance(edit self, seconds: F32, pace: F32 = 1) {
   // A wait goes by the person's time, whatever the pace.
   claim if (old self).is_waiting() { identical(@wait, old @wait - seconds) }
 
+  // However time comes, a run's colony has only lived through some ticks.
+  claim @colony.ticks >= old @colony.ticks
+  claim if @is_run() {
+    lives_to(old @colony, @colony.ticks - old @colony.ticks, @colony)
+  }
+
   if @is_waiting() { @wait -= seconds }
   if edit @grip is some(held) { held.ease(seconds) }
   if @grip?.has_landed() == true { @land() }
@@ -154,14 +169,24 @@ pub fn World.advance(edit self, seconds: F32, pace: F32 = 1) {
 
   @tick_part += seconds * pace * F32(ticks_per_second)
   while @tick_part >= 1 and not @is_stopped() {
+    invariant if @is_run() {
+      lives_to(old @colony, @colony.ticks - old @colony.ticks, @colony)
+    }
+
+    spec so_far = @colony
     @tick_part -= 1
     @tick()
+    proof if @is_run() {
+      lives_on(old @colony, so_far.ticks - old @colony.ticks, so_far, 1, @colony)
+    }
   }
 
   if @is_stopped() { @tick_part = 0 }
 }
 
 fn World.tick(edit self) {
+  proved require not @is_stopped()
+  claim if @is_run() { lives_to(old @colony, 1, @colony) }
   claim if @grip is not none or @puzzle is not none { @scent() == (old self).scent() }
   claim @colony.ground.remembers(old @colony.ground)
   claim @colony.ticks == old @colony.ticks + 1
@@ -351,7 +376,7 @@ pub fn World.land(edit self) {
 }
 
 fn World.turn(edit self, twist: Twist) {
-  proved require @puzzle is none and not @is_waiting()
+  proved require @puzzle is none and not @is_waiting() and not @is_run()
 
   @colony.turn(twist.disk, twist.notches, twist.from)
   @signposts.turn(twist.disk, disk.angle_of(twist.notches))
@@ -374,15 +399,21 @@ pub fn World.for_round(seed: Int, cakes: [Cake], twists: Size) -> World {
 // A copy of this world with the `twists` made, in which the ants run for some `ticks` and nothing
 // can be turned.
 pub fn World.set_off(self, twists: [Twist], ticks: Size) -> World {
-  var twisted_colony = copy @colony, posts = copy @signposts
-  for twist in twists {
-    twisted_colony.turn(twist.disk, twist.notches)
-    posts.turn(twist.disk, disk.angle_of(twist.notches))
-  }
-
+  var posts = copy @signposts
+  for twist in twists { posts.turn(twist.disk, disk.angle_of(twist.notches)) }
   bounds = Bounds { twists: 0, last_tick: @colony.ticks + ticks }
-  World { colony: twisted_colony, signposts: posts, bounds, rng: @rng }
+  World { colony: with_twists(@colony, twists), signposts: posts, bounds, rng: @rng }
 }
+
+pub fn with_twists(start: Colony, twists: [Twist]) -> Colony {
+  claim result.keeps_all_of(start) and result.ticks == start.ticks and result.bites == start.bites
+
+  var turning = copy start
+  for twist in twists { turning.turn(twist.disk, twist.notches) }
+  turning
+}
+
+pub spec fn World.is_run(self) -> Bool { @bounds?.twists == 0 }
 
 pub fn World.is_stopped(self) -> Bool {
   @bounds is some(bounds) and @colony.ticks >= bounds.last_tick
@@ -399,7 +430,8 @@ pub fn World.twists(self) -> List<Twist> {
 
 fn World.can_start_twist(self, turning: Disk) -> Bool {
   bounds = @bounds else return true
-  @twists().size < bounds.twists and @colony.cakes.all(one => one.is_clear_of(turning))
+  plan.from_turns(@history).size < bounds.twists
+    and @colony.cakes.all(one => one.is_clear_of(turning))
 }
 
 // ## Puzzles

@@ -16,7 +16,7 @@ spec fn QuarterTurn.follows(self, before: QuarterTurn) -> Bool {
 
 // Outside a puzzle and the wait after one, four quarter turns the same way, each within three cells
 // of the last, restore the scent. That's unless the ants get a tick while the disk is down, and so
-// lay some.
+// lay some, or a round's rules refuse one of the turns.
 pub fn four_turns_come_full_circle(edit world: World, turns: [QuarterTurn; 4]) -> Bool {
   proved require world.grip is none and world.puzzle is none and not world.is_waiting()
   proved require turns[1].follows(turns[0])
@@ -40,18 +40,19 @@ pub fn four_turns_come_full_circle(edit world: World, turns: [QuarterTurn; 4]) -
   world.colony.ground.scent == before
 }
 
-// Returns false if the ants got a tick while the disk was down.
+// Returns false if the ants got a tick while the disk was down, or a round refused the turn.
 fn play(edit world: World, turn: QuarterTurn) -> Bool {
   proved require world.is_free()
   claim if result { world.has_made(turn, old world) }
 
   make(edit world, turn)
+  if world.has_refused() { return false }
   pass_frames(edit world, turn.frames)
 }
 
 fn make(edit world: World, turn: QuarterTurn) {
   proved require world.is_free()
-  claim world.has_made(turn, old world)
+  claim world.has_refused() or world.has_made(turn, old world)
 
   world.point(turn.hand.place)
   match turn.gesture {
@@ -63,6 +64,8 @@ fn make(edit world: World, turn: QuarterTurn) {
     :counterclockwise_key => world.flick(-disk.quarter)
   }
 }
+
+fn World.has_refused(self) -> Bool { @bounds is not none and @grip is none }
 
 fn pass_frames(edit world: World, frames: [Frame]) -> Bool {
   proved require world.is_free()

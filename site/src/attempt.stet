@@ -24,6 +24,8 @@ pub type Attempt {
   run: World? = none,
   pub readonly hint: Hint = :withheld,
 }
+  claim @start.colony.bites == 0 and @start.colony.cakes == @round.cakes
+  claim @draft.colony.cakes == @round.cakes
   // A run is the round's first colony with the plan's twists, left to itself for up to 60 seconds.
   // So no pace, frame, earlier try or turn that was taken back makes any difference to it.
   claim every method { identical((@start, @round), (old @start, old @round)) }
@@ -38,7 +40,7 @@ pub type Attempt {
     running.is_run() and running.bounds?.last_tick == @start.colony.ticks + 60 * ticks_per_second
   }
   // The ants stand still while it's planned, and Try again brings back the draft as it was at Go.
-  claim @draft.is_stopped()
+  claim @draft.is_stopped() and @draft.colony.keeps_all_of(@start.colony)
   claim every method {
     if old @run is not none { identical(@draft.colony, old @draft.colony) }
   }

@@ -4,6 +4,12 @@ import ./disk
 import ./grip { Twist }
 
 pub fn from_turns(turns: [Twist]) -> List<Twist> {
+  claim every twist in result {
+    0 < twist.notches < disk.full_turn and twist.spot is none and twist.from == 0
+  }
+
+  claim every k in 1..result.size { result[k - 1].disk != result[k].disk }
+
   var twists = List<Twist>()
   for turn in turns {
     var notches = turn.notches

@@ -99,6 +99,13 @@ pub type World {
   // A round's bounds stay, and its ants never get a tick beyond the last.
   claim every method { @bounds == old @bounds }
   claim if @bounds is some(bounds) { @puzzle is none and @colony.ticks <= bounds.last_tick }
+  // In a round, no disk that would overlap a ring is ever lifted.
+  claim if @bounds is not none {
+    every one in @colony.cakes {
+      (if @grip is some(held) { one.is_clear_of(held.disk) })
+        and every twist in @history { one.is_clear_of(twist.disk) }
+    }
+  }
   // In a run nothing can be turned or turned back, so only time or feeding could change the colony.
   claim if @bounds?.twists == 0 { @grip is none and @history.is_empty() }
   claim every method except [advance, tick, sprinkle] {

@@ -109,7 +109,7 @@ test "one tap wins round 1 with the same result, whatever the pace, the frames o
   tab.click("Fast")
   tab.click("Go")
   wait(5s)
-  tab.click("Pause")
+  tab.press("p")
   seconds_left = figure(tab, "seconds-left")
   wait(3s)
   expect figure(tab, "seconds-left") == seconds_left > 0

@@ -40,5 +40,6 @@ main > header:has(.score) p { min-height: 3lh; }
 .diagram text { fill: #f6dfb2; font-size: 14px; }
 
 @media (max-width: 600px) {
+  .controls input { width: 68px; }
   .tally { position: static; margin-top: 4px; text-align: left; }
 }

@@ -374,3 +374,11 @@ test "How it works explains the rounds" {
   tab.click("How it works")
   expect tab.has_text(css("dialog"), "You win if they take no more bites than the limit.")
 }
+
+test "on a phone the controls take two rows, in a round or out of one" {
+  set_time_limit(300s)
+  tab = open_page(390, 760)
+  expect tab.bounding_box(css(".controls")).height < 100
+  open_round(tab, 1)
+  expect tab.bounding_box(css(".controls")).height < 100
+}

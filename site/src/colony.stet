@@ -68,7 +68,11 @@ pub fn Colony.tick(edit self, lifted: Disk? = none) {
   @ticks += 1
   @readings.clear()
   around = Surroundings { nest: @nest, is_scent_set: @is_scent_set }
-  for edit walker in @ants {
+  for done, edit walker in @ants {
+    // The bites so far are those of the ants that have had their step.
+    invariant @bites
+      == old @bites + range_list(0, done).count(k => is_bite((old @ants)[k], @ants[k], @cakes))
+
     if lifted is some(held) and is_held_up(walker, held) {
       walker.was_at = walker.at
       continue

@@ -176,6 +176,7 @@ pub fn World.advance(edit self, seconds: F32, pace: F32 = 1) {
 
   @tick_part += seconds * pace * F32(ticks_per_second)
   while @tick_part >= 1 and not @is_stopped() {
+    // The clock says only how many ticks a run gets, and has no part in what they do.
     invariant if @is_run() {
       lives_to(old @colony, @colony.ticks - old @colony.ticks, @colony)
     }

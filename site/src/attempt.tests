@@ -181,3 +181,44 @@ test "after any planning a run starts from the ground that was shown, and no dee
 
   expect are_alike(attempt.world(), untouched.world())
 }
+
+// Turns three disks that are near enough to overlap, one after the other, by taps, drags and keys.
+fn plan_straight_through(edit attempt: Attempt, edit rng: Rng) {
+  for aside in [vec2(0, 0), vec2(-26, 12), vec2(26, 12)] {
+    place = attempt.round.hint[0] + aside
+    for _ in 0..1 + rng.below(4) {
+      attempt.carry_out(:move(hand_on(place)))
+      match rng.below(4) {
+        0 => tap(edit attempt, place, 1 + rng.below(4))
+        1 => attempt.carry_out(:flick([1, -disk.quarter][rng.below(2)], false))
+        2 => drag(edit attempt, place, vec2(F32(rng.float()), F32(rng.float())) * 80 - 40)
+        else => {
+          attempt.carry_out(:flick(1, false))
+          attempt.carry_out(:undo)
+        }
+      }
+
+      attempt.advance(1)
+    }
+  }
+}
+
+fn drag(edit attempt: Attempt, from: Vec2, by: Vec2) {
+  for deed in [Deed.press(hand_on(from)), :move(hand_on(from + by)), :release] {
+    attempt.carry_out(deed)
+  }
+}
+
+// These were recorded while only the last twist's disk could be turned again.
+const straight_bites = [
+  20, 367, 264, 199, 201, 306, 450, 692, 228, 353, 85, 196, 295, 594, 468, 666,
+]
+
+test "a plan that never goes back to an earlier disk gives the bites that it always has" {
+  set_time_limit(120s)
+  seed = each(0..16)
+  var attempt = Attempt.new(1 + seed % round.count), rng = random.new(seed)
+  plan_straight_through(edit attempt, edit rng)
+  run_out(edit attempt)
+  expect attempt.bites() == straight_bites[seed]
+}

@@ -1,6 +1,6 @@
 import random { Rng }
 import shading { Vec2, vec2 }
-import ./disk
+import ./disk { Disk }
 import ./field
 import ./grip { Hand }
 
@@ -221,4 +221,94 @@ test "a plan that never goes back to an earlier disk gives the bites that it alw
   plan_straight_through(edit attempt, edit rng)
   run_out(edit attempt)
   expect attempt.bites() == straight_bites[seed]
+}
+
+// ## Going back to an earlier twist
+
+// These are the hinted forks of round 6, and of round 7.
+const north = vec2(173, 74)
+const south = vec2(221, 168)
+const seventh_forks = [vec2(134, 58), vec2(160, 161), vec2(257, 54)]
+
+// Opens a round, and taps each place so many times.
+fn tapped(number: Number, taps: [(Vec2, Int)]) -> Attempt {
+  var attempt = Attempt.new(number)
+  for (place, times) in taps { tap(edit attempt, place, times) }
+  attempt
+}
+
+// Runs the plan to its end, and then presses Try again.
+fn try_out(edit attempt: Attempt) -> (Stage, Int) {
+  run_out(edit attempt)
+  ending = (attempt.stage(), Int(attempt.bites()))
+  attempt.carry_out(:try_again)
+  ending
+}
+
+fn press_key(edit attempt: Attempt, place: Vec2, notches: Int, times: Int = 1) {
+  attempt.carry_out(:move(hand_on(place)))
+  for _ in 0..times { attempt.carry_out(:flick(notches, false)) }
+}
+
+// The disk that the rim is around, once any lifted one has landed and the pointer is at `place`.
+fn rim_at(edit attempt: Attempt, place: Vec2) -> Disk? {
+  attempt.draft.land()
+  attempt.carry_out(:move(hand_on(place)))
+  attempt.world().target()
+}
+
+test "with no twists left, two more taps on the first fork turn a loss into a win" {
+  var attempt = tapped(6, [(north, 1), (south, 1)])
+  expect try_out(edit attempt) == (:lost, 84)
+  tap(edit attempt, north, 2)
+  expect attempt.twists_left() == 0 and try_out(edit attempt) == (:won, 43)
+}
+
+test "Turn back undoes the latest turn, whichever disk that was" {
+  var attempt = tapped(6, [(north, 1), (south, 1), (north, 2)])
+  for (left, bites) in [(0, 100), (0, 84), (1, 313)] {
+    attempt.carry_out(:undo)
+    expect attempt.twists_left() == left and try_out(edit attempt).1 == bites
+  }
+}
+
+test "an earlier twist that comes to a whole turn is had back, and can be spent elsewhere" {
+  var attempt = tapped(6, [(north, 1), (south, 1), (north, 3)])
+  expect attempt.twists_left() == 1 and try_out(edit attempt).1 == 344
+  tap(edit attempt, vec2(292, 118))
+  expect attempt.twists_left() == 0 and try_out(edit attempt).1 == 345
+  expect rim_at(edit attempt, north) is none
+}
+
+test "a key turns an earlier twist by notches" {
+  var attempt = tapped(6, [(north, 1), (south, 1)])
+  press_key(edit attempt, north, 1, times: 3)
+  expect try_out(edit attempt) == (:lost, 71)
+}
+
+test "the rim is around an earlier twist's disk, but a new one can't be lifted, nor any in a run" {
+  var attempt = tapped(6, [(north, 1), (south, 1)])
+  expect rim_at(edit attempt, vec2(180, 74)) == Disk { column: 173, row: 74, radius: 20 }
+  expect rim_at(edit attempt, vec2(292, 118)) is none
+  tap(edit attempt, vec2(292, 118))
+  expect attempt.world().grip is none
+  attempt.carry_out(:go)
+  tap(edit attempt, north)
+  expect attempt.world().grip is none and try_out(edit attempt).1 == 84
+}
+
+test "going back spends no twist even while there's one to spend" {
+  [first, _, third] = seventh_forks
+  var attempt = tapped(7, [(first, 1), (third, 1), (first, 1)])
+  expect attempt.twists_left() == 1 and try_out(edit attempt).1 == 265
+}
+
+test "each of three twists can be gone back to" {
+  [first, second, third] = seventh_forks
+  var attempt = tapped(7, [(first, 3), (second, 2), (third, 2)])
+  expect try_out(edit attempt) == (:lost, 82)
+  tap(edit attempt, second)
+  expect try_out(edit attempt) == (:won, 46)
+  press_key(edit attempt, first, -disk.quarter, times: 2)
+  expect try_out(edit attempt) == (:won, 62)
 }

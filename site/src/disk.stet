@@ -41,6 +41,12 @@ pub fn Disk.holds(self, cell: Cell) -> Bool {
   @reaches(x, y)
 }
 
+// Whether two disks' rims meet. Each is half a cell beyond its radius.
+pub fn Disk.overlaps(self, other: Disk) -> Bool {
+  (x, y) = (other.column - @column, other.row - @row)
+  x * x + y * y <= (@radius + other.radius + 1).pow(2)
+}
+
 // How many cells each of its rows has on either side of the middle one, from the top row down.
 pub fn Disk.half_widths(self) -> List<Int> {
   List.filled_by(2 * @radius + 1, down => {

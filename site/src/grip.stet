@@ -11,7 +11,8 @@ const slack: F32 = 12
 pub data Hand { pixel: Vec2, place: Vec2, pixels_per_cell: F32 }
 
 // `spot` is where a person pointed to make the twist, which can be far from the disk's middle.
-// `from` is how many notches the twists just before it have turned the same disk.
+// `from` is how many notches the twists just before it have turned the same disk. In a round, all
+// the earlier ones count.
 pub data Twist { disk: Disk, notches: Int, spot: Vec2? = none, from: Int = 0 }
 
 pub fn Twist.to(self) -> Int { @from + @notches }

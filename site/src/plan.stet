@@ -1,6 +1,6 @@
-// A round's plan is what its turns come to. Turns of one disk in a row are one twist, by their sum,
-// and whole turns are none. A plan keeps only the twists' disks, angles and order.
-import ./disk
+// A round's plan is what its turns come to. The turns of one disk are one twist, by their sum, and
+// whole turns are none. A plan keeps only the twists' disks, angles and order.
+import ./disk { Disk }
 import ./grip { Twist }
 
 pub fn from_turns(turns: [Twist]) -> List<Twist> {
@@ -10,17 +10,42 @@ pub fn from_turns(turns: [Twist]) -> List<Twist> {
 
   claim every k in 1..result.size { result[k - 1].disk != result[k].disk }
 
-  var twists = List<Twist>()
-  for turn in turns {
-    var notches = turn.notches
-    if twists.last() is some(last) and last.disk == turn.disk {
-      notches += last.notches
-      _ = twists.pop()
-    }
+  without_whole_turns(line_up(turns))
+}
 
-    notches = notches.floor_mod(disk.full_turn)
-    if notches != 0 { twists.push(Twist { disk: turn.disk, notches }) }
-  }
+// The twists in their order. The disk that was turned last keeps its place even if it has come full
+// circle, or else four quarter turns would move it behind the others, and not restore the scent.
+fn line_up(turns: [Twist]) -> List<Twist> {
+  var line = List<Twist>()
+  for turn in turns { line = with_turn(line, turn) }
+  line
+}
 
-  twists
+fn with_turn(line: [Twist], turn: Twist) -> List<Twist> {
+  at = line.find_where(twist => twist.disk == turn.disk)
+    else return without_whole_turns(line) + [turned(turn.disk, turn.notches)]
+  changed = turned(turn.disk, line[at].notches + turn.notches)
+  without_whole_turns(line[..at]) + [changed] + without_whole_turns(line[at + 1..])
+}
+
+fn turned(turning: Disk, notches: Int) -> Twist {
+  Twist { disk: turning, notches: notches.floor_mod(disk.full_turn) }
+}
+
+fn without_whole_turns(line: [Twist]) -> List<Twist> { line.filter(twist => twist.notches != 0) }
+
+// The twists that have to be taken off a disk before it's turned again, and then made afresh. Those
+// are the ones after its own, unless they're all clear of it.
+pub fn twists_over(turning: Disk, turns: [Twist]) -> List<Twist> {
+  line = line_up(turns)
+  at = line.find_where(twist => twist.disk == turning) else return []
+  later = without_whole_turns(line[at + 1..])
+  if later.any(twist => twist.disk.overlaps(turning)) { later } else { [] }
+}
+
+// The latest turn of each twist, with the most recent last.
+pub fn latest_turns(turns: [Twist]) -> List<Twist> {
+  positions =
+    from_turns(turns).filter_map(twist => turns.find_last_where(it => it.disk == twist.disk))
+  positions.sorted().map(at => turns[at])
 }

@@ -217,19 +217,36 @@ pub fn World.target(self) -> Disk? {
   place = try @pointer
 
   // Signposts drift and are carried off by turns, but four turns only come full circle on one disk.
-  if @history.last() is some(last) and @keeps_to(last, place) { return last.disk }
+  if @turn_to_follow(place) is some(turn) { return turn.disk }
   if @puzzle is some(posed) { return posed.dial_at(place) }
   fresh = Disk.around(@signposts.nearest(place, snap)?.at else place, @radius)
   if @can_start_twist(fresh) { fresh } else { none }
 }
 
-// Whether a turn at `place` is of the same disk as the `last` one.
-fn World.keeps_to(self, last: Twist, place: Vec2) -> Bool {
-  is_same_spot = last.spot is some(spot) and (spot - place).length() <= wander
+// The turn whose disk a turn at `place` takes again. Outside a round that can only be the last one.
+fn World.turn_to_follow(self, place: Vec2) -> Twist? {
+  last = try @history.last()
 
+  // The same spot keeps to its disk even if that has come full circle, and so is no twist's.
+  if @bounds is not none and not is_same_spot(last, place) {
+    if plan.latest_turns(@history).last_where(turn => @keeps_to(turn, place)) is some(turn) {
+      return turn
+    }
+  }
+
+  if @keeps_to(last, place) { last } else { none }
+}
+
+// Whether `place` is near enough to a `turn` to take its disk.
+fn World.keeps_to(self, turn: Twist, place: Vec2) -> Bool {
   // A puzzle's history has only its dials, whose size isn't the person's to choose.
-  if @puzzle is not none { return is_same_spot }
-  last.disk.radius == @radius and (is_same_spot or (last.disk.middle() - place).length() < snap)
+  if @puzzle is not none { return is_same_spot(turn, place) }
+  turn.disk.radius == @radius
+    and (is_same_spot(turn, place) or (turn.disk.middle() - place).length() < snap)
+}
+
+fn is_same_spot(turn: Twist, place: Vec2) -> Bool {
+  turn.spot is some(spot) and (spot - place).length() <= wander
 }
 
 // The latest turn, even if it hasn't landed. One that's canceled or turned back doesn't count.
@@ -274,11 +291,10 @@ pub fn World.lever_of(self, held: Disk) -> Vec2 {
   @signposts.nearest(held.middle(), 3)?.homeward else vec2(0, -1)
 }
 
-// How many notches this disk has been turned since any other one was.
+// How many notches this disk has been turned since any other one was. In a round it's the angle of
+// the disk's twist, so that the ground is just what a run's will be.
 fn World.turned_so_far(self, held: Disk) -> Int {
-  // In a round, whole turns of another disk don't count, so the ground is just what a run's will
-  // be.
-  latest = if @bounds is none { @history.last() } else { @twists().last() }
+  latest = if @bounds is none { @history.last() } else { @twists().first_where(it => it.disk == held) }
   if latest is some(last) and last.disk == held { last.to() } else { 0 }
 }
 
@@ -366,11 +382,12 @@ pub fn World.land(edit self) {
 
   twist = (@grip.take() else return).twist()
   if twist.notches == 0 { return }
+  over = @twists_over(twist.disk)
   if not replace(edit @is_undoing, false) { @history.push(twist) }
 
   // The puzzle is set aside until the ground agrees with the history again.
   set_aside = @puzzle.take()
-  @turn(twist)
+  @turn_under(twist, over)
   @puzzle = set_aside
   proof if old @is_undoing and old @puzzle is not none and old @grip is some(held) {
     disk.quarters_turn_back(held.disk, -held.notches, twist.notches)
@@ -381,6 +398,20 @@ pub fn World.land(edit self) {
     (@puzzle, @history, @wait) = (none, [], wait_seconds)
     @puzzles_solved += 1
   }
+}
+
+// Only a round's twists keep their order. Elsewhere a turn takes the ground as it lies.
+fn World.twists_over(self, turning: Disk) -> List<Twist> {
+  if @bounds is none { [] } else { plan.twists_over(turning, @history) }
+}
+
+// Makes a twist as if it had come before those that are `over` it.
+fn World.turn_under(edit self, twist: Twist, over: [Twist]) {
+  proved require @puzzle is none and not @is_waiting() and not @is_run()
+
+  for later in reverse over { @turn(later.reversed()) }
+  @turn(twist)
+  for later in over { @turn(later) }
 }
 
 fn World.turn(edit self, twist: Twist) {

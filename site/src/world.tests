@@ -646,7 +646,7 @@ test "while a round is planned, the ants stand still and the scent stays" {
   expect world.tick_part == 0
 }
 
-test "with no twists left only the last twist's disk turns, and a twist can be had back" {
+test "with no twists left a new disk can't be lifted, and a twist can be had back" {
   var world = World.for_round(1, [first_cake], 1)
   tap(edit world, west_fork)
   expect world.twists().size == 1

@@ -312,3 +312,139 @@ test "each of three twists can be gone back to" {
   press_key(edit attempt, first, -disk.quarter, times: 2)
   expect try_out(edit attempt) == (:won, 62)
 }
+
+// Round 8 has room for these three disks, which all overlap.
+const huddle = [vec2(169, 168), vec2(143, 180), vec2(155, 152)]
+
+fn huddled(notches: [Int]) -> Attempt {
+  var attempt = Attempt.new(8)
+  for k, place in huddle { press_key(edit attempt, place, notches[k]) }
+  expect attempt.twists_left() == 0
+  attempt.draft.land()
+  attempt
+}
+
+test "going back under later twists gives what that angle would have at first, until it's undone" {
+  set_time_limit(120s)
+  (k, more) = (each(0..3), each(1, disk.quarter, -disk.quarter))
+  var notches = [7, 5, -2], attempt = huddled(notches)
+  before = copy attempt.world().colony.ground
+  press_key(edit attempt, huddle[k], more)
+  attempt.draft.land()
+  notches[k] += more
+  straight = huddled(notches)
+  expect attempt.draft.twists() == straight.draft.twists()
+  expect attempt.world().colony.ground == straight.world().colony.ground
+  for number, post in attempt.world().signposts.all {
+    expect (post.at - straight.world().signposts.all[number].at).length() < 0.01
+  }
+
+  attempt.carry_out(:undo)
+  attempt.draft.land()
+  expect attempt.world().colony.ground == before
+}
+
+test "four taps on an earlier twist restore the ground, though it's no twist along the way" {
+  set_time_limit(120s)
+  var attempt = huddled([each(6, 12, 18, 5), 5, 6])
+  before = copy attempt.draft
+  tap(edit attempt, huddle[0], 4)
+  attempt.draft.land()
+  expect attempt.draft.twists() == before.twists()
+  expect attempt.world().colony.ground == before.colony.ground
+}
+
+test "a drag aims an earlier twist's stem" {
+  var attempt = tapped(6, [(north, 1), (south, 1)]), straight = Attempt.new(6)
+  drag(edit attempt, north, vec2(30, 12))
+  drag(edit straight, north, vec2(30, 12))
+  tap(edit straight, south)
+  expect attempt.draft.twists() == straight.draft.twists()
+  expect attempt.draft.twists()[0].notches % disk.quarter != 0
+}
+
+// There's no fork near these, and their middles are 12 cells apart.
+const bare_west = Disk { column: 40, row: 200, radius: 20 }
+const bare_east = Disk { column: 52, row: 200, radius: 20 }
+
+test "a turn that fits two twists takes the one that was turned most recently" {
+  var attempt = tapped(7, [(bare_west.middle(), 1), (bare_east.middle(), 1), (vec2(257, 54), 1)])
+  between = vec2(46.5, 200.5)
+  expect rim_at(edit attempt, between) == bare_east
+  tap(edit attempt, bare_west.middle())
+  tap(edit attempt, vec2(257, 54))
+  expect rim_at(edit attempt, between) == bare_west
+  for _ in 0..2 { attempt.carry_out(:undo) }
+  expect rim_at(edit attempt, between) == bare_east
+}
+
+test "a disk that has come full circle gives way to a twist's, except at the very same spot" {
+  var attempt =
+    tapped(7, [(bare_west.middle(), 1), (bare_east.middle(), 3), (vec2(46.5, 200.5), 1)])
+  expect attempt.twists_left() == 2
+  expect rim_at(edit attempt, vec2(46.5, 203.5)) == bare_east
+  expect rim_at(edit attempt, vec2(46.5, 204)) == bare_west
+  expect rim_at(edit attempt, vec2(58, 200)) == bare_east
+}
+
+test "an earlier twist is taken within ten cells of its middle, or three of its latest turn" {
+  // The edge keeps this disk's middle 18 cells from where it's tapped.
+  at_edge = Disk { column: 20, row: 200, radius: 20 }
+  var attempt = tapped(6, [(vec2(2, 200), 1), (south, 1)])
+  for place in [vec2(5, 200), vec2(30.4, 200.5)] { expect rim_at(edit attempt, place) == at_edge }
+  for place in [vec2(5.1, 200), vec2(30.6, 200.5)] { expect rim_at(edit attempt, place) is none }
+  tap(edit attempt, vec2(5, 200))
+  tap(edit attempt, south)
+  expect rim_at(edit attempt, vec2(8, 200)) == at_edge
+    and rim_at(edit attempt, vec2(1, 200)) is none
+}
+
+// The ticket's rules, kept the slow way. `spot` and `time` are those of a twist's latest turn.
+data Modeled { disk: Disk, sum: Int, spot: Vec2, time: Int }
+
+fn modeled_pick(twists: [Modeled], place: Vec2) -> Disk? {
+  fitting =
+    twists.filter(it => (it.disk.middle() - place).length() < 10 or (it.spot - place).length() <= 3)
+  fitting.max_by(it => it.time)?.disk
+}
+
+test "any play among overlapping disks has the ticket's twists, and shows the ground of its run" {
+  set_time_limit(300s)
+  var attempt = Attempt.new(8), rng = random.new(each(0..8))
+
+  // The model's twists after each turn, and where the hand was for it.
+  var states: List<(List<Modeled>, Vec2)> = [([], vec2(0, 0))]
+  for time in 0..60 {
+    (twists, last_spot) = copy states[states.size - 1]
+    place = huddle[rng.below(3)] + vec2(F32(rng.float()), F32(rng.float())) * 18 - 9
+    shown = rim_at(edit attempt, place)
+    if (place - last_spot).length() > 3 {
+      if modeled_pick(twists, place) is some(picked) {
+        expect shown == picked
+      } else if twists.size == 3 {
+        expect shown is none
+      }
+    }
+
+    if rng.chance(0.2) and states.size > 1 {
+      attempt.carry_out(:undo)
+      _ = states.pop()
+    } else if shown is some(turning) {
+      notches = [5, 12, 12, -5, 6, -6][rng.below(6)]
+      attempt.carry_out(:flick(notches, false))
+      sum = twists.filter(it => it.disk == turning).sum(it => it.sum) + notches
+      var after = twists.filter(it => it.disk != turning)
+      if sum % 24 != 0 {
+        after.push(Modeled { disk: turning, sum, spot: place, time })
+      }
+
+      states.push((after, place))
+    }
+
+    attempt.draft.land()
+    (wanted, planned) = (states[states.size - 1].0, attempt.draft.twists())
+    expect planned.size == wanted.size <= 3
+    expect wanted.all(it => planned.has(Twist { disk: it.disk, notches: it.sum.floor_mod(24) }))
+    expect attempt.world().colony.ground == world.with_twists(attempt.start.colony, planned).ground
+  }
+}

@@ -1,4 +1,4 @@
-import shading { Camera2d, Vec2, vec2 }
+import shading { Camera2d, Vec2, direction, vec2 }
 import test_tabs { BrowserTab, TestColor, css, open_blank_tab, wait }
 import ./attempt { Attempt }
 import ./field
@@ -179,7 +179,7 @@ test "the last round can be won on the page, and no next one is offered" {
   open_round(tab, 8)
   camera = framed(tab, 8)
   for k, fork in round.numbered(8).hint {
-    tap(tab, (fork - camera.top_left) / camera.size * field.size, round.winning_taps[7][k])
+    tap(tab, seen_by(camera, fork), round.winning_taps[7][k])
   }
 
   _ = run_fast(tab)
@@ -332,6 +332,11 @@ fn framed(tab: BrowserTab, number: Int) -> Camera2d {
   Lens.framing(Attempt.new(number).sights(), choices, window).camera(window)
 }
 
+// Where to point for a place, in a view that isn't of the whole field.
+fn seen_by(camera: Camera2d, place: Vec2) -> Vec2 {
+  (place - camera.top_left) / camera.size * field.size
+}
+
 fn is_mound(seen: TestColor) -> Bool { seen.r > 110 and seen.r > seen.g > seen.b }
 
 // A lens only says where to look, and the pixels say that each thing is really there.
@@ -373,6 +378,7 @@ test "How it works explains the rounds" {
   tab = open_page()
   tab.click("How it works")
   expect tab.has_text(css("dialog"), "You win if they take no more bites than the limit.")
+  expect tab.has_text(css("dialog"), "earlier twist’s disk again, even with no twists left.")
 }
 
 test "on a phone the controls take two rows, in a round or out of one" {
@@ -381,4 +387,56 @@ test "on a phone the controls take two rows, in a round or out of one" {
   expect tab.bounding_box(css(".controls")).height < 100
   open_round(tab, 1)
   expect tab.bounding_box(css(".controls")).height < 100
+}
+
+test "an earlier twist is turned again by tap and by key, and the list keeps the best win" {
+  set_time_limit(900s)
+  tab = open_page()
+  open_round(tab, 7)
+  camera = framed(tab, 7)
+  forks = [vec2(134, 58), vec2(160, 161), vec2(257, 54)].map(fork => seen_by(camera, fork))
+  for k, times in [3, 2, 2] { tap(tab, forks[k], times) }
+  _ = run_fast(tab)
+  expect tab.is_visible("Round 7 is lost, with 82 bites.")
+  tab.click("Try again")
+  tap(tab, forks[1])
+  expect figure(tab, "twists-left") == 0
+  _ = run_fast(tab)
+  expect tab.is_visible("Round 7 is won, with 46 bites.")
+  tab.click("Try again")
+  point_at(tab, forks[0])
+  for _ in 0..2 { tab.press("q") }
+  _ = run_fast(tab)
+  expect tab.is_visible("Round 7 is won, with 62 bites.")
+  expect listed(tab)[6] == "Won, with 46 bites"
+}
+
+// How bright the picture is at eight places on the rim of a disk with this `middle`.
+fn rim_light(tab: BrowserTab, camera: Camera2d, middle: Vec2) -> List<Int> {
+  look(tab)
+  light = List.filled_by(8, k => {
+    pixel = seen_by(camera, middle + 0.5 + direction(F32(k) * 0.8) * 20.5) * 3
+    Int(tab.color_at(css("canvas"), F64(pixel.x), F64(pixel.y)).r)
+  })
+
+  tab.set_gpu_drawing(false)
+  light
+}
+
+test "with no twists left, a rim is drawn around an earlier twist's disk and not around a new one" {
+  set_time_limit(600s)
+  tab = open_page()
+  open_round(tab, 6)
+  (camera, north, elsewhere) = (framed(tab, 6), vec2(173, 74), vec2(292, 118))
+  for fork in [north, vec2(221, 168)] { tap(tab, seen_by(camera, fork)) }
+  wait(1s)
+  (north_unlit, elsewhere_unlit) =
+    (rim_light(tab, camera, north), rim_light(tab, camera, elsewhere))
+
+  point_at(tab, seen_by(camera, vec2(180, 74)))
+  for k, light in rim_light(tab, camera, north) { expect light > north_unlit[k] + 20 }
+
+  tap(tab, seen_by(camera, elsewhere))
+  expect rim_light(tab, camera, elsewhere) == elsewhere_unlit
+  expect rim_light(tab, camera, north) == north_unlit
 }

@@ -28,8 +28,13 @@ pub view Help(on.close) {
     <h3>"Guard the cake"</h3>
     <p>
       "Each of eight rounds has its own colony, with cakes in pink rings. A bite is an ant picking up "
-      "a crumb inside a ring. First plan your twists, while the ants stand still. Turns of one disk in "
-      "a row are one twist, and a whole turn is none. A disk can’t overlap a ring."
+      "a crumb inside a ring. First plan your twists, while the ants stand still. A disk can’t "
+      "overlap a ring."
+    </p>
+    <p>
+      "All the turns of one disk are one twist, and a whole turn is none. So you can go back and turn "
+      "an earlier twist’s disk again, even with no twists left. The rim under the pointer shows which "
+      "disk would turn, and Turn back undoes your latest turn."
     </p>
     <p>
       "Then press Go, and the ants run for 60 seconds. You win if they take no more bites than the "

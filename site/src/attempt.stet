@@ -25,7 +25,7 @@ pub type Attempt {
   pub readonly hint: Hint = :withheld,
 }
   claim @start.colony.bites == 0 and @start.colony.cakes == @round.cakes
-  claim @draft.colony.cakes == @round.cakes
+  claim @draft.colony.cakes == @round.cakes and @draft.bounds?.twists == @round.twists
   // A run is the round's first colony with the plan's twists, left to itself for up to 60 seconds.
   // So no pace, frame, earlier try or turn that was taken back makes any difference to it.
   claim every method { identical((@start, @round), (old @start, old @round)) }
@@ -77,7 +77,12 @@ pub fn Attempt.stage(self) -> Stage {
 
 pub fn Attempt.bites(self) -> Size { @world().colony.bites }
 
-pub fn Attempt.twists_left(self) -> Int { @round.twists - @draft.twists().size }
+pub fn Attempt.twists_left(self) -> Int {
+  // A plan never has more twists than its round allows.
+  claim result >= 0
+
+  @round.twists - @draft.twists().size
+}
 
 fn Attempt.ticks_run(self) -> Int { @world().colony.ticks - @start.colony.ticks }
 

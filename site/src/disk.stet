@@ -4,6 +4,8 @@ import math { tau }
 import shading { Vec2, direction, vec2 }
 import ./field { Cell, Column, Layer, Row }
 
+part proofs/turning_back
+
 // A disk turns clockwise by whole notches, of 15 degrees each.
 pub const quarter = 6
 pub const full_turn = 4 * quarter
@@ -80,6 +82,7 @@ pub fn Disk.carry(self, place: Vec2, angle: F32) -> Vec2 {
 pub fn Disk.turned(self, take layer: Layer, notches: Int) -> Layer {
   claim is_permutation(result, layer)
   claim every cell: Cell { @holds(cell) or result[cell] == layer[cell] }
+  claim every cell: Cell { result[cell] == layer[@source(cell, notches)] }
   claim if notches == quarter { @is_quarter_turn(layer, result) }
   claim if notches == -quarter { @is_quarter_turn(result, layer) }
   claim if notches % quarter == 0 {
@@ -96,10 +99,21 @@ pub fn Disk.turned(self, take layer: Layer, notches: Int) -> Layer {
 
   // A counterclockwise turn takes the clockwise one's steps in reverse, and so undoes it.
   if rest > 0 { @make_swaps(edit turning, @swaps_to_turn(rest)) }
+  spec unturned = turning
   if quarters >= 1 { @turn_quarter(edit turning) }
   if quarters >= 2 { @turn_quarter(edit turning) }
   if quarters >= 3 { @turn_quarter(edit turning) }
+  prove every cell: Cell {
+    turning[cell] == unturned[@quarters_on(cell, -(notches / quarter * quarter))]
+  } by {
+    comes_around(self, cell)
+  }
+
   if rest < 0 { @make_swaps(edit turning, @swaps_to_turn(-rest).reversed()) }
+  prove every cell: Cell { turning[cell] == before[@source(cell, notches)] } by {
+    unfold @source(cell, notches)
+  }
+
   prove every cell: Cell {
     if notches == -quarter { before[@quarter_on(cell)] == turning[cell] }
   } by {
@@ -115,6 +129,11 @@ pub fn Disk.turned(self, take layer: Layer, notches: Int) -> Layer {
 pub fn Disk.turned_further(self, take layer: Layer, notches: Int, from: Int) -> Layer {
   claim is_permutation(result, layer)
   claim every cell: Cell { @holds(cell) or result[cell] == layer[cell] }
+
+  // A disk's first turn, and the turn that takes it back, are plain ones.
+  claim if (from == 0 and 0 < notches < full_turn) or (0 < from < full_turn and notches == -from) {
+    every cell: Cell { result[cell] == layer[@source(cell, notches)] }
+  }
 
   if notches % quarter == 0 { return @turned(layer, notches) }
   @turned(@turned(layer, -from.floor_mod(full_turn)), (from + notches).floor_mod(full_turn))
@@ -237,8 +256,15 @@ fn Disk.make_swaps(self, edit layer: Layer, swaps: [Swap]) {
   proved require @holds_all(swaps)
   claim is_permutation(layer, old layer)
   claim every cell: Cell { @holds(cell) or layer[cell] == (old layer)[cell] }
+  claim every cell: Cell { layer[cell] == (old layer)[before_swaps(cell, swaps)] }
 
-  for (one, other) in swaps { layer.swap(one, other) }
+  for done, (one, other) in swaps {
+    invariant every cell: Cell {
+      layer[cell] == (old layer)[before_swaps(cell, swaps[..done])]
+    }
+
+    layer.swap(one, other)
+  }
 }
 
 // No other angle fits a square grid. So the disk is cut into rings that are one cell wide, and the

@@ -106,6 +106,13 @@ pub type World {
         and every twist in @history { one.is_clear_of(twist.disk) }
     }
   }
+  // No turn has gone beyond a round's twists, and nor will the disk that's lifted.
+  claim if @bounds is some(bounds) {
+    plan.stays_within(@history, bounds.twists)
+      and if @grip is some(held) and not @is_undoing {
+        plan.has_room_for(held.disk, @history, bounds.twists)
+      }
+  }
   // In a run nothing can be turned or turned back, so only time or feeding could change the colony.
   claim if @bounds?.twists == 0 { @grip is none and @history.is_empty() }
   claim every method except [advance, tick, sprinkle] {
@@ -212,7 +219,11 @@ fn World.tick(edit self) {
 // The disk that a press would lift.
 pub fn World.target(self) -> Disk? {
   claim if @is_waiting() { result is none }
+  claim if @bounds is some(bounds) and result is some(turning) {
+    plan.has_room_for(turning, @history, bounds.twists)
+  }
 
+  proof plan.last_turn_has_a_place(@history)
   if @is_waiting() { return none }
   place = try @pointer
 
@@ -249,11 +260,16 @@ fn is_same_spot(turn: Twist, place: Vec2) -> Bool {
   turn.spot is some(spot) and (spot - place).length() <= wander
 }
 
-// The latest turn, even if it hasn't landed. One that's canceled or turned back doesn't count.
-spec fn World.last_turn(self) -> Twist? {
-  if @grip is some(held) and held.twist().notches != 0 and not @is_undoing { return held.twist() }
-  @history.last()
+// The turns so far, even one that hasn't landed. One that's canceled or turned back doesn't count.
+spec fn World.turns_made(self) -> [Twist] {
+  if @grip is some(held) and held.twist().notches != 0 and not @is_undoing {
+    return @history + [held.twist()]
+  }
+
+  @history
 }
+
+spec fn World.last_turn(self) -> Twist? { @turns_made().last() }
 
 // The last turn's disk, if `place` is within three cells of that turn, and the size is the same.
 spec fn World.disk_kept_at(self, place: Vec2) -> Disk? {
@@ -277,11 +293,22 @@ spec fn World.is_square(self) -> Bool { (@grip?.notches else 0) % disk.quarter =
 // The scent that a cell will have once such a disk has landed.
 spec fn World.landed_scent(self, cell: Cell) -> Int {
   twist = @grip?.twist() else return @scent()[cell]
-  @scent()[twist.disk.quarters_on(cell, -twist.notches)]
+  if twist.notches == 0 { return @scent()[cell] }
+  @scent()[quarters_under(cell, twist.disk, -twist.notches, @lying_over(twist.disk, @history))]
+}
+
+spec fn World.lying_over(self, turning: Disk, turns: [Twist]) -> [Twist] {
+  if @bounds is none { [] } else { plan.lying_over(turning, turns) }
+}
+
+// Where a cell goes in a turn by whole quarters that's made under some twists.
+spec fn quarters_under(cell: Cell, turning: Disk, notches: Int, over: [Twist]) -> Cell {
+  plan.carried(turning.quarters_on(plan.uncarried(cell, over), notches), over)
 }
 
 spec fn World.will_land_like(self, before: World) -> Bool {
-  identical(@last_turn(), before.last_turn())
+  identical(@turns_made(), before.turns_made())
+    and @bounds == before.bounds
     and @radius == before.radius
     and every cell: Cell { @landed_scent(cell) == before.landed_scent(cell) }
 }
@@ -294,7 +321,12 @@ pub fn World.lever_of(self, held: Disk) -> Vec2 {
 // How many notches this disk has been turned since any other one was. In a round it's the angle of
 // the disk's twist, so that the ground is just what a run's will be.
 fn World.turned_so_far(self, held: Disk) -> Int {
-  latest = if @bounds is none { @history.last() } else { @twists().first_where(it => it.disk == held) }
+  latest = if @bounds is none {
+    @history.last()
+  } else {
+    @twists().first_where(it => it.disk == held)
+  }
+
   if latest is some(last) and last.disk == held { last.to() } else { 0 }
 }
 
@@ -382,7 +414,13 @@ pub fn World.land(edit self) {
 
   twist = (@grip.take() else return).twist()
   if twist.notches == 0 { return }
-  over = @twists_over(twist.disk)
+
+  // Only a round's twists keep their order. Elsewhere a turn takes the ground as it lies.
+  over = if @bounds is none { [] } else { plan.twists_over(twist.disk, @history) }
+  proof if @bounds is some(bounds) and not @is_undoing {
+    plan.fits_in_its_room(@history, twist, bounds.twists)
+  }
+
   if not replace(edit @is_undoing, false) { @history.push(twist) }
 
   // The puzzle is set aside until the ground agrees with the history again.
@@ -400,18 +438,39 @@ pub fn World.land(edit self) {
   }
 }
 
-// Only a round's twists keep their order. Elsewhere a turn takes the ground as it lies.
-fn World.twists_over(self, turning: Disk) -> List<Twist> {
-  if @bounds is none { [] } else { plan.twists_over(turning, @history) }
-}
-
 // Makes a twist as if it had come before those that are `over` it.
 fn World.turn_under(edit self, twist: Twist, over: [Twist]) {
   proved require @puzzle is none and not @is_waiting() and not @is_run()
+  proved require every later in over { 0 < later.notches < disk.full_turn and later.from == 0 }
+  spec was = (old self).scent()
+  claim if over.is_empty() {
+    @scent() == twist.disk.turned_further(was, twist.notches, twist.from)
+  }
 
-  for later in reverse over { @turn(later.reversed()) }
+  claim if twist.notches % disk.quarter == 0 {
+    every cell: Cell {
+      @scent()[cell] == was[quarters_under(cell, twist.disk, -twist.notches, over)]
+    }
+  }
+
+  for left, later in reverse over {
+    invariant every cell: Cell {
+      @scent()[plan.carried(cell, over[..left])] == was[plan.carried(cell, over)]
+    }
+
+    invariant if over.is_empty() { @scent() == was }
+
+    @turn(later.reversed())
+  }
+
   @turn(twist)
-  for later in over { @turn(later) }
+  spec bared = @scent()
+  for done, later in over {
+    invariant every cell: Cell { @scent()[cell] == bared[plan.uncarried(cell, over[..done])] }
+    invariant if over.is_empty() { @scent() == bared }
+
+    @turn(later)
+  }
 }
 
 fn World.turn(edit self, twist: Twist) {
@@ -460,7 +519,13 @@ pub fn World.is_stopped(self) -> Bool {
 
 // What the turns so far come to. One that has been let go counts, even if it hasn't landed.
 pub fn World.twists(self) -> List<Twist> {
+  claim if @bounds is some(bounds) { result.size <= bounds.twists }
+
   if @grip is some(held) and not held.is_held() and not @is_undoing {
+    proof if @bounds is some(bounds) {
+      plan.fits_in_its_room(@history, held.twist(), bounds.twists)
+    }
+
     return plan.from_turns(@history + [held.twist()])
   }
 

@@ -25,19 +25,45 @@ pub fn four_turns_come_full_circle(edit world: World, turns: [QuarterTurn; 4]) -
   claim result
 
   before = copy world.colony.ground.scent
+  spec start = world
   if not play(edit world, turns[0]) { return true }
-  spec first = world.last_turn()
+  spec first = world
   if not play(edit world, turns[1]) { return true }
+  spec second = world
   if not play(edit world, turns[2]) { return true }
+  spec third = world
   if not play(edit world, turns[3]) { return true }
+  spec fourth = world
   world.land()
-  proof if first is some(twist) {
-    disk.four_quarters_come_around(twist.disk, -turns[0].notches())
+  proof if first.last_turn() is some(twist) {
+    (back, over) = (-turns[0].notches(), first.lying_over(twist.disk, first.turns_made()))
+    prove first.follows(start, twist.disk, back, over)
+    prove second.follows(first, twist.disk, back, over)
+    prove third.follows(second, twist.disk, back, over)
+    prove fourth.follows(third, twist.disk, back, over)
+    four_quarters_come_around_under(twist.disk, back, over)
   }
 
   prove every cell: Cell { world.scent()[cell] == before[cell] }
 
   world.colony.ground.scent == before
+}
+
+spec fn World.follows(self, before: World, turning: Disk, back: Int, over: [Twist]) -> Bool {
+  every cell: Cell {
+    @landed_scent(cell) == before.landed_scent(quarters_under(cell, turning, back, over))
+  }
+}
+
+proof fn four_quarters_come_around_under(turning: Disk, notches: Int, over: [Twist]) {
+  require notches.abs() == disk.quarter
+  claim every cell: Cell {
+    half = quarters_under(quarters_under(cell, turning, notches, over), turning, notches, over)
+    quarters_under(quarters_under(half, turning, notches, over), turning, notches, over) == cell
+  }
+
+  disk.four_quarters_come_around(turning, notches)
+  plan.carries_both_ways(over)
 }
 
 // Returns false if the ants got a tick while the disk was down, or a round refused the turn.
@@ -63,6 +89,8 @@ fn make(edit world: World, turn: QuarterTurn) {
     :clockwise_key => world.flick(disk.quarter)
     :counterclockwise_key => world.flick(-disk.quarter)
   }
+
+  proof if world.grip is some(held) { plan.keeps_its_place(world.history, held.twist()) }
 }
 
 fn World.has_refused(self) -> Bool { @bounds is not none and @grip is none }
@@ -88,15 +116,19 @@ spec fn World.is_free(self) -> Bool {
 }
 
 // The last turn is this one, and it took the disk that the turn before it did, if it was near
-// enough.
+// enough. In a round it was made under the twists that are over that disk, and they still are.
 spec fn World.has_made(self, turn: QuarterTurn, before: World) -> Bool {
   made = @last_turn() else return false
+  over = @lying_over(made.disk, @turns_made())
   @is_free()
+    and @bounds == before.bounds
+    and identical(over, before.lying_over(made.disk, before.turns_made()))
     and made.disk == (before.disk_kept_at(turn.hand.place) else made.disk)
     and made.disk.radius == @radius
     and @radius == before.radius
     and identical(made.spot, some(turn.hand.place))
     and every cell: Cell {
-      @landed_scent(cell) == before.landed_scent(made.disk.quarters_on(cell, -turn.notches()))
+      @landed_scent(cell)
+        == before.landed_scent(quarters_under(cell, made.disk, -turn.notches(), over))
     }
 }

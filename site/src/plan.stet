@@ -6,6 +6,12 @@ import ./grip { Twist }
 
 part proofs/lining_up
 
+spec fn places(turning: Disk, line: [Twist]) -> Int { line.count(twist => twist.disk == turning) }
+
+spec fn angle_in(turns: [Twist], turning: Disk) -> Int {
+  turns.sum(turn => if turn.disk == turning { turn.notches } else { 0 })
+}
+
 pub fn from_turns(turns: [Twist]) -> List<Twist> {
   claim every twist in result {
     0 < twist.notches < disk.full_turn and twist.spot is none and twist.from == 0
@@ -13,6 +19,15 @@ pub fn from_turns(turns: [Twist]) -> List<Twist> {
 
   claim every k in 1..result.size { result[k - 1].disk != result[k].disk }
   claim identical(result, lasting(lined_up(turns)))
+
+  // A disk has at most one twist, whose angle is the sum of all its turns.
+  claim every turning: Disk { places(turning, result) <= 1 }
+  claim every turning: Disk {
+    angle_in(result, turning) == angle_in(turns, turning).floor_mod(24)
+  } by {
+    adds_up(turns, turning)
+    lasting_keeps_angles(lined_up(turns), turning)
+  }
 
   proof lines_up_well(turns)
   proof lasting_is_well_formed(lined_up(turns))

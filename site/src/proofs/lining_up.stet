@@ -22,8 +22,6 @@ pub spec fn has_place(turning: Disk, line: [Twist]) -> Bool {
   any twist in line { twist.disk == turning }
 }
 
-spec fn places(turning: Disk, line: [Twist]) -> Int { line.count(twist => twist.disk == turning) }
-
 spec fn is_well_formed(line: [Twist]) -> Bool {
   (every twist in line {
     0 <= twist.notches < 24 and twist.spot is none and twist.from == 0
@@ -68,6 +66,47 @@ proof fn lasting_is_well_formed(line: [Twist]) {
   require is_well_formed(line)
   claim is_well_formed(lasting(line))
   claim every k in 1..lasting(line).size { lasting(line)[k - 1].disk != lasting(line)[k].disk }
+}
+
+// ## The angles
+
+proof fn adds_up(turns: [Twist], turning: Disk) {
+  claim angle_in(lined_up(turns), turning) == angle_in(turns, turning).floor_mod(24)
+
+  if turns.last() is some(last) {
+    earlier = turns[..turns.size - 1]
+    adds_up(earlier, turning)
+    lines_up_well(earlier)
+    adds_a_turn(lined_up(earlier), last, turning)
+  }
+}
+
+proof fn adds_a_turn(line: [Twist], turn: Twist, turning: Disk) {
+  require is_well_formed(line)
+
+  spec was = angle_in(line, turning)
+  claim angle_in(line_after(line, turn), turning)
+    == if turn.disk == turning { (was + turn.notches).floor_mod(24) } else { was }
+
+  unfold line_after(line, turn)
+  if line.find_where(twist => twist.disk == turn.disk) is some(at) {
+    (earlier, later) = (line[..at], line[at + 1..])
+    prove identical(line, earlier + [line[at]] + later)
+    prove was
+      == angle_in(earlier, turning) + angle_in([line[at]], turning) + angle_in(later, turning)
+    prove places(turning, line)
+      == places(turning, earlier) + places(turning, [line[at]]) + places(turning, later)
+    lasting_keeps_angles(earlier, turning)
+    lasting_keeps_angles(later, turning)
+  } else {
+    prove places(turn.disk, line) == 0
+    lasting_keeps_angles(line, turning)
+  }
+}
+
+proof fn lasting_keeps_angles(line: [Twist], turning: Disk) {
+  claim angle_in(lasting(line), turning) == angle_in(line, turning)
+  claim if places(turning, line) == 0 { angle_in(line, turning) == 0 }
 }
 
 // ## The limit

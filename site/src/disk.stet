@@ -93,7 +93,6 @@ pub fn Disk.turned(self, take layer: Layer, notches: Int) -> Layer {
     every cell: Cell { result[cell] == layer[@quarters_on(cell, -notches)] }
   }
 
-  spec before = layer
   var turning: Layer = layer
   (quarters, rest) = ((notches / quarter).floor_mod(4), notches % quarter)
 
@@ -110,16 +109,6 @@ pub fn Disk.turned(self, take layer: Layer, notches: Int) -> Layer {
   }
 
   if rest < 0 { @make_swaps(edit turning, @swaps_to_turn(-rest).reversed()) }
-  prove every cell: Cell { turning[cell] == before[@source(cell, notches)] } by {
-    unfold @source(cell, notches)
-  }
-
-  prove every cell: Cell {
-    if notches == -quarter { before[@quarter_on(cell)] == turning[cell] }
-  } by {
-    comes_around(self, cell)
-  }
-
   turning
 }
 
@@ -258,13 +247,7 @@ fn Disk.make_swaps(self, edit layer: Layer, swaps: [Swap]) {
   claim every cell: Cell { @holds(cell) or layer[cell] == (old layer)[cell] }
   claim every cell: Cell { layer[cell] == (old layer)[before_swaps(cell, swaps)] }
 
-  for done, (one, other) in swaps {
-    invariant every cell: Cell {
-      layer[cell] == (old layer)[before_swaps(cell, swaps[..done])]
-    }
-
-    layer.swap(one, other)
-  }
+  for (one, other) in swaps { layer.swap(one, other) }
 }
 
 // No other angle fits a square grid. So the disk is cut into rings that are one cell wide, and the

@@ -26,11 +26,9 @@ pub fn from_turns(turns: [Twist]) -> List<Twist> {
     angle_in(result, turning) == angle_in(turns, turning).floor_mod(24)
   } by {
     adds_up(turns, turning)
-    lasting_keeps_angles(lined_up(turns), turning)
   }
 
   proof lines_up_well(turns)
-  proof lasting_is_well_formed(lined_up(turns))
   without_whole_turns(line_up(turns))
 }
 
@@ -40,12 +38,7 @@ fn line_up(turns: [Twist]) -> List<Twist> {
   claim identical(result, lined_up(turns))
 
   var line = List<Twist>()
-  for done, turn in turns {
-    invariant identical(line, lined_up(turns[..done]))
-
-    line = with_turn(line, turn)
-  }
-
+  for turn in turns { line = with_turn(line, turn) }
   line
 }
 

@@ -522,10 +522,6 @@ pub fn World.twists(self) -> List<Twist> {
   claim if @bounds is some(bounds) { result.size <= bounds.twists }
 
   if @grip is some(held) and not held.is_held() and not @is_undoing {
-    proof if @bounds is some(bounds) {
-      plan.fits_in_its_room(@history, held.twist(), bounds.twists)
-    }
-
     return plan.from_turns(@history + [held.twist()])
   }
 

@@ -37,10 +37,12 @@ pub fn four_turns_come_full_circle(edit world: World, turns: [QuarterTurn; 4]) -
   world.land()
   proof if first.last_turn() is some(twist) {
     (back, over) = (-turns[0].notches(), first.lying_over(twist.disk, first.turns_made()))
-    prove first.follows(start, twist.disk, back, over)
-    prove second.follows(first, twist.disk, back, over)
-    prove third.follows(second, twist.disk, back, over)
-    prove fourth.follows(third, twist.disk, back, over)
+
+    // All four are made on the same disk, under the same twists.
+    prove first.is_turned_from(start, twist.disk, back, over)
+    prove second.is_turned_from(first, twist.disk, back, over)
+    prove third.is_turned_from(second, twist.disk, back, over)
+    prove fourth.is_turned_from(third, twist.disk, back, over)
     four_quarters_come_around_under(twist.disk, back, over)
   }
 
@@ -49,7 +51,7 @@ pub fn four_turns_come_full_circle(edit world: World, turns: [QuarterTurn; 4]) -
   world.colony.ground.scent == before
 }
 
-spec fn World.follows(self, before: World, turning: Disk, back: Int, over: [Twist]) -> Bool {
+spec fn World.is_turned_from(self, before: World, turning: Disk, back: Int, over: [Twist]) -> Bool {
   every cell: Cell {
     @landed_scent(cell) == before.landed_scent(quarters_under(cell, turning, back, over))
   }

@@ -41,10 +41,8 @@ proof fn stays_well_formed(line: [Twist], turn: Twist) {
   require is_well_formed(line)
   claim is_well_formed(line_after(line, turn))
 
-  unfold line_after(line, turn)
   prove every turning: Disk { places(turning, line_after(line, turn)) <= 1 } by {
     if line.find_where(twist => twist.disk == turn.disk) is some(at) {
-      prove identical(line, line[..at] + [line[at]] + line[at + 1..])
       prove places(turning, line)
         == places(turning, line[..at])
           + places(turning, [line[at]])
@@ -60,12 +58,6 @@ proof fn stays_well_formed(line: [Twist], turn: Twist) {
 
 proof fn lasting_adds_no_place(turning: Disk, line: [Twist]) {
   claim places(turning, lasting(line)) <= places(turning, line)
-}
-
-proof fn lasting_is_well_formed(line: [Twist]) {
-  require is_well_formed(line)
-  claim is_well_formed(lasting(line))
-  claim every k in 1..lasting(line).size { lasting(line)[k - 1].disk != lasting(line)[k].disk }
 }
 
 // ## The angles
@@ -91,16 +83,12 @@ proof fn adds_a_turn(line: [Twist], turn: Twist, turning: Disk) {
   unfold line_after(line, turn)
   if line.find_where(twist => twist.disk == turn.disk) is some(at) {
     (earlier, later) = (line[..at], line[at + 1..])
-    prove identical(line, earlier + [line[at]] + later)
     prove was
       == angle_in(earlier, turning) + angle_in([line[at]], turning) + angle_in(later, turning)
     prove places(turning, line)
       == places(turning, earlier) + places(turning, [line[at]]) + places(turning, later)
     lasting_keeps_angles(earlier, turning)
     lasting_keeps_angles(later, turning)
-  } else {
-    prove places(turn.disk, line) == 0
-    lasting_keeps_angles(line, turning)
   }
 }
 
@@ -124,14 +112,10 @@ pub spec fn has_room_for(turning: Disk, turns: [Twist], limit: Int) -> Bool {
 pub proof fn fits_in_its_room(turns: [Twist], turn: Twist, limit: Int) {
   require stays_within(turns, limit) and has_room_for(turn.disk, turns, limit)
   claim stays_within(turns + [turn], limit)
-
-  unfold line_after(lined_up(turns), turn)
 }
 
 pub proof fn last_turn_has_a_place(turns: [Twist]) {
   claim if turns.last() is some(last) { has_place(last.disk, lined_up(turns)) }
-
-  if turns.last() is some(last) { unfold line_after(lined_up(turns[..turns.size - 1]), last) }
 }
 
 // ## The order
@@ -153,9 +137,6 @@ pub proof fn keeps_its_place(turns: [Twist], turn: Twist) {
   claim identical(lying_over(turn.disk, turns + [turn]), lying_over(turn.disk, turns))
 
   keeps_its_place_in(lined_up(turns), turn)
-  prove identical(lined_up(turns + [turn]), line_after(lined_up(turns), turn))
-  unfold lying_over(turn.disk, turns + [turn])
-  unfold lying_over(turn.disk, turns)
 }
 
 proof fn keeps_its_place_in(line: [Twist], turn: Twist) {

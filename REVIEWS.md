@@ -76,3 +76,66 @@ and press F.
 - **At 568 by 320, a small phone on its side, round 7 opens with the whole colony about 115 pixels
   wide,** while the right half of the window is empty. No arrow can be made out without zooming. At
   667 by 375 it's fine.
+
+## 2027-01-09, a second look, at f52b1e2
+
+The code is the same as above, so I looked elsewhere, and didn't try those four bugs again. In
+Chromium, with the software GPU, I tried:
+
+- Phones with touch emulation on, which makes the words and buttons larger than a small window alone
+  does. All three bugs came from this.
+- Pinches, three fingers, long presses, and turning the phone in mid-drag.
+- A round won by keys alone, wins in two tabs, 40 rounds opened in a row, and windows from 1 by 1 to
+  5120 by 1440.
+- Give up after 400 turns, and the violet record after half an hour.
+
+Without the page I tried 600 new colonies, 180 puzzles of one to six dials, 180 more undone in the
+wrong order, pointing all over Hint's marks, a nest carried into a corner, and a minute of feeding the
+nest. Nothing panicked, and I found nothing wrong in SPEC.md's own rules.
+
+### Bugs, worst first
+
+Each has touch emulation on, unless it says otherwise.
+
+**5. On a small phone on its side, a round opens with nothing to see.** At 568 by 320, press Guard the
+cake, and then any round.
+- *Right:* README.md says that "a round opens with its cakes and its nest in view, clear of the words
+  and the controls".
+- *Seen:* in all eight rounds the window is black, apart from the words and the controls. There's no
+  road, ring or nest, and the controls cover the last line of figures. In round 1, a tap on the black
+  at pixel (430, 100) spends the twist. Seven wide pinches there never showed the ring, though turning
+  the phone upright does. Round 1 shows no ring at 600 by 340 either, or with a mouse at 546 by 260.
+  It's fine at 640 by 360. The first review's 115-pixel colony is a milder case of this.
+
+**6. A puzzle can open with its only dial under the controls.** At 667 by 375, pause just after the
+page loads, press Puzzle and Give up 14 times each, and press Puzzle again. The dial is at cell
+(243, 191).
+- *Right:* the dial is in view, since the page says "One dial has been turned. Tap it until the roads
+  join up."
+- *Seen:* the controls cover all of it, so it can't be tapped, and the roads in view are all whole.
+  Dragging with two fingers moves nothing. Zooming in first and then dragging does bring it out, but
+  nothing says so. Of the first 30 puzzles, 2 are wholly covered, and 4 more have their middles
+  covered. It's the same at 740 by 360, a little worse at 568 by 320, and fine at 844 by 390.
+
+**7. After a lost run, the controls grow over the cakes.** At 667 by 375, open round 1, press Go,
+wait for the loss, and press Try again.
+- *Right:* the cake is in view, as it was before Go. README.md says that Try again "goes back to
+  planning, with everything as it was at Go".
+- *Seen:* once Hint is offered, the controls take two rows in place of one, and the only cake is behind
+  the Try again button. Round 2 loses both of its cakes this way, and rounds 4 to 8 lose some. Dragging
+  with two fingers helps. So does Hint, but that gives the forks away.
+
+### For the owner to decide
+
+- **One twist beside the nest wins six of the eight rounds,** with no fork read. The first review
+  tried only the nest itself. Two taps on (197, 125) win round 4 with 47 bites. On (207, 125), three
+  taps win round 5 with 39, and two win round 7 with 66, which leaves two of its three twists unspent.
+  Of 48 such plans within 22 cells of the nest, from round 1 to 8, 19, 8, 12, 3, 4, 0, 1 and 0 won.
+- **A twisted trunk road is often abandoned, and not repaired.** I gave one, two and three taps to each
+  of the six forks nearest the nest, in three new colonies. Two minutes later, 20 of the 54 disks had
+  no road in them, though all have one if they're left alone. Two taps on the first colony's west fork
+  is such a case, and there the ants reach the western heaps by a long way around. README.md says
+  "usually", but SPEC.md says that they "gradually lay a repair".
+- **A heap near the field's edge may be ignored for minutes.** README.md says that you can watch a new
+  branch grow toward it. I fed the first colony at 77 evenly spaced places, one at a time. At 22 of
+  them, all within 50 cells of an edge, it took five minutes or more for 40 crumbs to go.

@@ -9,14 +9,15 @@ with test_tabs
 
 // These are places in the first colony, which is round 1's too.
 const nest = vec2(192.5, 120.5)
-const south_fork = vec2(159, 165)
-const west_fork = vec2(133, 117)
+pub const south_fork = vec2(159, 165)
+pub const west_fork = vec2(133, 117)
 
 // In the usual window the field fits exactly, at three pixels to a cell. Drawing is slow, so it's
 // off until `look`.
-fn open_page(width: Int = 1152, height: Int = 720) -> BrowserTab {
+pub fn open_page(width: Int = 1152, height: Int = 720, is_phone: Bool = false) -> BrowserTab {
   tab = open_blank_tab()
   tab.add_gpu()
+  if is_phone { tab.add_touch_screen() }
   tab.resize(width, height)
   tab.set_frame_rate(4)
   tab.visit("/")
@@ -25,7 +26,7 @@ fn open_page(width: Int = 1152, height: Int = 720) -> BrowserTab {
   tab
 }
 
-fn open_round(tab: BrowserTab, number: Int) {
+pub fn open_round(tab: BrowserTab, number: Int) {
   tab.click("Guard the cake")
   tab.click("Round {number}")
   wait(500ms)
@@ -45,7 +46,7 @@ fn point_at(tab: BrowserTab, place: Vec2) {
   tab.point_at(css("canvas"), F64(place.x) * 3, F64(place.y) * 3)
 }
 
-fn tap(tab: BrowserTab, place: Vec2, times: Int = 1) {
+pub fn tap(tab: BrowserTab, place: Vec2, times: Int = 1) {
   point_at(tab, place)
   for _ in 0..times {
     tab.pointer_down()
@@ -53,12 +54,12 @@ fn tap(tab: BrowserTab, place: Vec2, times: Int = 1) {
   }
 }
 
-fn figure(tab: BrowserTab, id: Str) -> Int {
+pub fn figure(tab: BrowserTab, id: Str) -> Int {
   tab.texts(css("#{id}"))[0].replace(",", "").to_int() else panic("not a number")
 }
 
 // Waits for a run to end, and returns its bites and the crumbs home.
-fn finish(tab: BrowserTab) -> (Int, Int) {
+pub fn finish(tab: BrowserTab) -> (Int, Int) {
   wait(1s)
   for _ in 0..60 {
     if figure(tab, "seconds-left") > 0 { wait(1s) }
@@ -238,23 +239,25 @@ test "beside a ring there's no rim and nothing turns, and a round has no feeding
   expect tab.is_visible("Tap to drop a heap of crumbs.")
 }
 
+// Taps the first puzzle's dial once, and returns its place. It's on one of the forks, and a tap
+// anywhere else turns nothing.
+pub fn tap_the_dial(tab: BrowserTab) -> Vec2 {
+  for post in World.new(1).signposts.all {
+    tap(tab, post.at)
+    wait(1s)
+    if tab.is_enabled("Turn back") { return post.at }
+  }
+
+  panic("no fork has the dial")
+}
+
 test "Leave brings back a paused colony with its size, its puzzle and Turn back" {
   set_time_limit(600s)
   tab = open_page()
   tab.click("Pause")
   tab.type("Disk size", "35")
   tab.click("Puzzle")
-
-  // The dial is on one of the forks, and a tap anywhere else turns nothing.
-  forks = World.new(1).signposts.all.map(post => post.at)
-  var dial = west_fork
-  for fork in forks {
-    if tab.is_enabled("Turn back") { break }
-    dial = fork
-    tap(tab, fork)
-    wait(1s)
-  }
-
+  dial = tap_the_dial(tab)
   tab.hover("Twist")
   expect tab.is_visible("Give up") and tab.is_enabled("Turn back")
   (words, before) = (tab.texts(css("main > header")), picture(tab, dial))

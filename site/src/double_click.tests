@@ -1,4 +1,6 @@
-import shading { Vec2, vec2 }
+import math { tau }
+import random { Rng }
+import shading { Vec2, direction, vec2 }
 import test_tabs { BrowserTab, css, role, wait }
 import ./guard { figure, finish, open_page, south_fork, tap, west_fork }
 
@@ -106,4 +108,123 @@ test "a double click on Puzzle or Close counts once, and one on Turn back counts
   expect tab.is_enabled("Turn back")
   double_click(tab, "Turn back")
   expect tab.is_disabled("Turn back")
+}
+
+// ## Every button
+
+// All that the page says and offers, but for the figures that running ants change.
+fn state(tab: BrowserTab) -> Text {
+  offered = tab.screen().lines().filter(line => not line.contains("Crumbs home")).join(" | ")
+  "{offered} | {tab.texts(css("[role=status], #twists-left")).join(" | ")}"
+}
+
+// Presses a button somewhere, and soon presses again nearby. None of the buttons that this is used
+// on does any more for being pressed twice.
+fn expect_to_count_once(tab: BrowserTab, label: Str, by_finger: Bool, edit rng: Rng) {
+  // This scrolls a long dialog to the button.
+  tab.hover(role(:button, label))
+  pixel = pixel_on(tab, label, across: 0.1 + rng.float() * 0.8)
+  before = state(tab)
+  click_at(tab, pixel, by_finger)
+  wait(Duration.from_ms(50 + rng.below(350)))
+  after_one = state(tab)
+  click_at(tab, pixel + direction(F32(rng.float()) * tau) * F32(rng.below(12)), by_finger)
+  wait(1s)
+  expect (label, state(tab)) == (label, after_one) and after_one != before
+}
+
+test "a double click or tap on any button, in any window, does just what one click does" {
+  set_time_limit(900s)
+  (width, height, is_phone) = each((1152, 720, false), (390, 760, true), (667, 375, true))
+  tab = open_page(width, height, is_phone)
+  var rng = random.new(width)
+  for label in [
+    "Pause",
+    "Feed",
+    "Twist",
+    "Puzzle",
+    "Give up",
+    "New colony",
+    "Cancel",
+    "How it works",
+    "Close",
+    "Guard the cake",
+    "Close",
+    "Play",
+    "New colony",
+    "Start over",
+    "Fast",
+    "Guard the cake",
+    "Round 1",
+    "Go",
+    "Hint",
+    "Try again",
+    "Go",
+    "Next round",
+    "Leave",
+  ] {
+    expect_to_count_once(tab, label, is_phone, edit rng)
+    if label == "Go" { _ = finish(tab) }
+    if label == "Try again" { twist_by_keys(tab) }
+  }
+}
+
+// Makes the twist that wins round 1. The arrows start from the nest, if the mouse is on a button.
+fn twist_by_keys(tab: BrowserTab) {
+  tab.hover("Go")
+  for (key, times) in [("left", 5), ("down", 7), ("e", 1)] {
+    for _ in 0..times { tab.press(key) }
+  }
+
+  wait(1s)
+}
+
+test "only a press within 12 pixels and half a second is dropped, and never a key" {
+  set_time_limit(600s)
+  by_finger = each(false, true)
+  tab = open_page(is_phone: by_finger)
+  press_slowly(tab, ["Pause"])
+  cases: List<(Vec2, Duration, Bool)> = [
+    (vec2(0, 0), 0ms, false),
+    (vec2(12, 0), 450ms, false),
+    (vec2(-8, -8), 150ms, false),
+    (vec2(13, 0), 150ms, true),
+    (vec2(-9, -9), 150ms, true),
+    (vec2(0, 0), 500ms, true),
+  ]
+
+  for (offset, gap, turns) in cases {
+    press_slowly(tab, ["Guard the cake"])
+    tab.hover("Close")
+    pixel = pixel_on(tab, "Close")
+    click_at(tab, pixel, by_finger)
+    wait(gap)
+    click_at(tab, pixel + offset, by_finger)
+    wait(1s)
+    expect (offset, gap, tab.is_enabled("Turn back")) == (offset, gap, turns)
+    tab.press("z")
+  }
+
+  // Enter presses the button that has the focus, straight after a dropped press.
+  pixel = pixel_on(tab, "Puzzle")
+  for _ in 0..2 { click_at(tab, pixel, by_finger) }
+  tab.press_in("Give up", "enter")
+  expect tab.is_visible("Puzzle")
+}
+
+test "the second half of a double click doesn't press the next button, or move the slider" {
+  set_time_limit(300s)
+  by_finger = each(false, true)
+  tab = open_page(is_phone: by_finger)
+  click_at(tab, pixel_on(tab, "Pause", across: 0.95), by_finger)
+  click_at(tab, pixel_on(tab, "Play", across: 0.1), by_finger)
+  wait(1s)
+  expect tab.attribute("Pause", "aria-pressed") == "true"
+
+  pixel = pixel_on(tab, "Feed", across: 0.98)
+  for aside in [vec2(0, 0), vec2(12, 0)] { click_at(tab, pixel + aside, by_finger) }
+  wait(1s)
+  expect tab.value("Disk size") == "20"
+  click_at(tab, pixel + vec2(12, 0), by_finger)
+  expect tab.value("Disk size") != "20"
 }

@@ -3,6 +3,7 @@ import icons { Icon }
 import widgets/dialog
 import widgets/shortcuts
 import widgets/tooltips
+import ./double_click
 import ./guard
 import ./help { Help }
 import ./keys
@@ -19,7 +20,13 @@ var shows_rounds = false
 var listener = shortcuts.Listener()
 
 view Page() {
-  <main class="dark" on.keydown={press_key(event)}>
+  <main
+    class="dark"
+    on.mount={double_click.drop_strays()}
+    on.pointerdown={double_click.press(event)}
+    on.pointerup={double_click.lift(event)}
+    on.keydown={press_key(event)}
+  >
     <Field/>
     <header>
       <h1>"The Swiveling Fork"</h1>

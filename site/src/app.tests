@@ -381,7 +381,7 @@ test "Give up puts the roads back, and so do the keys that turn the other way an
     world.World.new(1).signposts.all.map(post => post.at).filter(at => field.has(at, margin: 16))
   roads = forks.map(place => roads_seen(tab, place))
   tab.click("Puzzle")
-  wait(200ms)
+  skip(tab, 1s)
   expect forks.map(place => roads_seen(tab, place)) != roads
   tab.click("Give up")
   wait(200ms)

@@ -112,9 +112,9 @@ test "a double click on Puzzle or Close counts once, and one on Turn back counts
 
 // ## Every button
 
-// All that the page says and offers, but for the figures that running ants change.
+// The page's controls and words, without a tooltip or the figures that running ants change.
 fn state(tab: BrowserTab) -> Text {
-  offered = tab.screen().lines().filter(line => not line.contains("Crumbs home")).join(" | ")
+  offered = tab.screen().lines().filter(line => line.contains("[")).join(" | ")
   "{offered} | {tab.texts(css("[role=status], #twists-left")).join(" | ")}"
 }
 

@@ -1,5 +1,6 @@
 // What the page shows of Guard the cake.
 import widgets/dialog
+import ./double_click
 import ./round { Number }
 import ./session { RoundReport, act }
 
@@ -9,7 +10,11 @@ pub view RoundList(on.close) {
     on.close()
   }
 
-  <dialog.Dialog aria-label="Rounds" on.close={on.close()}>
+  <dialog.Dialog
+    aria-label="Rounds"
+    on.close={on.close()}
+    on.pointerdown={double_click.press(event)}
+  >
     <h2>"Guard the cake"</h2>
     <p>"Plan a few twists that will keep the ants from the cakes for a minute."</p>
     <ol class="list rounds">
@@ -59,7 +64,6 @@ pub view Score(report: RoundReport) {
   </dl>
 }
 
-// Go and Try again each keep their place, so that a double click on one doesn't press the other.
 pub view Buttons(report: RoundReport) {
   <button class="primary" disabled={report.stage != :planning} on.click={go()}>"Go"</button>
   <button disabled={report.stage == :planning} on.click={act(:try_again)}>"Try again"</button>

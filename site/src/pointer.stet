@@ -3,6 +3,7 @@
 import browser
 import shading { Vec2, vec2 }
 import extra/gestures { Motion }
+import ./double_click
 import ./grip { Hand }
 import ./session { act }
 
@@ -22,7 +23,7 @@ pub view Field() {
     role="img"
     aria-label="Ants carrying crumbs home along branching, glowing roads"
     on.mount={session.attach(element)}
-    on.pointerdown={press(event)}
+    on.pointerdown={if not double_click.is_stray(event) { press(event) }}
     on.pointermove={move(event)}
     on.pointerup={lift(event)}
     on.pointercancel={

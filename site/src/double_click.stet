@@ -1,0 +1,83 @@
+// A click can move the buttons or take them away, so the second half of a double click could land
+// on anything. Unless it's on the very same button it's a stray, and does nothing.
+import browser
+import shading { Vec2, vec2 }
+
+// A press is the second half of a click that it follows by less than this many milliseconds, and
+// is within this many pixels of.
+const soon = 500.0
+const near: F32 = 12
+
+data Button { element: Element, label: Text }
+data Click { button: Button, pixel: Vec2, time: F64 }
+
+var last_click: Click? = none
+
+// If the latest press is a second half, this is the only button that may hear of it.
+var only_for: Button? = none
+
+// The pointer whose press is a stray, until it's lifted.
+var stray: Int? = none
+
+// An `on.pointerdown` runs before the page's own, so it has to ask this before it acts.
+pub fn is_stray(event: PointerEvent) -> Bool {
+  repeated_by(event) is some(button) and button_under(event) != button
+}
+
+// The page's outermost element calls this at `on.pointerdown`, and so must each Dialog, since that
+// event never leaves one.
+pub fn press(event: PointerEvent) {
+  @only_for = repeated_by(event)
+  @stray = if is_stray(event) { event.id } else { none }
+}
+
+// The page calls this at `on.pointerup`, and not at `on.click`, which a disabled button never gets,
+// and which a phone moves toward the button's middle.
+pub fn lift(event: PointerEvent) {
+  button = button_under(event) else return
+  @last_click = Click { button, pixel: pixel_of(event), time: event.time_stamp }
+}
+
+// And it calls this at `on.mount`, so that nothing hears the rest of a stray's events.
+pub fn drop_strays() {
+  window.on_touchstart(drop_if_astray, capture: true, passive: false)
+  window.on_mousedown(drop_if_astray, capture: true)
+  window.on_pointermove(event => if @stray == event.pointer_id { drop(event) }, capture: true)
+  window.on_pointerup(
+    event => if @stray == event.pointer_id {
+      drop(event)
+      @stray = none
+    },
+    capture: true,
+  )
+
+  // A key's click has a `detail` of 0.
+  window.on_click(event => if event.detail > 0 { drop_if_astray(event) }, capture: true)
+}
+
+// The button whose click this press is the second half of. A busy page hears of a press late, so
+// this goes by when it happened.
+fn repeated_by(event: PointerEvent) -> Button? {
+  click = try @last_click
+  is_near = (pixel_of(event) - click.pixel).length() <= near
+  if is_near and event.time_stamp - click.time < soon { click.button } else { none }
+}
+
+// This looks again at each event, since the buttons can move while a finger is down.
+fn drop_if_astray(event: Event) {
+  if @only_for is some(button) and button_of(event) != button { drop(event) }
+}
+
+fn drop(event: Event) {
+  event.stop_immediate_propagation()
+  event.prevent_default()
+}
+
+fn button_of(event: Event) -> Button? {
+  element = try event.target_element?.closest("button")
+  Button { element, label: element.get_attribute("aria-label") else element.text_content }
+}
+
+fn button_under(event: PointerEvent) -> Button? { button_of(try browser.event_of(event.handle)) }
+
+fn pixel_of(event: PointerEvent) -> Vec2 { vec2(F32(event.client_x), F32(event.client_y)) }

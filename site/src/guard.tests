@@ -69,7 +69,7 @@ pub fn finish(tab: BrowserTab) -> (Int, Int) {
   (figure(tab, "bites"), figure(tab, "stored"))
 }
 
-fn run_fast(tab: BrowserTab) -> (Int, Int) {
+pub fn run_fast(tab: BrowserTab) -> (Int, Int) {
   tab.click("Fast")
   tab.click("Go")
   finish(tab)
@@ -199,7 +199,7 @@ test "if what's saved can't be read, no round is won yet" {
   }
 }
 
-fn look(tab: BrowserTab) {
+pub fn look(tab: BrowserTab) {
   tab.set_gpu_drawing(true)
   wait(500ms)
 }
@@ -321,13 +321,13 @@ test "a cake has a ring, and Hint marks a fork until the round is left" {
 }
 
 // An element's top left and bottom right corners.
-fn corners(tab: BrowserTab, selector: Str) -> (Vec2, Vec2) {
+pub fn corners(tab: BrowserTab, selector: Str) -> (Vec2, Vec2) {
   box = tab.bounding_box(css(selector))
   (vec2(F32(box.x), F32(box.y)), vec2(F32(box.x + box.width), F32(box.y + box.height)))
 }
 
 // The view that a round should have just opened with.
-fn framed(tab: BrowserTab, number: Int) -> Camera2d {
+pub fn framed(tab: BrowserTab, number: Int) -> Camera2d {
   (words, window) = (corners(tab, "main > header").1, corners(tab, "canvas").1)
   bottom = window.y - corners(tab, ".controls").0.y
   beside = Margins { left: words.x, top: corners(tab, "#tally").1.y, bottom }
@@ -342,38 +342,88 @@ fn seen_by(camera: Camera2d, place: Vec2) -> Vec2 {
 
 fn is_mound(seen: TestColor) -> Bool { seen.r > 110 and seen.r > seen.g > seen.b }
 
+fn are_apart(one: (Vec2, Vec2), other: (Vec2, Vec2)) -> Bool {
+  one.1.x <= other.0.x or one.1.y <= other.0.y or other.1.x <= one.0.x or other.1.y <= one.0.y
+}
+
+// Each of the `sights` is a place, and how many cells it reaches from there.
+pub fn expect_clear(tab: BrowserTab, camera: Camera2d, sights: [(Vec2, F32)]) {
+  (window, controls) = (corners(tab, "canvas").1, corners(tab, ".controls"))
+  words = [corners(tab, "main > header"), corners(tab, "#tally")]
+  expect words.all(box => are_apart(box, controls))
+  scale = window.x / camera.size.x
+  for (place, reach) in sights {
+    middle = (place - camera.top_left) * scale
+    (low, high) = (middle - reach * scale, middle + reach * scale)
+    expect low.x >= 0 and low.y >= 0 and high.x <= window.x and high.y <= window.y
+    expect are_apart((low, high), controls) and words.all(box => are_apart((low, high), box))
+  }
+}
+
+// A round's rings, its nest and Hint's marks are clear, and a ring is at least 12 pixels across.
+pub fn expect_round_clear(tab: BrowserTab, camera: Camera2d, number: Int) {
+  chosen = round.numbered(number)
+  rings = chosen.cakes.map(one => (one.middle(), F32(9)))
+  expect_clear(tab, camera, rings + chosen.hint.map(fork => (fork, F32(11))) + [(nest, F32(13))])
+  expect 16 * corners(tab, "canvas").1.x / camera.size.x >= 12
+}
+
 // A lens only says where to look, and the pixels say that each thing is really there.
+pub fn expect_round_drawn(tab: BrowserTab, camera: Camera2d, number: Int) {
+  look(tab)
+  scale = corners(tab, "canvas").1.x / camera.size.x
+  for place in round.numbered(number).cakes.map(one => one.middle()) + [nest] {
+    seen = [vec2(8, 0), vec2(-8, 0), vec2(0, 8), vec2(0, -8)].map(side => {
+      pixel = (place + side - camera.top_left) * scale
+      tab.color_at(css("canvas"), F64(pixel.x), F64(pixel.y))
+    })
+
+    expect if place == nest { seen.any(is_mound) } else { seen.all(is_pink) }
+  }
+
+  tab.set_gpu_drawing(false)
+}
+
 test "each round opens with its rings and its nest in view, clear of the words and the controls" {
   set_time_limit(1200s)
-  (width, height) = each((1152, 720), (390, 760), (760, 390))
-  (tab, window) = (open_page(width, height), vec2(F32(width), F32(height)))
+  (width, height, is_phone) = each(
+    (568, 320, true),
+    (320, 568, true),
+    (568, 320, false),
+    (1152, 720, false),
+    (390, 760, false),
+    (760, 390, false),
+  )
+
+  tab = open_page(width, height, is_phone)
   for number in 1..=round.count {
     for _ in 0..3 { tab.press("i") }
     open_round(tab, number)
-    look(tab)
-    (words, tally, controls) =
-      (corners(tab, "main > header"), corners(tab, "#tally"), corners(tab, ".controls"))
-    sights = round.numbered(number).cakes.map(one => one.middle()) + [nest]
     camera = framed(tab, number)
-    scale = window.x / camera.size.x
-    for place in sights {
-      middle = (place - camera.top_left) * scale
-      seen = [vec2(8, 0), vec2(-8, 0), vec2(0, 8), vec2(0, -8)].map(side => {
-        pixel = middle + side * scale
-        tab.color_at(css("canvas"), F64(pixel.x), F64(pixel.y))
-      })
-
-      expect if place == nest { seen.any(is_mound) } else { seen.all(is_pink) }
-      reach = (if place == nest { F32(13) } else { 9 }) * scale
-      (low, high) = (middle - reach, middle + reach)
-      expect low.x >= 0 and low.y >= 0 and high.x <= window.x and high.y <= window.y
-      for (from, to) in [words, tally, controls] {
-        expect high.x <= from.x or high.y <= from.y or to.x <= low.x or to.y <= low.y
-      }
-    }
-
-    tab.set_gpu_drawing(false)
+    expect_round_clear(tab, camera, number)
+    expect_round_drawn(tab, camera, number)
   }
+}
+
+pub fn touch(tab: BrowserTab, camera: Camera2d, place: Vec2, times: Int = 1) {
+  pixel = (place - camera.top_left) / camera.size * corners(tab, "canvas").1
+  for _ in 0..times {
+    tab.finger_down(css("canvas"), F64(pixel.x), F64(pixel.y))
+    tab.finger_up()
+  }
+}
+
+test "round 7 can be won on the smallest phone, on its side, without zooming" {
+  set_time_limit(600s)
+  tab = open_page(568, 320, is_phone: true)
+  open_round(tab, 7)
+  camera = framed(tab, 7)
+  for (fork, times) in [(vec2(134, 58), 3), (vec2(160, 161), 3), (vec2(257, 54), 2)] {
+    touch(tab, camera, fork, times)
+  }
+
+  _ = run_fast(tab)
+  expect tab.is_visible("Round 7 is won, with 46 bites.")
 }
 
 test "How it works explains the rounds" {

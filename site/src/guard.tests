@@ -1,6 +1,5 @@
 import shading { Camera2d, Vec2, direction, vec2 }
 import test_tabs { BrowserTab, TestColor, css, open_blank_tab, wait }
-import ./attempt { Attempt }
 import ./field
 import ./lens { Lens, Margins }
 import ./world { World }
@@ -321,19 +320,35 @@ test "a cake has a ring, and Hint marks a fork until the round is left" {
 }
 
 // An element's top left and bottom right corners.
-pub fn corners(tab: BrowserTab, selector: Str) -> (Vec2, Vec2) {
+data Box { low: Vec2, high: Vec2 }
+
+pub data Layout { window: Vec2, words: List<Box>, controls: Box }
+
+fn box_of(tab: BrowserTab, selector: Str) -> Box {
   box = tab.bounding_box(css(selector))
-  (vec2(F32(box.x), F32(box.y)), vec2(F32(box.x + box.width), F32(box.y + box.height)))
+  low = vec2(F32(box.x), F32(box.y))
+  Box { low, high: low + vec2(F32(box.width), F32(box.height)) }
 }
 
-// The view that a round should have just opened with.
-pub fn framed(tab: BrowserTab, number: Int) -> Camera2d {
-  (words, window) = (corners(tab, "main > header").1, corners(tab, "canvas").1)
-  bottom = window.y - corners(tab, ".controls").0.y
-  beside = Margins { left: words.x, top: corners(tab, "#tally").1.y, bottom }
-  choices = [Margins { top: words.y, bottom }, beside]
-  Lens.framing(Attempt.new(number).sights(), choices, window).camera(window)
+pub fn layout_of(tab: BrowserTab) -> Layout {
+  Layout {
+    window: box_of(tab, "canvas").high,
+    words: [box_of(tab, "main > header"), box_of(tab, "#tally")],
+    controls: box_of(tab, ".controls"),
+  }
 }
+
+// The view that a round should open with.
+pub fn framed_in(seen: Layout, number: Int) -> Camera2d {
+  chosen = round.numbered(number)
+  sights = chosen.cakes.map(one => one.middle()) + chosen.hint + [nest]
+  bottom = seen.window.y - seen.controls.low.y
+  beside = Margins { left: seen.words[0].high.x, top: seen.words[1].high.y, bottom }
+  choices = [Margins { top: seen.words[0].high.y, bottom }, beside]
+  Lens.framing(sights, choices, seen.window).camera(seen.window)
+}
+
+fn framed(tab: BrowserTab, number: Int) -> Camera2d { framed_in(layout_of(tab), number) }
 
 // Where to point for a place, in a view that isn't of the whole field.
 fn seen_by(camera: Camera2d, place: Vec2) -> Vec2 {
@@ -342,36 +357,36 @@ fn seen_by(camera: Camera2d, place: Vec2) -> Vec2 {
 
 fn is_mound(seen: TestColor) -> Bool { seen.r > 110 and seen.r > seen.g > seen.b }
 
-fn are_apart(one: (Vec2, Vec2), other: (Vec2, Vec2)) -> Bool {
-  one.1.x <= other.0.x or one.1.y <= other.0.y or other.1.x <= one.0.x or other.1.y <= one.0.y
+fn are_apart(one: Box, other: Box) -> Bool {
+  gaps = (other.low - one.high).max(one.low - other.high)
+  gaps.x >= 0 or gaps.y >= 0
 }
 
 // Each of the `sights` is a place, and how many cells it reaches from there.
-pub fn expect_clear(tab: BrowserTab, camera: Camera2d, sights: [(Vec2, F32)]) {
-  (window, controls) = (corners(tab, "canvas").1, corners(tab, ".controls"))
-  words = [corners(tab, "main > header"), corners(tab, "#tally")]
-  expect words.all(box => are_apart(box, controls))
-  scale = window.x / camera.size.x
+pub fn expect_clear(seen: Layout, camera: Camera2d, sights: [(Vec2, F32)]) {
+  expect seen.words.all(words => are_apart(words, seen.controls))
+  scale = seen.window.x / camera.size.x
   for (place, reach) in sights {
     middle = (place - camera.top_left) * scale
-    (low, high) = (middle - reach * scale, middle + reach * scale)
-    expect low.x >= 0 and low.y >= 0 and high.x <= window.x and high.y <= window.y
-    expect are_apart((low, high), controls) and words.all(box => are_apart((low, high), box))
+    box = Box { low: middle - reach * scale, high: middle + reach * scale }
+    expect min(box.low.x, box.low.y) >= 0
+    expect box.high.x <= seen.window.x and box.high.y <= seen.window.y
+    expect are_apart(box, seen.controls) and seen.words.all(words => are_apart(box, words))
   }
 }
 
 // A round's rings, its nest and Hint's marks are clear, and a ring is at least 12 pixels across.
-pub fn expect_round_clear(tab: BrowserTab, camera: Camera2d, number: Int) {
+pub fn expect_round_clear(seen: Layout, camera: Camera2d, number: Int) {
   chosen = round.numbered(number)
   rings = chosen.cakes.map(one => (one.middle(), F32(9)))
-  expect_clear(tab, camera, rings + chosen.hint.map(fork => (fork, F32(11))) + [(nest, F32(13))])
-  expect 16 * corners(tab, "canvas").1.x / camera.size.x >= 12
+  expect_clear(seen, camera, rings + chosen.hint.map(fork => (fork, F32(11))) + [(nest, F32(13))])
+  expect 16 * seen.window.x / camera.size.x >= 12
 }
 
 // A lens only says where to look, and the pixels say that each thing is really there.
 pub fn expect_round_drawn(tab: BrowserTab, camera: Camera2d, number: Int) {
   look(tab)
-  scale = corners(tab, "canvas").1.x / camera.size.x
+  scale = box_of(tab, "canvas").high.x / camera.size.x
   for place in round.numbered(number).cakes.map(one => one.middle()) + [nest] {
     seen = [vec2(8, 0), vec2(-8, 0), vec2(0, 8), vec2(0, -8)].map(side => {
       pixel = (place + side - camera.top_left) * scale
@@ -400,13 +415,13 @@ test "each round opens with its rings and its nest in view, clear of the words a
     for _ in 0..3 { tab.press("i") }
     open_round(tab, number)
     camera = framed(tab, number)
-    expect_round_clear(tab, camera, number)
+    expect_round_clear(layout_of(tab), camera, number)
     expect_round_drawn(tab, camera, number)
   }
 }
 
 pub fn touch(tab: BrowserTab, camera: Camera2d, place: Vec2, times: Int = 1) {
-  pixel = (place - camera.top_left) / camera.size * corners(tab, "canvas").1
+  pixel = (place - camera.top_left) / camera.size * box_of(tab, "canvas").high
   for _ in 0..times {
     tab.finger_down(css("canvas"), F64(pixel.x), F64(pixel.y))
     tab.finger_up()

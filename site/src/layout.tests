@@ -1,0 +1,52 @@
+import random { Rng }
+import test_tabs { BrowserTab, wait }
+import ./guard { expect_round_clear, framed_in, layout_of, open_page, open_round, run_fast }
+import ./round
+
+with test_tabs
+
+// A window of at least 568 by 320, or 320 by 568. Most are nearly as small as that.
+fn draw_window(edit rng: Rng) -> (Int, Int) {
+  (long, short) = (568 + rng.below(1 + rng.below(700)), 320 + rng.below(1 + rng.below(400)))
+  if rng.chance(0.6) { (long, short) } else { (short, long) }
+}
+
+// The smallest windows, those on each side of a change of style, and some others.
+fn windows(edit rng: Rng) -> List<(Int, Int)> {
+  edges: List<(Int, Int)> = [(568, 320), (320, 568), (600, 320), (601, 320), (601, 440), (601, 441)]
+  edges + List.filled_by(12, _ => draw_window(edit rng))
+}
+
+fn expect_room_for_every_round(tab: BrowserTab, edit rng: Rng) {
+  for (width, height) in windows(edit rng) {
+    tab.resize(width, height)
+    seen = layout_of(tab)
+    for number in 1..=round.count { expect_round_clear(seen, framed_in(seen, number), number) }
+  }
+
+  tab.resize(1152, 720)
+  wait(1s)
+}
+
+test "in any window, the words and the controls of every stage leave room for every round" {
+  set_time_limit(900s)
+  is_phone = each(true, false)
+  tab = open_page(is_phone: is_phone)
+  var rng = random.new(if is_phone { 1 } else { 2 })
+  open_round(tab, 1)
+  expect_room_for_every_round(tab, edit rng)
+  for label in ["Go", "Pause"] { tab.click(label) }
+  expect_room_for_every_round(tab, edit rng)
+  tab.click("Fast")
+  _ = guard.finish(tab)
+  expect_room_for_every_round(tab, edit rng)
+  for label in ["Hint", "Try again"] {
+    tab.click(label)
+    expect_room_for_every_round(tab, edit rng)
+  }
+
+  guard.tap(tab, guard.south_fork)
+  _ = run_fast(tab)
+  expect tab.is_visible("Next round")
+  expect_room_for_every_round(tab, edit rng)
+}

@@ -1,7 +1,8 @@
 import shading { Camera2d, Vec2, direction, vec2 }
 import test_tabs { BrowserTab, TestColor, css, open_blank_tab, wait }
 import ./field
-import ./lens { Lens, Margins }
+import ./layout { Box, Layout }
+import ./lens { Lens }
 import ./world { World }
 
 with test_tabs
@@ -319,11 +320,6 @@ test "a cake has a ring, and Hint marks a fork until the round is left" {
   }
 }
 
-// An element's top left and bottom right corners.
-data Box { low: Vec2, high: Vec2 }
-
-pub data Layout { window: Vec2, words: List<Box>, controls: Box }
-
 fn box_of(tab: BrowserTab, selector: Str) -> Box {
   box = tab.bounding_box(css(selector))
   low = vec2(F32(box.x), F32(box.y))
@@ -342,10 +338,7 @@ pub fn layout_of(tab: BrowserTab) -> Layout {
 pub fn framed_in(seen: Layout, number: Int) -> Camera2d {
   chosen = round.numbered(number)
   sights = chosen.cakes.map(one => one.middle()) + chosen.hint + [nest]
-  bottom = seen.window.y - seen.controls.low.y
-  beside = Margins { left: seen.words[0].high.x, top: seen.words[1].high.y, bottom }
-  choices = [Margins { top: seen.words[0].high.y, bottom }, beside]
-  Lens.framing(sights, choices, seen.window).camera(seen.window)
+  Lens.framing(sights, seen.choices(), seen.window).camera(seen.window)
 }
 
 fn framed(tab: BrowserTab, number: Int) -> Camera2d { framed_in(layout_of(tab), number) }

@@ -1,5 +1,5 @@
 import random { Rng }
-import test_tabs { BrowserTab, wait }
+import test_tabs { BrowserTab, css, wait }
 import ./guard { expect_round_clear, framed_in, layout_of, open_page, open_round, run_fast }
 import ./round
 
@@ -18,6 +18,8 @@ fn windows(edit rng: Rng) -> List<(Int, Int)> {
 }
 
 fn expect_room_for_every_round(tab: BrowserTab, edit rng: Rng) {
+  // Nothing moves from under a pointer that's in the corner.
+  tab.point_at(css("canvas"), 1.0, 1.0)
   for (width, height) in windows(edit rng) {
     tab.resize(width, height)
     seen = layout_of(tab)

@@ -2,22 +2,13 @@
 import shading { Camera2d, Vec2, vec2 }
 import ./field
 import ./grip { Hand }
+import ./layout { Margins }
 
 const most_pixels_per_cell: F32 = 20
 
 // A place that's framed is shown with this many cells around it, which takes in a ring or the
 // mound.
 const surround: F32 = 14
-
-// The pixels along the window's edges that a round leaves to the words and the controls. The rest
-// of the window is the room.
-pub data Margins { left: F32 = 0, top: F32 = 0, bottom: F32 = 0 }
-
-fn Margins.room(self, window: Vec2) -> Vec2 {
-  (window - vec2(@left, @top + @bottom)).max(vec2(1, 1))
-}
-
-fn Margins.middle(self, window: Vec2) -> Vec2 { vec2(@left, @top) + @room(window) / 2 }
 
 // `middle` is the place in the room's middle. `scale` is in pixels to a cell, and is none until the
 // view has been zoomed or framed.

@@ -10,7 +10,8 @@ import ./deed { Deed }
 import ./disk { Radius }
 import ./game { Game }
 import ./grip { Hand }
-import ./lens { Lens, Margins }
+import ./layout { Box, Layout }
+import ./lens { Lens }
 import ./paint/scene { Scene }
 import ./round { Number }
 import ./wins { Wins }
@@ -255,17 +256,21 @@ fn show_dials(world: World) {
   if world.puzzle?.dials().first() is some(dial) { @lens = Lens.new(middle: dial.middle()) }
 }
 
-// A round goes below the words or beside them, and above the controls.
 fn frame(played: Attempt) {
-  (words, tally) = (box_of("main > header"), box_of("#tally"))
-  below_words = F32(words.y + words.height)
-  bottom = window().y - F32(box_of(".controls").y)
-  beside = Margins { left: F32(words.x + words.width), top: F32(tally.y + tally.height), bottom }
-  @lens = Lens.framing(played.sights(), [Margins { top: below_words, bottom }, beside], window())
+  @lens = Lens.framing(played.sights(), measure().choices(), window())
   @framed_in = window()
 }
 
-fn box_of(selector: Str) -> page.Rect { page.rect(selector) else panic("there's no {selector}") }
+fn measure() -> Layout {
+  words = [box_of("main > header"), box_of("#tally")]
+  Layout { window: window(), words, controls: box_of(".controls") }
+}
+
+fn box_of(selector: Str) -> Box {
+  rect = page.rect(selector) else panic("there's no {selector}")
+  low = vec2(F32(rect.x), F32(rect.y))
+  Box { low, high: low + vec2(F32(rect.width), F32(rect.height)) }
+}
 
 fn draw(game: Game, edit scene: Scene, canvas: HTMLCanvasElement) {
   graphics.resize_to_display(canvas)

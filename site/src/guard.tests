@@ -335,13 +335,16 @@ pub fn layout_of(tab: BrowserTab) -> Layout {
 }
 
 // The view that a round should open with.
-pub fn framed_in(seen: Layout, number: Int) -> Camera2d {
+pub fn lens_for(seen: Layout, number: Int) -> Lens {
   chosen = round.numbered(number)
   sights = chosen.cakes.map(one => one.middle()) + chosen.hint + [nest]
-  Lens.framing(sights, seen.choices(), seen.window).camera(seen.window)
+  Lens.framing(sights, seen.choices(), seen.window)
 }
 
-fn framed(tab: BrowserTab, number: Int) -> Camera2d { framed_in(layout_of(tab), number) }
+fn framed(tab: BrowserTab, number: Int) -> Camera2d {
+  seen = layout_of(tab)
+  lens_for(seen, number).camera(seen.window)
+}
 
 // Where to point for a place, in a view that isn't of the whole field.
 fn seen_by(camera: Camera2d, place: Vec2) -> Vec2 {

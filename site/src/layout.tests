@@ -1,6 +1,10 @@
 import random { Rng }
+import shading { Camera2d }
 import test_tabs { BrowserTab, css, wait }
-import ./guard { expect_round_clear, framed_in, layout_of, open_page, open_round, run_fast }
+import ./guard {
+  expect_round_clear, expect_round_drawn, lens_for, layout_of, open_page, open_round, run_fast,
+}
+import ./lens { Lens }
 import ./round
 
 with test_tabs
@@ -23,7 +27,9 @@ fn expect_room_for_every_round(tab: BrowserTab, edit rng: Rng) {
   for (width, height) in windows(edit rng) {
     tab.resize(width, height)
     seen = layout_of(tab)
-    for number in 1..=round.count { expect_round_clear(seen, framed_in(seen, number), number) }
+    for number in 1..=round.count {
+      expect_round_clear(seen, lens_for(seen, number).camera(seen.window), number)
+    }
   }
 
   tab.resize(1152, 720)
@@ -51,4 +57,39 @@ test "in any window, the words and the controls of every stage leave room for ev
   _ = run_fast(tab)
   expect tab.is_visible("Next round")
   expect_room_for_every_round(tab, edit rng)
+}
+
+// ## A round's stages
+
+// The `lens` has followed the page since the round was opened.
+fn expect_still_clear(tab: BrowserTab, edit lens: Lens, number: Int) -> ignorable Camera2d {
+  seen = layout_of(tab)
+  camera = lens.camera(seen.window)
+  expect_round_clear(seen, camera, number)
+  expect_round_drawn(tab, camera, number)
+  camera
+}
+
+// Opens a round and loses it, and then presses Try again.
+fn lose(tab: BrowserTab, number: Int) -> Lens {
+  open_round(tab, number)
+  var lens = lens_for(layout_of(tab), number)
+  (bites, _) = run_fast(tab)
+  expect tab.is_visible("Round {number} is lost, with {bites} bites.")
+  expect number != 1 or bites == 228
+  expect_still_clear(tab, edit lens, number)
+  tab.click("Try again")
+  expect_still_clear(tab, edit lens, number)
+  lens
+}
+
+test "on a phone on its side, the cakes stay clear after a loss, Try again and a win" {
+  set_time_limit(900s)
+  tab = open_page(667, 375, is_phone: true)
+  var lens = lose(tab, 1)
+  guard.touch(tab, lens.camera(layout_of(tab).window), guard.south_fork)
+  _ = run_fast(tab)
+  expect tab.is_visible("Round 1 is won, with 20 bites.")
+  expect_still_clear(tab, edit lens, 1)
+  _ = lose(tab, 2)
 }

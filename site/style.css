@@ -44,7 +44,7 @@ main > header:has(.score) p { min-height: 3lh; }
   main > header { top: 8px; left: 12px; font-size: 14px; line-height: 1.3; box-shadow: 0 0 10px 6px #000a; }
   h1 { font-size: 1.25rem; }
   .controls { bottom: 4px; gap: 4px; max-width: calc(100% - 8px); padding: 4px; }
-  .controls > button:not(.icon) { min-width: 44px; padding-inline: 8px; }
+  .controls > button:not(.icon) { min-width: 44px; padding-inline: 7px; }
   .controls input { width: 68px; }
   .tally { position: static; margin-top: 4px; text-align: left; }
 }

@@ -93,3 +93,48 @@ test "on a phone on its side, the cakes stay clear after a loss, Try again and a
   expect_still_clear(tab, edit lens, 1)
   _ = lose(tab, 2)
 }
+
+// In each of these windows, Hint or Next round takes the controls onto another row.
+test "whatever a round comes to, it stays clear in a view that hasn't been moved" {
+  set_time_limit(900s)
+  (width, height, is_phone, number) =
+    each((568, 320, true, 6), (630, 330, true, 7), (510, 568, false, 8))
+  tab = open_page(width, height, is_phone)
+  var lens = lose(tab, number)
+  camera = expect_still_clear(tab, edit lens, number)
+  for k, fork in round.numbered(number).hint {
+    guard.touch(tab, camera, fork, round.winning_taps[number - 1][k])
+  }
+
+  tab.click("Go")
+  wait(1s)
+  expect_still_clear(tab, edit lens, number)
+  _ = guard.finish(tab)
+  expect tab.has_text(css("main > header"), "is won")
+  expect_still_clear(tab, edit lens, number)
+  tab.click("Try again")
+  expect_still_clear(tab, edit lens, number)
+}
+
+test "a view that's been zoomed is left alone by a loss, until Hint or a resize" {
+  set_time_limit(600s)
+  tab = open_page(568, 320, is_phone: true)
+  open_round(tab, 1)
+  opened = layout_of(tab)
+  var lens = lens_for(opened, 1)
+  tab.press("o")
+  lens.follow(opened.window / 2, opened.window / 2, 1 / 1.4, opened.window)
+  _ = run_fast(tab)
+  tab.click("Try again")
+  expect layout_of(tab).controls.low.y < opened.controls.low.y
+  expect_round_drawn(tab, lens.camera(opened.window), 1)
+
+  tab.click("Hint")
+  lens = lens_for(layout_of(tab), 1)
+  expect_still_clear(tab, edit lens, 1)
+
+  tab.press("i")
+  tab.resize(320, 568)
+  lens = lens_for(layout_of(tab), 1)
+  expect_still_clear(tab, edit lens, 1)
+}

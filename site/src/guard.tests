@@ -334,11 +334,14 @@ pub fn layout_of(tab: BrowserTab) -> Layout {
   }
 }
 
+pub fn sights_of(number: Int) -> List<Vec2> {
+  chosen = round.numbered(number)
+  chosen.cakes.map(one => one.middle()) + chosen.hint + [nest]
+}
+
 // The view that a round should open with.
 pub fn lens_for(seen: Layout, number: Int) -> Lens {
-  chosen = round.numbered(number)
-  sights = chosen.cakes.map(one => one.middle()) + chosen.hint + [nest]
-  Lens.framing(sights, seen.choices(), seen.window)
+  Lens.framing(sights_of(number), seen.choices(), seen.window)
 }
 
 fn framed(tab: BrowserTab, number: Int) -> Camera2d {

@@ -7,9 +7,22 @@ const gap: F32 = 4
 // A rectangle's top left and bottom right corners.
 pub data Box { low: Vec2, high: Vec2 }
 
+fn Box.overlaps(self, other: Box) -> Bool {
+  shared = @high.min(other.high) - @low.max(other.low)
+  shared.x > 0 and shared.y > 0
+}
+
 // It's all in the page's pixels. The words are along the window's top, and the controls along its
 // bottom.
 pub data Layout { window: Vec2, words: List<Box>, controls: Box }
+
+// Whether all of a box is in the window, with nothing over it.
+pub fn Layout.shows(self, box: Box) -> Bool {
+  inside = box.low.min(@window - box.high)
+  min(inside.x, inside.y) >= 0
+    and not @controls.overlaps(box)
+    and not @words.any(words => words.overlaps(box))
+}
 
 // The pixels along the window's edges that are left to the words and the controls. The rest of the
 // window is the room.

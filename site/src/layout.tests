@@ -64,6 +64,7 @@ test "in any window, the words and the controls of every stage leave room for ev
 // The `lens` has followed the page since the round was opened.
 fn expect_still_clear(tab: BrowserTab, edit lens: Lens, number: Int) -> ignorable Camera2d {
   seen = layout_of(tab)
+  lens.keep_clear(guard.sights_of(number), seen)
   camera = lens.camera(seen.window)
   expect_round_clear(seen, camera, number)
   expect_round_drawn(tab, camera, number)

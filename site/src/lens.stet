@@ -2,7 +2,7 @@
 import shading { Camera2d, Vec2, vec2 }
 import ./field
 import ./grip { Hand }
-import ./layout { Margins }
+import ./layout { Box, Layout, Margins }
 
 const most_pixels_per_cell: F32 = 20
 
@@ -11,8 +11,13 @@ const most_pixels_per_cell: F32 = 20
 const surround: F32 = 14
 
 // `middle` is the place in the room's middle. `scale` is in pixels to a cell, and is none until the
-// view has been zoomed or framed.
-pub type Lens { middle: Vec2, scale: F32? = none, margins: Margins = Margins {} }
+// view has been zoomed or framed. It `is_moved` once the person has zoomed or panned it.
+pub type Lens {
+  middle: Vec2,
+  scale: F32? = none,
+  margins: Margins = Margins {},
+  is_moved: Bool = false,
+}
 
 pub fn Lens.new(middle: Vec2 = field.size / 2) -> Lens { Lens { middle } }
 
@@ -25,6 +30,20 @@ pub fn Lens.framing(places: [Vec2], choices: [Margins], window: Vec2) -> Lens {
 
   lenses = choices.map(margins => Lens.fitted(low, high, margins, window))
   lenses.min_by(lens => (-lens.scale_in(window)).ordered_bits()) else panic("no margins")
+}
+
+// Frames the `places` again if any is hidden, unless the person has moved the view.
+pub fn Lens.keep_clear(edit self, places: [Vec2], over: Layout) {
+  claim if old @is_moved { identical(self, old self) }
+
+  if @is_moved or places.all(place => over.shows(@box_around(place, over.window))) { return }
+  self = Lens.framing(places, over.choices(), over.window)
+}
+
+// The pixels that show a place and its surround.
+fn Lens.box_around(self, place: Vec2, window: Vec2) -> Box {
+  (from_corner, scale) = (place - @camera(window).top_left, @scale_in(window))
+  Box { low: (from_corner - surround) * scale, high: (from_corner + surround) * scale }
 }
 
 // It zooms out and pans from the usual view no more than it must.
@@ -64,13 +83,22 @@ pub fn Lens.hand_at(self, pixel: Vec2, window: Vec2) -> Hand {
 
 // Zooms and pans so that what was under the pixel `from` comes to be under `to`.
 pub fn Lens.follow(edit self, from: Vec2, to: Vec2, growth: F32, window: Vec2) {
-  held = @place_under(from, window)
+  (before, held) = (@camera(window), @place_under(from, window))
   @scale = @scale_in(window) * growth
   @middle = held + (@margins.middle(window) - to) / @scale_in(window)
+  @note_move(before, window)
 }
 
 // Pans no farther than it must to bring a place well inside the room, as the edges allow.
 pub fn Lens.bring_into_view(edit self, place: Vec2, window: Vec2) {
-  leeway = @margins.room(window) / @scale_in(window) * 0.3
+  (before, leeway) = (@camera(window), @margins.room(window) / @scale_in(window) * 0.3)
   @middle = @place_under(@margins.middle(window), window).max(place - leeway).min(place + leeway)
+  @note_move(before, window)
+}
+
+// A zoom or a pan may come to nothing but rounding, as it does at the field's edge.
+fn Lens.note_move(edit self, before: Camera2d, window: Vec2) {
+  after = @camera(window)
+  change = (after.top_left - before.top_left).length() + (after.size - before.size).length()
+  if change > 0.001 { @is_moved = true }
 }

@@ -66,3 +66,40 @@ test "zooming in on a framed view keeps the same place under the pointer" {
   lens.follow(pixel, pixel, 3, window)
   expect (lens.place_under(pixel, window) - before).length() < 0.01
 }
+
+// Round 1's cake and nest, on a phone whose controls begin this far down.
+const sights = [vec2(151, 202), vec2(192, 120)]
+
+fn phone(controls_top: F32) -> Layout {
+  Layout {
+    window: vec2(568, 320),
+    words: [Box { low: vec2(12, 8), high: vec2(284, 180) }],
+    controls: Box { low: vec2(4, controls_top), high: vec2(564, 316) },
+  }
+}
+
+test "a view is only framed again if something in it is hidden" {
+  (low, high) = (phone(262), phone(214))
+  var lens = Lens.framing(sights, low.choices(), low.window)
+  opened = lens.camera(low.window)
+  lens.keep_clear(sights, high)
+  raised = lens.camera(high.window)
+  lens.keep_clear(sights, low)
+  expect raised != opened and lens.camera(low.window) == raised
+}
+
+test "a zoom, a pan or an arrow key that changes nothing hasn't moved the view" {
+  over = phone(262)
+  var lens = Lens.framing(sights, over.choices(), over.window)
+  lens.bring_into_view(lens.middle + 1, over.window)
+  lens.follow(vec2(400, 100), vec2(400, 100), 1, over.window)
+  expect not lens.is_moved
+
+  if each(true, false) {
+    lens.bring_into_view(vec2(10, 10), over.window)
+  } else {
+    lens.follow(vec2(400, 100), vec2(401, 100), 1, over.window)
+  }
+
+  expect lens.is_moved
+}

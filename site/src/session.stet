@@ -154,7 +154,7 @@ task play {
     if scenes is none { scenes = Scenes { own: Scene.new() } }
     if edit game is some(running) and edit scenes is some(drawn) {
       advance(edit running, edit drawn, seconds)
-      if running.attempt is some(played) and @framed_in != window() {
+      if running.attempt is some(played) {
         // The round's words and controls have to be on the page before they can be measured.
         await next_draw()
         if @has_gpu != true { continue }
@@ -256,9 +256,15 @@ fn show_dials(world: World) {
   if world.puzzle?.dials().first() is some(dial) { @lens = Lens.new(middle: dial.middle()) }
 }
 
+// The words and the controls change as a round goes on, so this looks at them on every frame.
 fn frame(played: Attempt) {
-  @lens = Lens.framing(played.sights(), measure().choices(), window())
-  @framed_in = window()
+  over = measure()
+  if @framed_in == over.window {
+    @lens.keep_clear(played.sights(), over)
+  } else {
+    @lens = Lens.framing(played.sights(), over.choices(), over.window)
+    @framed_in = over.window
+  }
 }
 
 fn measure() -> Layout {

@@ -1,11 +1,12 @@
 import random { Rng }
-import shading { Camera2d }
-import test_tabs { BrowserTab, css, wait }
+import shading { Camera2d, Vec2, direction }
+import test_tabs { BrowserTab, TestColor, css, open_blank_tab, wait }
 import ./guard {
   expect_round_clear, expect_round_drawn, lens_for, layout_of, open_page, open_round, run_fast,
 }
 import ./lens { Lens }
 import ./round
+import ./world { World }
 
 with test_tabs
 
@@ -138,4 +139,72 @@ test "a view that's been zoomed is left alone by a loss, until Hint or a resize"
   tab.resize(320, 568)
   lens = lens_for(layout_of(tab), 1)
   expect_still_clear(tab, edit lens, 1)
+}
+
+// ## Puzzles
+
+// The ants get no tick before the pause, so the page's colony is just `World.new(1)`.
+fn open_paused_phone(width: Int, height: Int) -> BrowserTab {
+  tab = open_blank_tab()
+  tab.add_gpu()
+  tab.add_touch_screen()
+  tab.resize(width, height)
+  tab.set_frame_rate(2)
+  tab.visit("/")
+  tab.press("p")
+  tab.set_gpu_drawing(false)
+  wait(1s)
+  tab
+}
+
+// Poses a puzzle on the page and in the `twin` of its world, and returns the view it should have.
+fn pose(tab: BrowserTab, edit twin: World) -> Lens {
+  wait(500ms)
+  tab.click("Puzzle")
+  wait(500ms)
+  twin.pose_puzzle()
+  Lens.new(middle: dials_of(twin)[0])
+}
+
+fn dials_of(twin: World) -> List<Vec2> {
+  posed = twin.puzzle else panic("no puzzle")
+  posed.dials().map(dial => dial.middle())
+}
+
+fn brightness(tab: BrowserTab, pixel: Vec2) -> Int {
+  tab.color_at(css("canvas"), F64(pixel.x), F64(pixel.y)).r
+}
+
+// The `lens` has followed the page since the puzzle was posed. A rim is brighter than the ground
+// just inside it, except where a road, an ant or another rim is there.
+fn expect_dials_clear(tab: BrowserTab, edit lens: Lens, twin: World) -> ignorable Camera2d {
+  seen = layout_of(tab)
+  camera = lens.camera(seen.window)
+  guard.expect_clear(seen, camera, dials_of(twin).map(middle => (middle, F32(25.5))))
+  guard.look(tab)
+  scale = seen.window.x / camera.size.x
+  for middle in dials_of(twin) {
+    lit = List.filled_by(12, k => direction(F32(k) * 0.52 + 0.1)).count(way => {
+      pixel = (middle + way * 25.4 - camera.top_left) * scale
+      brightness(tab, pixel) > brightness(tab, pixel - way * 4) + 30
+    })
+
+    expect lit >= 8
+  }
+
+  tab.set_gpu_drawing(false)
+  camera
+}
+
+test "on a phone on its side, each of 30 puzzles opens with its dial whole and clear" {
+  set_time_limit(900s)
+  (width, height) = each((667, 375), (568, 320))
+  tab = open_paused_phone(width, height)
+  var twin = World.new(1)
+  for _ in 0..30 {
+    var lens = pose(tab, edit twin)
+    expect_dials_clear(tab, edit lens, twin)
+    tab.click("Give up")
+    twin.give_up()
+  }
 }

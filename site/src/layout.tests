@@ -1,6 +1,7 @@
 import random { Rng }
 import shading { Camera2d, Vec2, direction }
 import test_tabs { BrowserTab, TestColor, css, open_blank_tab, wait }
+import ./disk
 import ./guard {
   expect_round_clear, expect_round_drawn, lens_for, layout_of, open_page, open_round, run_fast,
 }
@@ -203,6 +204,50 @@ test "on a phone on its side, each of 30 puzzles opens with its dial whole and c
   var twin = World.new(1)
   for _ in 0..30 {
     var lens = pose(tab, edit twin)
+    expect_dials_clear(tab, edit lens, twin)
+    tab.click("Give up")
+    twin.give_up()
+  }
+}
+
+// Taps each dial's middle until it's back, last first.
+fn solve(tab: BrowserTab, camera: Camera2d, edit twin: World) {
+  posed = copy twin.puzzle else panic("no puzzle")
+  for twist in reverse posed.scramble {
+    taps = 4 - twist.notches / disk.quarter
+    guard.touch(tab, camera, twist.disk.middle(), taps)
+    twin.point(twist.disk.middle())
+    for _ in 0..taps { twin.flick(disk.quarter) }
+  }
+
+  twin.land()
+  wait(1s)
+  expect twin.puzzle is none and tab.is_visible("Puzzle")
+}
+
+test "puzzles of one to six dials open with them all clear, and can be solved without zooming" {
+  set_time_limit(900s)
+  (width, height) = each((667, 375), (568, 320), (390, 760), (320, 568))
+  tab = open_paused_phone(width, height)
+  var twin = World.new(1)
+  for count in 1..=6 {
+    var lens = pose(tab, edit twin)
+    expect dials_of(twin).size == count
+    solve(tab, expect_dials_clear(tab, edit lens, twin), edit twin)
+  }
+}
+
+test "a puzzle's dial stays clear when the phone is turned, even while a round is open" {
+  set_time_limit(600s)
+  tab = open_paused_phone(568, 320)
+  var twin = World.new(1), rng = random.new(4)
+  for k in 0..6 {
+    var lens = pose(tab, edit twin)
+    expect_dials_clear(tab, edit lens, twin)
+    if k % 2 == 0 { open_round(tab, 1) }
+    (width, height) = draw_window(edit rng)
+    tab.resize(width, height)
+    if k % 2 == 0 { tab.click("Leave") }
     expect_dials_clear(tab, edit lens, twin)
     tab.click("Give up")
     twin.give_up()

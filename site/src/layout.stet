@@ -16,10 +16,10 @@ fn Box.overlaps(self, other: Box) -> Bool {
 // bottom.
 pub data Layout { window: Vec2, words: List<Box>, controls: Box }
 
-// Whether all of a box is in the window, with nothing over it.
+// Whether all of a box is in the window, to the nearest pixel, with nothing over it.
 pub fn Layout.shows(self, box: Box) -> Bool {
   inside = box.low.min(@window - box.high)
-  min(inside.x, inside.y) >= 0
+  min(inside.x, inside.y) > -0.5
     and not @controls.overlaps(box)
     and not @words.any(words => words.overlaps(box))
 }

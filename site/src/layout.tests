@@ -1,11 +1,11 @@
 import random { Rng }
 import shading { Camera2d, Vec2, direction }
 import test_tabs { BrowserTab, TestColor, css, open_blank_tab, wait }
-import ./disk
+import ./disk { Disk }
 import ./guard {
   expect_round_clear, expect_round_drawn, lens_for, layout_of, open_page, open_round, run_fast,
 }
-import ./lens { Lens }
+import ./lens { Lens, sight_of_dial }
 import ./round
 import ./world { World }
 
@@ -164,13 +164,10 @@ fn pose(tab: BrowserTab, edit twin: World) -> Lens {
   tab.click("Puzzle")
   wait(500ms)
   twin.pose_puzzle()
-  Lens.new(middle: dials_of(twin)[0])
+  Lens.new(middle: dials_of(twin)[0].middle())
 }
 
-fn dials_of(twin: World) -> List<Vec2> {
-  posed = twin.puzzle else panic("no puzzle")
-  posed.dials().map(dial => dial.middle())
-}
+fn dials_of(twin: World) -> List<Disk> { twin.puzzle?.dials() else panic("no puzzle") }
 
 fn brightness(tab: BrowserTab, pixel: Vec2) -> Int {
   tab.color_at(css("canvas"), F64(pixel.x), F64(pixel.y)).r
@@ -180,11 +177,13 @@ fn brightness(tab: BrowserTab, pixel: Vec2) -> Int {
 // just inside it, except where a road, an ant or another rim is there.
 fn expect_dials_clear(tab: BrowserTab, edit lens: Lens, twin: World) -> ignorable Camera2d {
   seen = layout_of(tab)
-  camera = lens.camera(seen.window)
-  guard.expect_clear(seen, camera, dials_of(twin).map(middle => (middle, F32(25.5))))
+  lens.resize(seen.window)
+  lens.keep_clear(dials_of(twin).map(sight_of_dial), seen)
+  (camera, middles) = (lens.camera(seen.window), dials_of(twin).map(dial => dial.middle()))
+  guard.expect_clear(seen, camera, middles.map(middle => (middle, F32(25.5))))
   guard.look(tab)
   scale = seen.window.x / camera.size.x
-  for middle in dials_of(twin) {
+  for middle in middles {
     lit = List.filled_by(12, k => direction(F32(k) * 0.52 + 0.1)).count(way => {
       pixel = (middle + way * 25.4 - camera.top_left) * scale
       brightness(tab, pixel) > brightness(tab, pixel - way * 4) + 30

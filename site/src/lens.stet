@@ -1,49 +1,61 @@
 // Which part of the field the window shows. A `window` is its size, in the page's pixels.
 import shading { Camera2d, Vec2, vec2 }
+import ./disk { Disk }
 import ./field
 import ./grip { Hand }
 import ./layout { Box, Layout, Margins }
 
 const most_pixels_per_cell: F32 = 20
 
-// A place that's framed is shown with this many cells around it, which takes in a ring or the
-// mound.
-const surround: F32 = 14
+// A sight is a part of the field that has to be seen. This one takes in a ring or the mound.
+pub fn sight_of_place(place: Vec2) -> Box { sight_around(place, 14) }
+
+// This takes in a dial's rim, and the knob that it has when it's pointed at.
+pub fn sight_of_dial(dial: Disk) -> Box { sight_around(dial.middle(), F32(dial.radius) + 4) }
+
+fn sight_around(place: Vec2, cells: F32) -> Box {
+  Box { low: (place - cells).max(Vec2.zero()), high: (place + cells).min(field.size) }
+}
 
 // `middle` is the place in the room's middle. `scale` is in pixels to a cell, and is none until the
-// view has been zoomed or framed. It `is_moved` once the person has zoomed or panned it.
+// view has been zoomed or framed. The `margins` are for the window that it was `framed_in`. It
+// `is_moved` once the person has zoomed or panned it.
 pub type Lens {
   middle: Vec2,
   scale: F32? = none,
   margins: Margins = Margins {},
+  pub readonly framed_in: Vec2? = none,
   is_moved: Bool = false,
 }
 
 pub fn Lens.new(middle: Vec2 = field.size / 2) -> Lens { Lens { middle } }
 
-// Shows all of the `places` within whichever of the margins leaves them largest.
-pub fn Lens.framing(places: [Vec2], choices: [Margins], window: Vec2) -> Lens {
+// Shows all of the `sights` within whichever of the margins leaves them largest.
+pub fn Lens.framing(sights: [Box], choices: [Margins], window: Vec2) -> Lens {
   var low = field.size, high = Vec2.zero()
-  for place in places {
-    (low, high) = (low.min(place - surround), high.max(place + surround))
-  }
-
+  for sight in sights { (low, high) = (low.min(sight.low), high.max(sight.high)) }
   lenses = choices.map(margins => Lens.fitted(low, high, margins, window))
   lenses.min_by(lens => (-lens.scale_in(window)).ordered_bits()) else panic("no margins")
 }
 
-// Frames the `places` again if any is hidden, unless the person has moved the view.
-pub fn Lens.keep_clear(edit self, places: [Vec2], over: Layout) {
+// Frames the `sights` if any is hidden, unless the person has moved the view.
+pub fn Lens.keep_clear(edit self, sights: [Box], over: Layout) {
   claim if old @is_moved { identical(self, old self) }
 
-  if @is_moved or places.all(place => over.shows(@box_around(place, over.window))) { return }
-  self = Lens.framing(places, over.choices(), over.window)
+  if @is_moved or sights.all(sight => over.shows(@pixels_of(sight, over.window))) { return }
+  self = Lens.framing(sights, over.choices(), over.window)
 }
 
-// The pixels that show a place and its surround.
-fn Lens.box_around(self, place: Vec2, window: Vec2) -> Box {
-  (from_corner, scale) = (place - @camera(window).top_left, @scale_in(window))
-  Box { low: (from_corner - surround) * scale, high: (from_corner + surround) * scale }
+fn Lens.pixels_of(self, sight: Box, window: Vec2) -> Box {
+  (corner, scale) = (@camera(window).top_left, @scale_in(window))
+  Box { low: (sight.low - corner) * scale, high: (sight.high - corner) * scale }
+}
+
+// Undoes any framing that was for another window, but keeps the person's own zoom.
+pub fn Lens.resize(edit self, window: Vec2) {
+  if @framed_in is none or @framed_in == window { return }
+  (@margins, @framed_in) = (Margins {}, none)
+  if not @is_moved { @scale = none }
 }
 
 // It zooms out and pans from the usual view no more than it must.
@@ -53,7 +65,7 @@ fn Lens.fitted(low: Vec2, high: Vec2, margins: Margins, window: Vec2) -> Lens {
   scale = min(usual.scale_in(window), min(fitting.x, fitting.y))
   half = room / scale / 2
   middle = usual.place_under(margins.middle(window), window).max(high - half).min(low + half)
-  Lens { middle, scale, margins }
+  Lens { middle, scale, margins, framed_in: window }
 }
 
 // A tall window starts zoomed in, since the ants would be specks if it showed the whole width.

@@ -53,14 +53,15 @@ test "framed places are inside the margins with room for the mound, in any windo
     1 + rng.below(5),
     _ => vec2(F32(rng.float()), F32(rng.float())) * (field.size - 28) + 14,
   )
-  var lens = Lens.framing(places, [margins, Margins { left: size.x }], size)
+  var lens = Lens.framing(places.map(sight_of_place), [margins, Margins { left: size.x }], size)
   low = lens.place_under(vec2(margins.left, margins.top), size) + 13
   high = lens.place_under(size - vec2(0, margins.bottom), size) - 13
   expect places.all(place => low.x < place.x < high.x and low.y < place.y < high.y)
 }
 
 test "zooming in on a framed view keeps the same place under the pointer" {
-  var lens = Lens.framing([vec2(151, 202)], [Margins { top: 150, bottom: 60 }], window)
+  var lens =
+    Lens.framing([sight_of_place(vec2(151, 202))], [Margins { top: 150, bottom: 60 }], window)
   pixel = vec2(200, 300)
   before = lens.place_under(pixel, window)
   lens.follow(pixel, pixel, 3, window)
@@ -68,7 +69,7 @@ test "zooming in on a framed view keeps the same place under the pointer" {
 }
 
 // Round 1's cake and nest, on a phone whose controls begin this far down.
-const sights = [vec2(151, 202), vec2(192, 120)]
+const sights = [sight_of_place(vec2(151, 202)), sight_of_place(vec2(192, 120))]
 
 fn phone(controls_top: F32) -> Layout {
   Layout {
@@ -102,4 +103,47 @@ test "a zoom, a pan or an arrow key that changes nothing hasn't moved the view" 
   }
 
   expect lens.is_moved
+}
+
+test "dials anywhere on the field are shown whole and clear, in any window" (seed: u32) {
+  var rng = random.new(seed)
+  size = vec2(F32(rng.below(1 + rng.below(2000))), F32(rng.below(1 + rng.below(1000)))) + 320
+  words = Box { low: vec2(12, 8), high: vec2(292, F32(80 + rng.below(60))) }
+  tally = Box { low: vec2(size.x - 200, 14), high: vec2(size.x - 20, 60) }
+  controls = Box { low: vec2(4, size.y - F32(50 + rng.below(110))), high: size - 4 }
+  dials = List.filled_by(
+    1 + rng.below(6),
+    _ => Disk.around(vec2(F32(rng.float()), F32(rng.float())) * field.size, 25),
+  )
+
+  var lens = Lens.new(middle: dials[0].middle())
+  lens.keep_clear(dials.map(sight_of_dial), Layout {
+    window: size,
+    words: [words, tally],
+    controls,
+  })
+
+  camera = lens.camera(size)
+  for dial in dials {
+    for k in 0..24 {
+      on_rim = dial.middle() + shading.direction(F32(k) * 0.2618) * 25.5
+      pixel = (on_rim - camera.top_left) / camera.size * size
+      expect -0.5 < pixel.x < size.x + 0.5 and -0.5 < pixel.y < size.y + 0.5
+      expect not [words, tally, controls].any(box => {
+        box.low.x < pixel.x < box.high.x and box.low.y < pixel.y < box.high.y
+      })
+    }
+  }
+}
+
+test "in another window, a framed view is the usual one again, or keeps the person's zoom" {
+  (over, upright) = (phone(214), vec2(320, 568))
+  var lens = Lens.framing(sights, over.choices(), over.window)
+  is_zoomed = each(true, false)
+  if is_zoomed { lens.follow(vec2(400, 100), vec2(400, 100), 4, over.window) }
+  scale = if is_zoomed { lens.scale_in(over.window) } else { Lens.new().scale_in(upright) }
+  lens.resize(upright)
+  camera = lens.camera(upright)
+  expect lens.scale_in(upright) == scale and camera.top_left.x >= 0
+  expect camera.top_left.x + camera.size.x <= field.size.x
 }

@@ -11,7 +11,7 @@ import ./disk { Radius }
 import ./game { Game }
 import ./grip { Hand }
 import ./layout { Box, Layout }
-import ./lens { Lens }
+import ./lens { Lens, sight_of_dial, sight_of_place }
 import ./paint/scene { Scene }
 import ./round { Number }
 import ./wins { Wins }
@@ -78,9 +78,6 @@ var aim = Aim.nothing
 var was_key_ignored = false
 var is_starting_over = false
 var set_aside: Watching? = none
-
-// The window for which the round was last framed.
-var framed_in: Vec2? = none
 
 live saved = storage.slot("wins", Wins.new())
 
@@ -154,11 +151,13 @@ task play {
     if scenes is none { scenes = Scenes { own: Scene.new() } }
     if edit game is some(running) and edit scenes is some(drawn) {
       advance(edit running, edit drawn, seconds)
-      if running.attempt is some(played) {
-        // The round's words and controls have to be on the page before they can be measured.
+      @lens.resize(window())
+      sights = sights_in(running)
+      if not sights.is_empty() {
+        // The words and the controls have to be up to date before they can be measured.
         await next_draw()
         if @has_gpu != true { continue }
-        frame(played)
+        frame(sights, is_round: running.attempt is not none)
       }
 
       draw(running, edit drawn.on_show(), canvas)
@@ -224,7 +223,7 @@ fn carry_out(edit game: Game, edit scenes: Scenes, deed: Deed) {
     :pose_puzzle => show_dials(world)
     :open_round(_) => {
       if @set_aside is none { @set_aside = Watching { pace: @pace, lens: @lens } }
-      @framed_in = none
+      @lens = Lens.new()
       scenes.round = none
     }
     :leave_round => {
@@ -232,7 +231,7 @@ fn carry_out(edit game: Game, edit scenes: Scenes, deed: Deed) {
       scenes.round = none
     }
     :go | :try_again => scenes.on_show().forget_ground()
-    :show_hint => @framed_in = none
+    :show_hint => @lens = Lens.new()
     else => {}
   }
 }
@@ -256,14 +255,19 @@ fn show_dials(world: World) {
   if world.puzzle?.dials().first() is some(dial) { @lens = Lens.new(middle: dial.middle()) }
 }
 
-// The words and the controls change as a round goes on, so this looks at them on every frame.
-fn frame(played: Attempt) {
+// What the words and the controls mustn't cover.
+fn sights_in(game: Game) -> List<Box> {
+  if game.attempt is some(played) { return played.sights().map(sight_of_place) }
+  (game.own.puzzle?.dials() else []).map(sight_of_dial)
+}
+
+// A round is framed as it opens, and after Hint or a resize. A puzzle only is if it needs to be.
+fn frame(sights: [Box], is_round: Bool) {
   over = measure()
-  if @framed_in == over.window {
-    @lens.keep_clear(played.sights(), over)
+  if is_round and @lens.framed_in is none {
+    @lens = Lens.framing(sights, over.choices(), over.window)
   } else {
-    @lens = Lens.framing(played.sights(), over.choices(), over.window)
-    @framed_in = over.window
+    @lens.keep_clear(sights, over)
   }
 }
 

@@ -205,7 +205,7 @@ pub fn look(tab: BrowserTab) {
 }
 
 // The pixels in a grid over the square that reaches 24 cells from a place.
-fn picture(tab: BrowserTab, middle: Vec2) -> List<TestColor> {
+pub fn picture(tab: BrowserTab, middle: Vec2) -> List<TestColor> {
   look(tab)
   seen = List.filled_by(17 * 17, k => {
     pixel = (middle + vec2(F32(k % 17), F32(k / 17)) * 3 - 24) * 3

@@ -1,0 +1,65 @@
+import test_tabs { BrowserTab, TestColor, css, wait }
+import ./guard { open_page, picture }
+
+with test_tabs
+
+fn open_feeding(zooms: Int = 0) -> BrowserTab {
+  tab = open_page()
+  for label in ["Pause", "Feed"] {
+    tab.click(label)
+    wait(1s)
+  }
+
+  for _ in 0..zooms { tab.press("i") }
+  tab
+}
+
+// Presses a pixel, moves to each of these offsets from it, and lets go.
+fn slip(tab: BrowserTab, from: Vec2, offsets: [Vec2], by_finger: Bool = false) {
+  (canvas, x, y) = (css("canvas"), F64(from.x), F64(from.y))
+  if by_finger {
+    tab.finger_down(canvas, x, y)
+    for offset in offsets {
+      tab.finger_move(canvas, x + F64(offset.x), y + F64(offset.y))
+    }
+
+    tab.finger_up()
+  } else {
+    tab.point_at(canvas, x, y)
+    tab.pointer_down()
+    for offset in offsets { tab.point_at(canvas, x + F64(offset.x), y + F64(offset.y)) }
+    tab.pointer_up()
+  }
+}
+
+// What's drawn around the cell (370, 84) of the usual view, after one press there.
+fn after_slip(pixels: F32, by_finger: Bool = false, zooms: Int = 0) -> List<TestColor> {
+  tab = open_feeding(zooms)
+  slip(tab, vec2(370, 84) * 3, [vec2(pixels, 0)], by_finger)
+  seen = picture(tab, vec2(358, 84))
+  tab.close()
+  seen
+}
+
+test "with Feed, a tap that slips up to 12 pixels drops the heap that a still one does" {
+  set_time_limit(600s)
+  (fed, unfed) = (after_slip(0), picture(open_feeding(), vec2(358, 84)))
+  expect [fed == unfed, after_slip(13) == unfed] == [false, true]
+  slipped = [after_slip(5), after_slip(12), after_slip(12, by_finger: true)]
+  expect slipped.map(seen => seen == fed) == [true, true, true]
+}
+
+test "with Feed and zoomed in, a slip of 12 pixels leaves the view alone, and a drag of 60 pans it" {
+  set_time_limit(600s)
+  tab = open_feeding(zooms: 2)
+  (far_off, from) = (vec2(100, 120), vec2(900, 300))
+  before = picture(tab, far_off)
+  slip(tab, from, [vec2(12, 0)])
+  has_stayed = picture(tab, far_off) == before
+  slip(tab, from, [vec2(6, 0), vec2(60, 0)])
+
+  // The picture that was here is now 60 pixels to the right, but for rounding.
+  moved = picture(tab, far_off + vec2(20, 0))
+  unlike = List.filled_by(before.size, k => (moved[k].g - before[k].g).abs()).count(gap => gap > 3)
+  expect has_stayed and unlike == 0
+}

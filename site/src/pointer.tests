@@ -1,3 +1,6 @@
+import math { tau }
+import random
+import shading { Vec2, direction, vec2 }
 import test_tabs { BrowserTab, TestColor, css, wait }
 import ./guard { open_page, picture }
 
@@ -62,4 +65,42 @@ test "with Feed and zoomed in, a slip of 12 pixels leaves the view alone, and a 
   moved = picture(tab, far_off + vec2(20, 0))
   unlike = List.filled_by(before.size, k => (moved[k].g - before[k].g).abs()).count(gap => gap > 3)
   expect has_stayed and unlike == 0
+}
+
+// One tab gets wandering presses, and the other a still tap for each that should count as one. The
+// whole field is in view, so a drag has nowhere to pan it.
+test "with Feed, any press that stays within 12 pixels is a tap where it began, and no other is" {
+  set_time_limit(600s)
+  (wandering, still) = (open_feeding(), open_feeding())
+  var rng = random.new(1), taps = 0
+  spots = List.filled_by(40, k => vec2(F32(90 + k % 10 * 108), F32(210 + k / 10 * 108)))
+  for spot in spots {
+    offsets = List.filled_by(1 + rng.below(3), _ => {
+      (direction(F32(rng.float()) * tau) * F32(6 + rng.below(10))).map(part => part.round())
+    })
+
+    slip(wandering, spot, offsets, by_finger: rng.chance(0.5))
+    if offsets.all(offset => offset.dot(offset) <= 12 * 12) {
+      slip(still, spot, [])
+      taps += 1
+    }
+  }
+
+  expect 10 < taps < 30
+  (seen, wanted) = (colors_around(wandering, spots), colors_around(still, spots))
+  for k, spot in spots { expect (spot, seen[k]) == (spot, wanted[k]) }
+}
+
+fn colors_around(tab: BrowserTab, pixels: [Vec2]) -> List<List<TestColor>> {
+  guard.look(tab)
+  seen = pixels.map(pixel => List.filled_by(9, k => {
+    tab.color_at(
+      css("canvas"),
+      F64(pixel.x) + F64(k % 3 * 9 - 9),
+      F64(pixel.y) + F64(k / 3 * 9 - 9),
+    )
+  }))
+
+  tab.set_gpu_drawing(false)
+  seen
 }

@@ -7,6 +7,9 @@ import ./disk { Disk }
 // this near to the disk's middle isn't aiming anywhere.
 const slack: F32 = 12
 
+// Whether a press has stopped being a tap, with either tool, once it has reached this `pixel`.
+pub fn is_drag(pressed_at: Vec2, pixel: Vec2) -> Bool { (pixel - pressed_at).length() > slack }
+
 // Where a mouse or a finger is on the screen, and the place on the field that's under it.
 pub data Hand { pixel: Vec2, place: Vec2, pixels_per_cell: F32 }
 
@@ -58,7 +61,7 @@ pub fn Grip.drag(edit self, to: Hand, stride: Int = 1) {
 
   pressed_at = @pressed_at else return
   pull = to.place - @disk.middle()
-  if (to.pixel - pressed_at).length() > slack { @has_dragged = true }
+  if is_drag(pressed_at, to.pixel) { @has_dragged = true }
   if not @has_dragged or pull.length() * to.pixels_per_cell <= slack { return }
 
   lever = @lever.rotate(direction(disk.angle_of(@notches)))

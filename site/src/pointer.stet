@@ -13,6 +13,9 @@ var choice = Tool.twist
 var pointers = gestures.Pointers.new()
 var is_panning = false
 
+// The pointer that's down with Feed and where it began, for as long as its press may be a tap.
+var feeding: (Int, Hand)? = none
+
 // There's no feeding in a round.
 pub live tool = if session.report.round is none { @choice } else { Tool.twist }
 
@@ -28,6 +31,7 @@ pub view Field() {
     on.pointerup={lift(event)}
     on.pointercancel={
       @pointers.cancel(event)
+      @feeding = none
       act(:cancel)
     }
     on.pointerleave={
@@ -43,11 +47,19 @@ fn press(event: PointerEvent) {
   track(event)
   @pointers.press(event)
   @is_panning = event.button != 0 or @pointers.count() > 1
+  @feeding = if @tool == :feed and not @is_panning { (event.id, hand_of(event)) } else { none }
   if @is_panning { act(:cancel) } else if @tool == :twist { act(:press(hand_of(event))) }
 }
 
 fn move(event: PointerEvent) {
   track(event)
+
+  // `pointers` allows a tap less slack, so it hears of no move until the press is a drag.
+  if @feeding is some((id, began)) and id == event.id {
+    if not grip.is_drag(began.pixel, pixel_of(event)) { return }
+    @feeding = none
+  }
+
   motion = @pointers.move(event)
   if motion is some(moved) and (@is_panning or @tool == :feed) {
     follow(moved)
@@ -57,14 +69,12 @@ fn move(event: PointerEvent) {
 }
 
 fn lift(event: PointerEvent) {
-  is_tap = @pointers.lift(event)
-  act(
-    if is_tap and @tool == :feed and not @is_panning {
-      :sprinkle(hand_of(event).place)
-    } else {
-      :release
-    }
-  )
+  @pointers.lift(event)
+  if @feeding.take() is some((_, began)) and @tool == :feed {
+    act(:sprinkle(began.place))
+  } else {
+    act(:release)
+  }
 }
 
 fn track(event: PointerEvent) {

@@ -13,6 +13,9 @@ data Click { button: Button, pixel: Vec2, time: F64 }
 
 var last_click: Click? = none
 
+// The button that the latest press began on.
+var pressed: Button? = none
+
 // If the latest press is a second half, this is the only button that may hear of it.
 var only_for: Button? = none
 
@@ -27,15 +30,16 @@ pub fn is_stray(event: PointerEvent) -> Bool {
 // The page's outermost element calls this at `on.pointerdown`, and so must each Dialog, since that
 // event never leaves one.
 pub fn press(event: PointerEvent) {
-  @only_for = repeated_by(event)
+  (@pressed, @only_for) = (button_under(event), repeated_by(event))
   @stray = if is_stray(event) { event.id } else { none }
 }
 
 // The page calls this at `on.pointerup`, and not at `on.click`, which a disabled button never gets,
 // and which a phone moves toward the button's middle.
 pub fn lift(event: PointerEvent) {
-  button = button_under(event) else return
-  @last_click = Click { button, pixel: pixel_of(event), time: event.time_stamp }
+  if @pressed is some(button) and button_under(event) == button {
+    @last_click = Click { button, pixel: pixel_of(event), time: event.time_stamp }
+  }
 }
 
 // And it calls this at `on.mount`, so that nothing hears the rest of a stray's events.

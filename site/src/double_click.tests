@@ -228,3 +228,15 @@ test "the second half of a double click doesn't press the next button, or move t
   click_at(tab, pixel + vec2(12, 0), by_finger)
   expect tab.value("Disk size") != "20"
 }
+
+test "a second press that ends on another button doesn't let a third one press it" {
+  set_time_limit(300s)
+  tab = open_page()
+  on_play = pixel_on(tab, "Play", across: 0.1)
+  click_at(tab, pixel_on(tab, "Pause", across: 0.95))
+  tab.pointer_down()
+  tab.point_at(css("html"), F64(on_play.x), F64(on_play.y))
+  tab.pointer_up()
+  click_at(tab, on_play)
+  expect tab.attribute("Pause", "aria-pressed") == "true"
+}

@@ -5,7 +5,11 @@ import ./double_click
 import ./keys
 
 pub view Help(on.close) {
-  <dialog.Dialog aria-label="How it works" on.close={on.close()} on.pointerdown={double_click.press(event)}>
+  <dialog.Dialog
+    aria-label="How it works"
+    on.close={on.close()}
+    on.pointerdown={double_click.press(event)}
+  >
     // With the focus on Close, a short window would open the sheet at its end.
     <h2 tabindex="-1" autofocus>"How it works"</h2>
     <svg class="diagram" viewBox="0 0 300 90" role="img" aria-label="A fork whose stem leads home">

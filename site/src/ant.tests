@@ -1,5 +1,6 @@
 import shading { vec2 }
 import ./crumbs
+import ./testing/roads { lay_road }
 
 const far_nest = Surroundings { nest: vec2(20, 20), is_scent_set: true }
 
@@ -14,10 +15,7 @@ test "an ant can follow a road to the rim of the largest disk, however that's be
   from = each(0..disk.quarter)
   for notches in 1..disk.quarter {
     var ground = Ground.new(), rng = random.new(1)
-    for step in 0..60 {
-      scent.dab(edit ground.scent, turning.middle() + direction(heading) * F32(step), 15)
-    }
-
+    lay_road(edit ground.scent, turning.middle(), heading, 60)
     var walker = walking(turning.middle(), heading)
     ground.turn(turning, notches, from)
     walker.ride(turning, disk.angle_of(notches))
@@ -74,7 +72,7 @@ test "on a field that's full, an ant that gives up holds its crumb until there's
 
 test "an ant lays a road from a crumb at the foot of a heap, but none from a stray one" {
   var ground = Ground.new(), rng = random.new(1), walker = walking(vec2(100.5, 100.5), 0)
-  for x in 60..=100 { scent.dab(edit ground.scent, vec2(F32(x), 100.5), 15) }
+  lay_road(edit ground.scent, vec2(60, 100.5), 0, 41)
   before = copy ground.scent
   ground.crumbs.drop(field.cell(100, 100))
   is_by_heap = each(true, false)

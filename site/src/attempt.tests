@@ -2,33 +2,8 @@ import random { Rng }
 import shading { Vec2, vec2 }
 import ./disk { Disk }
 import ./field
-import ./grip { Hand }
-
-// These are forks in the first colony. The southern one leads to round 1's cake.
-const south_fork = vec2(159, 165)
-const west_fork = vec2(133, 117)
-
-pub fn hand_on(place: Vec2) -> Hand { Hand { pixel: place * 3, place, pixels_per_cell: 3 } }
-
-pub fn tap(edit attempt: Attempt, place: Vec2, times: Int = 1) {
-  for _ in 0..times {
-    attempt.carry_out(:press(hand_on(place)))
-    attempt.carry_out(:release)
-  }
-}
-
-// Presses Go, and waits for the run's end.
-pub fn run_out(edit attempt: Attempt, frame: F32 = 0.25, pace: F32 = 1) {
-  attempt.carry_out(:go)
-  while attempt.stage() == :running { attempt.advance(frame, pace) }
-}
-
-pub fn are_alike(one: World, other: World) -> Bool {
-  one.colony.ground == other.colony.ground
-    and one.colony.ants == other.colony.ants
-    and one.colony.bites == other.colony.bites
-    and one.colony.turn_arounds == other.colony.turn_arounds
-}
+import ./testing/places { south_fork, west_fork }
+import ./testing/playing { any_deed, are_alike, drag, hand_on, run_out, tap, wait }
 
 test "with no twist round 1 is lost, however long it's thought about, and then there's a hint" {
   var attempt = Attempt.new(1)
@@ -117,7 +92,7 @@ test "Go lands a disk that's still held, and Try again keeps its twist to turn b
   expect attempt.stage() == :planning and attempt.twists_left() == 0
   expect are_alike(attempt.world(), at_go)
   attempt.carry_out(:undo)
-  for _ in 0..10 { attempt.advance(0.1) }
+  wait(edit attempt, 10, pace: 1)
   expect attempt.twists_left() == 1 and attempt.world().colony.ground == attempt.start.colony.ground
 }
 
@@ -133,22 +108,6 @@ test "a run has the ground that was planned, even with a whole turn between two 
   attempt.carry_out(:go)
   expect attempt.draft.twists().map(twist => twist.notches) == [2]
   expect attempt.world().colony.ground == attempt.draft.colony.ground
-}
-
-// Something that a person might do on the field, near `middle` so that their disks overlap.
-pub fn any_deed(middle: Vec2, edit rng: Rng) -> Deed {
-  place = middle + vec2(F32(rng.float()), F32(rng.float())) * 50 - 25
-  match rng.below(12) {
-    0 | 1 => :press(hand_on(place))
-    2 | 3 => :move(hand_on(place))
-    4 => :release
-    5 => :cancel
-    6 | 7 => :flick([1, disk.quarter, -disk.quarter][rng.below(3)], false)
-    8 => :undo
-    9 => :sprinkle(place)
-    10 => :sprinkle_at_pointer
-    else => :pose_puzzle
-  }
 }
 
 test "after any planning a run starts from the ground that was shown, and no deed changes it" {
@@ -203,13 +162,7 @@ fn plan_straight_through(edit attempt: Attempt, edit rng: Rng) {
   }
 }
 
-fn drag(edit attempt: Attempt, from: Vec2, by: Vec2) {
-  for deed in [Deed.press(hand_on(from)), :move(hand_on(from + by)), :release] {
-    attempt.carry_out(deed)
-  }
-}
-
-// These were recorded while only the last twist's disk could be turned again.
+// The bites that were recorded for each seed's plan.
 const straight_bites = [
   20, 367, 264, 199, 201, 306, 450, 692, 228, 353, 85, 196, 295, 594, 468, 666,
 ]
@@ -399,16 +352,18 @@ test "an earlier twist is taken within ten cells of its middle, or three of its 
     and rim_at(edit attempt, vec2(1, 200)) is none
 }
 
-// The ticket's rules, kept the slow way. `spot` and `time` are those of a twist's latest turn.
+// A slow model of going back. A twist's angle is the `sum` of its disk's turns, and `spot` and
+// `time` are those of its latest turn.
 data Modeled { disk: Disk, sum: Int, spot: Vec2, time: Int }
 
+// A turn takes the most recent twist that's within ten cells by its middle, or three by its spot.
 fn modeled_pick(twists: [Modeled], place: Vec2) -> Disk? {
   fitting =
     twists.filter(it => (it.disk.middle() - place).length() < 10 or (it.spot - place).length() <= 3)
   fitting.max_by(it => it.time)?.disk
 }
 
-test "any play among overlapping disks has the ticket's twists, and shows the ground of its run" {
+test "any play among overlapping disks has the model's twists, and shows the ground of its run" {
   set_time_limit(300s)
   var attempt = Attempt.new(8), rng = random.new(each(0..8))
 

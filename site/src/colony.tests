@@ -1,23 +1,18 @@
 import shading { direction, vec2 }
 import ./founding
 import ./mind
+import ./testing/roads { lay_road }
 
 const home = vec2(100.5, 120.5)
 const junction = vec2(170.5, 120.5)
 const around_junction = Disk { column: 170, row: 120, radius: 18 }
 
-fn lay_road(edit ground: Ground, from: Vec2, heading: F32, length: Int) {
-  for step in 0..length {
-    scent.dab(edit ground.scent, from + direction(heading) * F32(step), 15)
-  }
-}
-
 // One road runs east from the nest, and forks to two large heaps.
 fn one_fork() -> Ground {
   var ground = Ground.new()
-  lay_road(edit ground, home, 0, 70)
+  lay_road(edit ground.scent, home, 0, 70)
   for heading in [F32(-0.52), 0.52] {
-    lay_road(edit ground, junction, heading, 60)
+    lay_road(edit ground.scent, junction, heading, 60)
     for k in 0..1000 {
       spot = junction + direction(heading) * 62 + vec2(F32(k % 6) - 3, F32(k / 6 % 6) - 3)
       ground.crumbs.drop(field.cell_at(spot))

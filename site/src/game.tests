@@ -1,16 +1,7 @@
 import random
-import shading { Vec2, vec2 }
-import ./attempt { any_deed, are_alike, hand_on }
-
-fn tap(edit game: Game, place: Vec2) {
-  game.carry_out(:press(hand_on(place)))
-  game.carry_out(:release)
-  settle(edit game)
-}
-
-fn settle(edit game: Game) {
-  for _ in 0..10 { game.advance(0.1, 0) }
-}
+import shading { vec2 }
+import ./testing/places { west_fork }
+import ./testing/playing { any_deed, are_alike, hand_on, settle, tap }
 
 test "whatever is done in rounds, Leave brings back the colony, its puzzle and Turn back" {
   set_time_limit(120s)
@@ -20,6 +11,7 @@ test "whatever is done in rounds, Leave brings back the colony, its puzzle and T
   untapped = copy game.own.colony.ground
   dials = game.own.puzzle?.dials() else panic("no puzzle")
   tap(edit game, dials[0].middle())
+  settle(edit game)
   before = copy game.own
   expect before.colony.ground != untapped
 
@@ -45,8 +37,8 @@ test "whatever is done in rounds, Leave brings back the colony, its puzzle and T
 test "a disk that's held as a round opens is put back unturned" {
   var game = Game.new()
   before = copy game.own
-  game.carry_out(:press(hand_on(vec2(133, 117))))
-  game.carry_out(:move(hand_on(vec2(133, 157))))
+  game.carry_out(:press(hand_on(west_fork)))
+  game.carry_out(:move(hand_on(west_fork + vec2(0, 40))))
   for deed in [Deed.open_round(1), :release, :leave_round] { game.carry_out(deed) }
   settle(edit game)
   expect game.world().grip is none and are_alike(game.world(), before)

@@ -1,3 +1,5 @@
+import ./testing/roads { lay_road }
+
 const home = vec2(192, 120)
 
 test "a heap is counted as one, and has the crumbs that were asked for" {
@@ -26,9 +28,9 @@ test "a heap of any size is counted as one, wherever it falls" (seed: u32) {
 fn ten_heaps(edit rng: Rng) -> Ground {
   var ground = Ground.new()
   for k in 0..10 {
-    (toward, length) = (direction(F32(k) * tau / 10), if k < 2 { 70 } else { 95 })
-    for step in 0..length { scent.dab(edit ground.scent, home + toward * F32(step), 15) }
-    drop_heap(edit ground, home + toward * F32(length), 500, edit rng)
+    (heading, length) = (F32(k) * tau / 10, if k < 2 { 70 } else { 95 })
+    lay_road(edit ground.scent, home, heading, length)
+    drop_heap(edit ground, home + direction(heading) * F32(length), 500, edit rng)
   }
 
   ground

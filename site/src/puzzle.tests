@@ -1,5 +1,6 @@
 import shading { vec2 }
 import ./scent
+import ./testing/roads { lay_road }
 
 pub fn road_on(dial: Disk, smells: Layer) -> Int {
   var count = 0
@@ -18,12 +19,6 @@ test "each dial overlaps another, with forks in a corner or with none at all" (s
   expect dials.size == most_dials
   for dial in dials {
     expect dials.any(other => other != dial and (other.middle() - dial.middle()).length() < 42)
-  }
-}
-
-fn lay(edit smells: Layer, from: Vec2, heading: F32, length: Int, drops: F32 = 15) {
-  for step in 0..length {
-    scent.dab(edit smells, from + direction(heading) * F32(step), drops)
   }
 }
 
@@ -62,7 +57,7 @@ test "on any scraps of road, each dial holds enough, and none is left out that w
   for _ in 0..rng.below(4) {
     (from, heading) =
       (vec2(F32(rng.float()), F32(rng.float())) * field.size, F32(rng.float()) * tau)
-    lay(edit smells, from, heading, rng.below(45), if rng.chance(0.2) { 0.5 } else { 15 })
+    lay_road(edit smells, from, heading, rng.below(45), if rng.chance(0.2) { 0.5 } else { 15 })
     forks.push(from + direction(heading) * F32(rng.below(80)))
   }
 
@@ -80,8 +75,8 @@ test "on any scraps of road, each dial holds enough, and none is left out that w
 
 test "a fork on a scrap of road doesn't cost a puzzle the dials that there's room for elsewhere" {
   var rng = random.new(each(1..=5)), smells: Layer = field.empty_layer()
-  lay(edit smells, vec2(30, 40), 0, 20)
-  lay(edit smells, vec2(200, 150), 0, 90)
+  lay_road(edit smells, vec2(30, 40), 0, 20)
+  lay_road(edit smells, vec2(200, 150), 0, 90)
   dials = Puzzle.new(most_dials, smells, [vec2(40, 40)], edit rng).dials()
   expect dials.size == most_dials and dials.all(dial => road_on(dial, smells) >= 50)
 }

@@ -1,7 +1,8 @@
 import random
-import ./attempt { Attempt, run_out, tap }
+import ./attempt { Attempt }
 import ./picnic
 import ./scent
+import ./testing/playing { run_out, tap }
 
 test "each cake is a heap of its own, and from round 3 on there are more cakes than twists" {
   number = each(1..=count)

@@ -1,18 +1,13 @@
 import math { pi }
 import ./disk { Disk }
+import ./testing/roads { lay_road }
 
 const junction = vec2(100.5, 100.5)
-
-fn lay_road(edit smells: Layer, from: Vec2, heading: F32) {
-  for step in 0..30 {
-    scent.dab(edit smells, from + direction(heading) * F32(step), 15)
-  }
-}
 
 // A fork whose stem leaves the junction at this angle.
 fn fork_with_stem(angle: F32) -> Layer {
   var smells: Layer = field.empty_layer()
-  for turn in [0, pi - 0.52, pi + 0.52] { lay_road(edit smells, junction, angle + F32(turn)) }
+  for turn in [0, pi - 0.52, pi + 0.52] { lay_road(edit smells, junction, angle + F32(turn), 30) }
   smells
 }
 
@@ -64,7 +59,7 @@ test "a far heap is a lure only until a road reaches it" {
 
   before = List.filled_by(2000, _ => sniff_for_heap(smells, crumbs, junction, vec2(1, 0), edit rng))
   expect before.any(lure => lure?.bearing.is_near(pi / 4, 0.1) == true)
-  lay_road(edit smells, vec2(130, 130), 0)
+  lay_road(edit smells, vec2(130, 130), 0, 30)
   for _ in 0..2000 {
     expect sniff_for_heap(smells, crumbs, junction, vec2(1, 0), edit rng) is none
   }

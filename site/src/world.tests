@@ -1,19 +1,7 @@
 import math
 import ./ground { Ground }
-
-// The first colony has a fork here, whose stem leads east to the nest.
-const west_fork = vec2(133, 117)
-
-fn settle(edit world: World) {
-  for _ in 0..10 { world.advance(0.1, pace: 0) }
-}
-
-fn hand_on(place: Vec2) -> Hand { Hand { pixel: place * 3, place, pixels_per_cell: 3 } }
-
-fn tap(edit world: World, place: Vec2) {
-  world.press(hand_on(place))
-  world.release()
-}
+import ./testing/places { south_fork, west_fork }
+import ./testing/playing { drag, hand_on, settle, tap, wait }
 
 test "four taps on a paused fork restore its scent exactly, however quick they are" {
   var world = World.new(1)
@@ -36,7 +24,7 @@ test "four quick taps restore the scent while the ants are running, even if the 
   spot = each(west_fork, vec2(160, 119))
   for taps in 0..4 {
     tap(edit world, spot + vec2(F32(taps), -F32(taps)))
-    for _ in 0..2 { world.advance(0.1) }
+    wait(edit world, 2, pace: 1)
   }
 
   settle(edit world)
@@ -47,20 +35,18 @@ test "the scent holds still for as long as a disk is held" {
   var world = World.new(1)
   before = copy world.colony.ground.scent
   world.press(hand_on(west_fork))
-  for _ in 0..30 { world.advance(0.1) }
+  wait(edit world, 30, pace: 1)
   expect world.colony.ground.scent == before
   world.cancel()
-  for _ in 0..10 { world.advance(0.1) }
+  wait(edit world, 10, pace: 1)
   expect world.colony.ground.scent != before
 }
 
 test "a drag points the fork's stem at the pointer" {
   var world = World.new(1)
-  world.press(hand_on(west_fork))
-  world.move(hand_on(west_fork + vec2(0, 40)))
-  world.release()
+  drag(edit world, west_fork, vec2(0, 40))
   settle(edit world)
-  for _ in 0..30 { world.advance(0.1) }
+  wait(edit world, 30, pace: 1)
   post = world.signposts.nearest(west_fork, 6) else panic("no fork")
   expect post.homeward.y > 0.9
 }
@@ -94,7 +80,7 @@ test "ants find a heap that's sprinkled near their roads, and carry from it" {
   var world = World.new(1)
   spot = vec2(215, 178)
   world.sprinkle(spot)
-  for _ in 0..300 { world.advance(0.1) }
+  wait(edit world, 300, pace: 1)
   expect world.colony.ants.any(
     walker => walker.mind.errand == :carrying and (walker.at - spot).length() < 14
   )
@@ -150,7 +136,7 @@ test "a tap that comes as the solving turn is landing leaves the mended roads wh
   for _ in 0..5 - twist.notches / disk.quarter {
     expect world.puzzle is not none
     tap(edit world, twist.disk.middle())
-    for _ in 0..2 { world.advance(0.1, pace: 0) }
+    wait(edit world, 2)
   }
 
   settle(edit world)
@@ -232,11 +218,6 @@ test "for two minutes after a half turn, every crumb is lying, carried or stored
 }
 
 // ## Taps too many
-
-// Lets some tenths of a second pass.
-fn wait(edit world: World, tenths: Int, pace: F32 = 0) {
-  for _ in 0..tenths { world.advance(0.1, pace) }
-}
 
 test "four taps on the first puzzle leave its roads whole, and a later one is an ordinary turn" {
   var world = World.new(1)
@@ -421,7 +402,7 @@ test "four quick taps near an edge restore the scent while the ants are running"
   before = copy world.colony.ground.scent
   for _ in 0..4 {
     tap(edit world, vec2(146, 46))
-    for _ in 0..2 { world.advance(0.1) }
+    wait(edit world, 2, pace: 1)
   }
 
   settle(edit world)
@@ -521,11 +502,7 @@ fn numbered_world(first: Cell) -> World {
 fn turn_somehow(edit world: World, spot: Vec2, edit rng: Rng) -> Int {
   world.point(spot)
   match rng.below(4) {
-    0 => {
-      world.press(hand_on(spot))
-      world.move(hand_on(spot + shading.direction(F32(rng.float()) * math.tau) * 30))
-      world.release()
-    }
+    0 => drag(edit world, spot, shading.direction(F32(rng.float()) * math.tau) * 30)
     1 => if rng.chance(0.5) { tap(edit world, spot) } else { world.flick(-disk.quarter) }
     else => world.flick(1)
   }
@@ -563,7 +540,7 @@ fn pass(edit world: World, gap: Gap) {
       world.point(none)
       settle(edit world)
     }
-    :let_ants_run => for _ in 0..8 { world.advance(0.1) }
+    :let_ants_run => wait(edit world, 8, pace: 1)
   }
 }
 
@@ -635,7 +612,6 @@ test "paused turns and quick ones are among those that are proved to come full c
 
 // ## Planning a round
 
-const south_fork = vec2(159, 165)
 const first_cake = Cake { column: 151, row: 202 }
 
 test "while a round is planned, the ants stand still and the scent stays" {

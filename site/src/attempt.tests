@@ -2,7 +2,7 @@ import random { Rng }
 import shading { Vec2, vec2 }
 import ./disk { Disk }
 import ./field
-import ./testing/places { south_fork, west_fork }
+import ./testing/places { seventh_forks, south_fork, west_fork }
 import ./testing/playing { any_deed, are_alike, drag, hand_on, run_out, tap, wait }
 
 test "with no twist round 1 is lost, however long it's thought about, and then there's a hint" {
@@ -178,10 +178,9 @@ test "a plan that never goes back to an earlier disk gives the bites that it alw
 
 // ## Going back to an earlier twist
 
-// These are the hinted forks of round 6, and of round 7.
+// These are the hinted forks of round 6.
 const north = vec2(173, 74)
 const south = vec2(221, 168)
-const seventh_forks = [vec2(134, 58), vec2(160, 161), vec2(257, 54)]
 
 // Opens a round, and taps each place so many times.
 fn tapped(number: Number, taps: [(Vec2, Int)]) -> Attempt {

@@ -2,7 +2,10 @@ import math { tau }
 import random { Rng }
 import shading { Vec2, direction, vec2 }
 import test_tabs { BrowserTab, css, role, wait }
-import ./guard { figure, finish, open_page, south_fork, tap, west_fork }
+import ./testing/browsing {
+  figure, finish, open_page, pixel_for, press_slowly, press_times, tap, tap_the_dial,
+}
+import ./testing/places { south_fork, west_fork }
 
 with test_tabs
 
@@ -38,20 +41,12 @@ fn double_click(tab: BrowserTab, label: Str, across: F64 = 0.5) {
   double_click_at(tab, pixel_on(tab, label, across))
 }
 
-// Presses buttons a second apart.
-fn press_slowly(tab: BrowserTab, labels: [Str]) {
-  for label in labels {
-    tab.click(label)
-    wait(1s)
-  }
-}
-
 test "a double click on Leave keeps an open puzzle and Turn back" {
   set_time_limit(300s)
   (width, height) = each((1152, 720), (390, 760))
   tab = open_page()
   press_slowly(tab, ["Pause", "Puzzle"])
-  _ = guard.tap_the_dial(tab)
+  _ = tap_the_dial(tab)
   tab.resize(width, height)
   press_slowly(tab, ["Guard the cake", "Round 1"])
   double_click(tab, "Leave")
@@ -76,7 +71,7 @@ test "a round is opened, twisted, tried again and followed by the next, all by d
   press_slowly(tab, ["Fast", "Guard the cake"])
   double_click(tab, "Round 1")
   expect figure(tab, "twists-left") == 1
-  double_click_at(tab, south_fork * 3)
+  double_click_at(tab, pixel_for(tab, south_fork))
   press_slowly(tab, ["Go"])
   _ = finish(tab)
   expect tab.is_visible("Round 1 is won, with 23 bites.")
@@ -172,10 +167,7 @@ test "a double click or tap on any button, in any window, does just what one cli
 // Makes the twist that wins round 1. The arrows start from the nest, if the mouse is on a button.
 fn twist_by_keys(tab: BrowserTab) {
   tab.hover("Go")
-  for (key, times) in [("left", 5), ("down", 7), ("e", 1)] {
-    for _ in 0..times { tab.press(key) }
-  }
-
+  for (key, times) in [("left", 5), ("down", 7), ("e", 1)] { press_times(tab, key, times) }
   wait(1s)
 }
 

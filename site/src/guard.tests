@@ -1,79 +1,14 @@
 import shading { Camera2d, Vec2, direction, vec2 }
-import test_tabs { BrowserTab, TestColor, css, open_blank_tab, wait }
-import ./field
-import ./layout { Box, Layout }
-import ./lens { Lens }
-import ./world { World }
+import test_tabs { BrowserTab, TestColor, css, wait }
+import ./testing/browsing {
+  drag, figure, finish, listed, none_won, open_page, open_round, pixel_for, point_at, run_fast, tap,
+  tap_the_dial,
+}
+import ./testing/looking { colors_on, is_green, is_pink, look, picture }
+import ./testing/places { seventh_forks, south_fork, west_fork }
+import ./testing/views { camera_for }
 
 with test_tabs
-
-// These are places in the first colony, which is round 1's too.
-const nest = vec2(192.5, 120.5)
-pub const south_fork = vec2(159, 165)
-pub const west_fork = vec2(133, 117)
-
-// In the usual window the field fits exactly, at three pixels to a cell. Drawing is slow, so it's
-// off until `look`.
-pub fn open_page(width: Int = 1152, height: Int = 720, is_phone: Bool = false) -> BrowserTab {
-  tab = open_blank_tab()
-  tab.add_gpu()
-  if is_phone { tab.add_touch_screen() }
-  tab.resize(width, height)
-  tab.set_frame_rate(4)
-  tab.visit("/")
-  tab.set_gpu_drawing(false)
-  wait(1s)
-  tab
-}
-
-pub fn open_round(tab: BrowserTab, number: Int) {
-  tab.click("Guard the cake")
-  tab.click("Round {number}")
-  wait(500ms)
-}
-
-// What the list says of each round.
-fn listed(tab: BrowserTab) -> List<Text> {
-  tab.click("Guard the cake")
-  results = tab.texts(css(".rounds span"))
-  tab.click("Close")
-  results
-}
-
-const none_won: List<Text> = List.filled(8, "Not won yet")
-
-fn point_at(tab: BrowserTab, place: Vec2) {
-  tab.point_at(css("canvas"), F64(place.x) * 3, F64(place.y) * 3)
-}
-
-pub fn tap(tab: BrowserTab, place: Vec2, times: Int = 1) {
-  point_at(tab, place)
-  for _ in 0..times {
-    tab.pointer_down()
-    tab.pointer_up()
-  }
-}
-
-pub fn figure(tab: BrowserTab, id: Str) -> Int {
-  tab.texts(css("#{id}"))[0].replace(",", "").to_int() else panic("not a number")
-}
-
-// Waits for a run to end, and returns its bites and the crumbs home.
-pub fn finish(tab: BrowserTab) -> (Int, Int) {
-  wait(1s)
-  for _ in 0..60 {
-    if figure(tab, "seconds-left") > 0 { wait(1s) }
-  }
-
-  expect figure(tab, "seconds-left") == 0
-  (figure(tab, "bites"), figure(tab, "stored"))
-}
-
-pub fn run_fast(tab: BrowserTab) -> (Int, Int) {
-  tab.click("Fast")
-  tab.click("Go")
-  finish(tab)
-}
 
 test "with no twist, round 1 is lost after a minute's thought, and then Hint is offered" {
   set_time_limit(600s)
@@ -129,10 +64,7 @@ test "one tap wins round 1 with the same result, whatever the pace, the frames o
   tab.set_frame_rate(4)
   tab.click("Try again")
   tab.click("Turn back")
-  point_at(tab, west_fork)
-  tab.pointer_down()
-  point_at(tab, west_fork + vec2(30, 36))
-  tab.pointer_up()
+  drag(tab, pixel_for(tab, west_fork), [vec2(90, 108)])
   expect figure(tab, "twists-left") == 0
   tab.press("z")
   tap(tab, south_fork)
@@ -178,10 +110,8 @@ test "the last round can be won on the page, and no next one is offered" {
   set_time_limit(600s)
   tab = open_page()
   open_round(tab, 8)
-  camera = framed(tab, 8)
-  for k, fork in round.numbered(8).hint {
-    tap(tab, seen_by(camera, fork), round.winning_taps[7][k])
-  }
+  camera = camera_for(tab, 8)
+  for k, fork in round.numbered(8).hint { tap(tab, fork, round.winning_taps[7][k], camera) }
 
   _ = run_fast(tab)
   expect tab.is_visible("Round 8 is won, with 59 bites.") and not tab.is_visible("Next round")
@@ -197,23 +127,6 @@ test "if what's saved can't be read, no round is won yet" {
     tab.store(:local, "wins", text)
     expect listed(tab) == none_won
   }
-}
-
-pub fn look(tab: BrowserTab) {
-  tab.set_gpu_drawing(true)
-  wait(500ms)
-}
-
-// The pixels in a grid over the square that reaches 24 cells from a place.
-pub fn picture(tab: BrowserTab, middle: Vec2) -> List<TestColor> {
-  look(tab)
-  seen = List.filled_by(17 * 17, k => {
-    pixel = (middle + vec2(F32(k % 17), F32(k / 17)) * 3 - 24) * 3
-    tab.color_at(css("canvas"), F64(pixel.x), F64(pixel.y))
-  })
-
-  tab.set_gpu_drawing(false)
-  seen
 }
 
 test "beside a ring there's no rim and nothing turns, and a round has no feeding or puzzles" {
@@ -237,18 +150,6 @@ test "beside a ring there's no rim and nothing turns, and a round has no feeding
   tab.click("Leave")
   expect labels.all(label => tab.is_visible(label))
   expect tab.is_visible("Tap to drop a heap of crumbs.")
-}
-
-// Taps the first puzzle's dial once, and returns its place. It's on one of the forks, and a tap
-// anywhere else turns nothing.
-pub fn tap_the_dial(tab: BrowserTab) -> Vec2 {
-  for post in World.new(1).signposts.all {
-    tap(tab, post.at)
-    wait(1s)
-    if tab.is_enabled("Turn back") { return post.at }
-  }
-
-  panic("no fork has the dial")
 }
 
 test "Leave brings back a paused colony with its size, its puzzle and Turn back" {
@@ -294,16 +195,9 @@ test "Try again shows the ground and the ants as they were at Go" {
   expect has_changed and is_back and tab.is_enabled("Turn back")
 }
 
-fn is_pink(seen: TestColor) -> Bool { seen.r > 230 and 100 < seen.g < 150 and seen.b > 180 }
-
-fn is_green(seen: TestColor) -> Bool { seen.r < 190 and seen.g > 230 and seen.b < 90 }
-
 // Whether such a color is this many cells to the left and to the right of a cell's middle.
-fn is_ringed(tab: BrowserTab, cell: Vec2, radius: F32, is_wanted: fn(TestColor) -> Bool) -> Bool {
-  [-radius, radius].all(aside => {
-    pixel = (cell + vec2(aside, 0) + 0.5) * 3
-    is_wanted(tab.color_at(css("canvas"), F64(pixel.x), F64(pixel.y)))
-  })
+fn has_ring(tab: BrowserTab, cell: Vec2, radius: F32, is_wanted: fn(TestColor) -> Bool) -> Bool {
+  colors_on(tab, [-radius, radius].map(aside => cell + vec2(aside, 0) + 0.5)).all(is_wanted)
 }
 
 test "a cake has a ring, and Hint marks a fork until the round is left" {
@@ -314,130 +208,9 @@ test "a cake has a ring, and Hint marks a fork until the round is left" {
   for button in ["Pause", "Hint", "Try again", "Leave"] {
     tab.click(button)
     look(tab)
-    expect is_ringed(tab, vec2(151, 202), 8, is_pink) == (button != "Leave")
-    expect is_ringed(tab, south_fork, 10, is_green) == (button is "Hint" | "Try again")
-    tab.set_gpu_drawing(false)
+    expect has_ring(tab, vec2(151, 202), 8, is_pink) == (button != "Leave")
+    expect has_ring(tab, south_fork, 10, is_green) == (button is "Hint" | "Try again")
   }
-}
-
-fn box_of(tab: BrowserTab, selector: Str) -> Box {
-  box = tab.bounding_box(css(selector))
-  low = vec2(F32(box.x), F32(box.y))
-  Box { low, high: low + vec2(F32(box.width), F32(box.height)) }
-}
-
-pub fn layout_of(tab: BrowserTab) -> Layout {
-  Layout {
-    window: box_of(tab, "canvas").high,
-    words: [box_of(tab, "main > header"), box_of(tab, "#tally")],
-    controls: box_of(tab, ".controls"),
-  }
-}
-
-pub fn sights_of(number: Int) -> List<Box> {
-  chosen = round.numbered(number)
-  (chosen.cakes.map(one => one.middle()) + chosen.hint + [nest]).map(lens.sight_of_place)
-}
-
-// The view that a round should open with.
-pub fn lens_for(seen: Layout, number: Int) -> Lens {
-  Lens.framing(sights_of(number), seen.choices(), seen.window)
-}
-
-fn framed(tab: BrowserTab, number: Int) -> Camera2d {
-  seen = layout_of(tab)
-  lens_for(seen, number).camera(seen.window)
-}
-
-// Where to point for a place, in a view that isn't of the whole field.
-fn seen_by(camera: Camera2d, place: Vec2) -> Vec2 {
-  (place - camera.top_left) / camera.size * field.size
-}
-
-fn is_mound(seen: TestColor) -> Bool { seen.r > 110 and seen.r > seen.g > seen.b }
-
-fn are_apart(one: Box, other: Box) -> Bool {
-  gaps = (other.low - one.high).max(one.low - other.high)
-  gaps.x >= 0 or gaps.y >= 0
-}
-
-// Each of the `sights` is a place, and how many cells it reaches from there.
-pub fn expect_clear(seen: Layout, camera: Camera2d, sights: [(Vec2, F32)]) {
-  expect seen.words.all(words => are_apart(words, seen.controls))
-  scale = seen.window.x / camera.size.x
-  for (place, reach) in sights {
-    middle = (place - camera.top_left) * scale
-    box = Box { low: middle - reach * scale, high: middle + reach * scale }
-    expect min(box.low.x, box.low.y) >= 0
-    expect box.high.x <= seen.window.x and box.high.y <= seen.window.y
-    expect are_apart(box, seen.controls) and seen.words.all(words => are_apart(box, words))
-  }
-}
-
-// A round's rings, its nest and Hint's marks are clear, and a ring is at least 12 pixels across.
-pub fn expect_round_clear(seen: Layout, camera: Camera2d, number: Int) {
-  chosen = round.numbered(number)
-  rings = chosen.cakes.map(one => (one.middle(), F32(9)))
-  expect_clear(seen, camera, rings + chosen.hint.map(fork => (fork, F32(11))) + [(nest, F32(13))])
-  expect 16 * seen.window.x / camera.size.x >= 12
-}
-
-// A lens only says where to look, and the pixels say that each thing is really there.
-pub fn expect_round_drawn(tab: BrowserTab, camera: Camera2d, number: Int) {
-  look(tab)
-  scale = box_of(tab, "canvas").high.x / camera.size.x
-  for place in round.numbered(number).cakes.map(one => one.middle()) + [nest] {
-    seen = [vec2(8, 0), vec2(-8, 0), vec2(0, 8), vec2(0, -8)].map(side => {
-      pixel = (place + side - camera.top_left) * scale
-      tab.color_at(css("canvas"), F64(pixel.x), F64(pixel.y))
-    })
-
-    expect if place == nest { seen.any(is_mound) } else { seen.all(is_pink) }
-  }
-
-  tab.set_gpu_drawing(false)
-}
-
-test "each round opens with its rings and its nest in view, clear of the words and the controls" {
-  set_time_limit(1200s)
-  (width, height, is_phone) = each(
-    (568, 320, true),
-    (320, 568, true),
-    (568, 320, false),
-    (1152, 720, false),
-    (390, 760, false),
-    (760, 390, false),
-  )
-
-  tab = open_page(width, height, is_phone)
-  for number in 1..=round.count {
-    for _ in 0..3 { tab.press("i") }
-    open_round(tab, number)
-    camera = framed(tab, number)
-    expect_round_clear(layout_of(tab), camera, number)
-    expect_round_drawn(tab, camera, number)
-  }
-}
-
-pub fn touch(tab: BrowserTab, camera: Camera2d, place: Vec2, times: Int = 1) {
-  pixel = (place - camera.top_left) / camera.size * box_of(tab, "canvas").high
-  for _ in 0..times {
-    tab.finger_down(css("canvas"), F64(pixel.x), F64(pixel.y))
-    tab.finger_up()
-  }
-}
-
-test "round 7 can be won on the smallest phone, on its side, without zooming" {
-  set_time_limit(600s)
-  tab = open_page(568, 320, is_phone: true)
-  open_round(tab, 7)
-  camera = framed(tab, 7)
-  for (fork, times) in [(vec2(134, 58), 3), (vec2(160, 161), 3), (vec2(257, 54), 2)] {
-    touch(tab, camera, fork, times)
-  }
-
-  _ = run_fast(tab)
-  expect tab.is_visible("Round 7 is won, with 46 bites.")
 }
 
 test "How it works explains the rounds" {
@@ -448,30 +221,21 @@ test "How it works explains the rounds" {
   expect tab.has_text(css("dialog"), "earlier twist’s disk again, even with no twists left.")
 }
 
-test "on a phone the controls take two rows, in a round or out of one" {
-  set_time_limit(300s)
-  tab = open_page(390, 760)
-  expect tab.bounding_box(css(".controls")).height < 100
-  open_round(tab, 1)
-  expect tab.bounding_box(css(".controls")).height < 100
-}
-
 test "an earlier twist is turned again by tap and by key, and the list keeps the best win" {
   set_time_limit(900s)
   tab = open_page()
   open_round(tab, 7)
-  camera = framed(tab, 7)
-  forks = [vec2(134, 58), vec2(160, 161), vec2(257, 54)].map(fork => seen_by(camera, fork))
-  for k, times in [3, 2, 2] { tap(tab, forks[k], times) }
+  camera = camera_for(tab, 7)
+  for k, times in [3, 2, 2] { tap(tab, seventh_forks[k], times, camera) }
   _ = run_fast(tab)
   expect tab.is_visible("Round 7 is lost, with 82 bites.")
   tab.click("Try again")
-  tap(tab, forks[1])
+  tap(tab, seventh_forks[1], camera: camera)
   expect figure(tab, "twists-left") == 0
   _ = run_fast(tab)
   expect tab.is_visible("Round 7 is won, with 46 bites.")
   tab.click("Try again")
-  point_at(tab, forks[0])
+  point_at(tab, seventh_forks[0], camera)
   for _ in 0..2 { tab.press("q") }
   _ = run_fast(tab)
   expect tab.is_visible("Round 7 is won, with 62 bites.")
@@ -481,29 +245,24 @@ test "an earlier twist is turned again by tap and by key, and the list keeps the
 // How bright the picture is at eight places on the rim of a disk with this `middle`.
 fn rim_light(tab: BrowserTab, camera: Camera2d, middle: Vec2) -> List<Int> {
   look(tab)
-  light = List.filled_by(8, k => {
-    pixel = seen_by(camera, middle + 0.5 + direction(F32(k) * 0.8) * 20.5) * 3
-    Int(tab.color_at(css("canvas"), F64(pixel.x), F64(pixel.y)).r)
-  })
-
-  tab.set_gpu_drawing(false)
-  light
+  on_rim = List.filled_by(8, k => middle + 0.5 + direction(F32(k) * 0.8) * 20.5)
+  colors_on(tab, on_rim, camera).map(seen => seen.r)
 }
 
 test "with no twists left, a rim is drawn around an earlier twist's disk and not around a new one" {
   set_time_limit(600s)
   tab = open_page()
   open_round(tab, 6)
-  (camera, north, elsewhere) = (framed(tab, 6), vec2(173, 74), vec2(292, 118))
-  for fork in [north, vec2(221, 168)] { tap(tab, seen_by(camera, fork)) }
+  (camera, north, elsewhere) = (camera_for(tab, 6), vec2(173, 74), vec2(292, 118))
+  for fork in [north, vec2(221, 168)] { tap(tab, fork, camera: camera) }
   wait(1s)
   (north_unlit, elsewhere_unlit) =
     (rim_light(tab, camera, north), rim_light(tab, camera, elsewhere))
 
-  point_at(tab, seen_by(camera, vec2(180, 74)))
+  point_at(tab, vec2(180, 74), camera)
   for k, light in rim_light(tab, camera, north) { expect light > north_unlit[k] + 20 }
 
-  tap(tab, seen_by(camera, elsewhere))
+  tap(tab, elsewhere, camera: camera)
   expect rim_light(tab, camera, elsewhere) == elsewhere_unlit
   expect rim_light(tab, camera, north) == north_unlit
 }

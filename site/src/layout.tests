@@ -1,15 +1,95 @@
 import random { Rng }
-import shading { Camera2d, Vec2, direction }
-import test_tabs { BrowserTab, TestColor, css, open_blank_tab, wait }
+import shading { Camera2d, direction }
+import test_tabs { BrowserTab, css, wait }
 import ./disk { Disk }
-import ./guard {
-  expect_round_clear, expect_round_drawn, lens_for, layout_of, open_page, open_round, run_fast,
-}
 import ./lens { Lens, sight_of_dial }
 import ./round
+import ./testing/browsing { finish, open_page, open_round, pixels_for, press_times, run_fast, tap }
+import ./testing/looking { color_at, colors_on, is_mound, is_pink, look }
+import ./testing/places { nest, seventh_forks, south_fork }
+import ./testing/views { camera_for, layout_of, lens_for, sights_of }
 import ./world { World }
 
 with test_tabs
+
+fn are_apart(one: Box, other: Box) -> Bool {
+  gaps = (other.low - one.high).max(one.low - other.high)
+  gaps.x >= 0 or gaps.y >= 0
+}
+
+// Each of the `sights` is a place, and how many cells it reaches from there.
+fn expect_clear(seen: Layout, camera: Camera2d, sights: [(Vec2, F32)]) {
+  expect seen.words.all(words => are_apart(words, seen.controls))
+  scale = seen.window.x / camera.size.x
+  for (place, reach) in sights {
+    middle = (place - camera.top_left) * scale
+    box = Box { low: middle - reach * scale, high: middle + reach * scale }
+    expect min(box.low.x, box.low.y) >= 0
+    expect box.high.x <= seen.window.x and box.high.y <= seen.window.y
+    expect are_apart(box, seen.controls) and seen.words.all(words => are_apart(box, words))
+  }
+}
+
+// A round's rings, its nest and Hint's marks are clear, and a ring is at least 12 pixels across.
+fn expect_round_clear(seen: Layout, camera: Camera2d, number: Int) {
+  chosen = round.numbered(number)
+  rings = chosen.cakes.map(one => (one.middle(), F32(9)))
+  expect_clear(seen, camera, rings + chosen.hint.map(fork => (fork, F32(11))) + [(nest, F32(13))])
+  expect 16 * seen.window.x / camera.size.x >= 12
+}
+
+// A lens only says where to look, and the pixels say that each thing is really there.
+fn expect_round_drawn(tab: BrowserTab, camera: Camera2d, number: Int) {
+  look(tab)
+  for place in round.numbered(number).cakes.map(one => one.middle()) + [nest] {
+    sides = [vec2(8, 0), vec2(-8, 0), vec2(0, 8), vec2(0, -8)].map(side => place + side)
+    seen = colors_on(tab, sides, camera)
+    expect if place == nest { seen.any(is_mound) } else { seen.all(is_pink) }
+  }
+}
+
+// ## A round as it opens
+
+test "each round opens with its rings and its nest in view, clear of the words and the controls" {
+  set_time_limit(1200s)
+  (width, height, is_phone) = each(
+    (568, 320, true),
+    (320, 568, true),
+    (568, 320, false),
+    (1152, 720, false),
+    (390, 760, false),
+    (760, 390, false),
+  )
+
+  tab = open_page(width, height, is_phone)
+  for number in 1..=round.count {
+    press_times(tab, "i", 3)
+    open_round(tab, number)
+    camera = camera_for(tab, number)
+    expect_round_clear(layout_of(tab), camera, number)
+    expect_round_drawn(tab, camera, number)
+  }
+}
+
+test "round 7 can be won on the smallest phone, on its side, without zooming" {
+  set_time_limit(600s)
+  tab = open_page(568, 320, is_phone: true)
+  open_round(tab, 7)
+  camera = camera_for(tab, 7)
+  for k, times in [3, 3, 2] { tap(tab, seventh_forks[k], times, camera, by_finger: true) }
+  _ = run_fast(tab)
+  expect tab.is_visible("Round 7 is won, with 46 bites.")
+}
+
+test "on a phone the controls take two rows, in a round or out of one" {
+  set_time_limit(300s)
+  tab = open_page(390, 760)
+  expect tab.bounding_box(css(".controls")).height < 100
+  open_round(tab, 1)
+  expect tab.bounding_box(css(".controls")).height < 100
+}
+
+// ## Any window
 
 // A window of at least 568 by 320, or 320 by 568. Most are nearly as small as that.
 fn draw_window(edit rng: Rng) -> (Int, Int) {
@@ -48,14 +128,14 @@ test "in any window, the words and the controls of every stage leave room for ev
   for label in ["Go", "Pause"] { tab.click(label) }
   expect_room_for_every_round(tab, edit rng)
   tab.click("Fast")
-  _ = guard.finish(tab)
+  _ = finish(tab)
   expect_room_for_every_round(tab, edit rng)
   for label in ["Hint", "Try again"] {
     tab.click(label)
     expect_room_for_every_round(tab, edit rng)
   }
 
-  guard.tap(tab, guard.south_fork)
+  tap(tab, south_fork)
   _ = run_fast(tab)
   expect tab.is_visible("Next round")
   expect_room_for_every_round(tab, edit rng)
@@ -66,7 +146,7 @@ test "in any window, the words and the controls of every stage leave room for ev
 // The `lens` has followed the page since the round was opened.
 fn expect_still_clear(tab: BrowserTab, edit lens: Lens, number: Int) -> ignorable Camera2d {
   seen = layout_of(tab)
-  lens.keep_clear(guard.sights_of(number), seen)
+  lens.keep_clear(sights_of(number), seen)
   camera = lens.camera(seen.window)
   expect_round_clear(seen, camera, number)
   expect_round_drawn(tab, camera, number)
@@ -90,7 +170,7 @@ test "on a phone on its side, the cakes stay clear after a loss, Try again and a
   set_time_limit(900s)
   tab = open_page(667, 375, is_phone: true)
   var lens = lose(tab, 1)
-  guard.touch(tab, lens.camera(layout_of(tab).window), guard.south_fork)
+  tap(tab, south_fork, camera: lens.camera(layout_of(tab).window), by_finger: true)
   _ = run_fast(tab)
   expect tab.is_visible("Round 1 is won, with 20 bites.")
   expect_still_clear(tab, edit lens, 1)
@@ -106,13 +186,13 @@ test "whatever a round comes to, it stays clear in a view that hasn't been moved
   var lens = lose(tab, number)
   camera = expect_still_clear(tab, edit lens, number)
   for k, fork in round.numbered(number).hint {
-    guard.touch(tab, camera, fork, round.winning_taps[number - 1][k])
+    tap(tab, fork, round.winning_taps[number - 1][k], camera, by_finger: true)
   }
 
   tab.click("Go")
   wait(1s)
   expect_still_clear(tab, edit lens, number)
-  _ = guard.finish(tab)
+  _ = finish(tab)
   expect tab.has_text(css("main > header"), "is won")
   expect_still_clear(tab, edit lens, number)
   tab.click("Try again")
@@ -144,20 +224,6 @@ test "a view that's been zoomed is left alone by a loss, until Hint or a resize"
 
 // ## Puzzles
 
-// The ants get no tick before the pause, so the page's colony is just `World.new(1)`.
-fn open_paused_phone(width: Int, height: Int) -> BrowserTab {
-  tab = open_blank_tab()
-  tab.add_gpu()
-  tab.add_touch_screen()
-  tab.resize(width, height)
-  tab.set_frame_rate(2)
-  tab.visit("/")
-  tab.press("p")
-  tab.set_gpu_drawing(false)
-  wait(1s)
-  tab
-}
-
 // Poses a puzzle on the page and in the `twin` of its world, and returns the view it should have.
 fn pose(tab: BrowserTab, edit twin: World) -> Lens {
   wait(500ms)
@@ -169,10 +235,6 @@ fn pose(tab: BrowserTab, edit twin: World) -> Lens {
 
 fn dials_of(twin: World) -> List<Disk> { twin.puzzle?.dials() else panic("no puzzle") }
 
-fn brightness(tab: BrowserTab, pixel: Vec2) -> Int {
-  tab.color_at(css("canvas"), F64(pixel.x), F64(pixel.y)).r
-}
-
 // The `lens` has followed the page since the puzzle was posed. A rim is brighter than the ground
 // just inside it, except where a road, an ant or another rim is there.
 fn expect_dials_clear(tab: BrowserTab, edit lens: Lens, twin: World) -> ignorable Camera2d {
@@ -180,26 +242,25 @@ fn expect_dials_clear(tab: BrowserTab, edit lens: Lens, twin: World) -> ignorabl
   lens.resize(seen.window)
   lens.keep_clear(dials_of(twin).map(sight_of_dial), seen)
   (camera, middles) = (lens.camera(seen.window), dials_of(twin).map(dial => dial.middle()))
-  guard.expect_clear(seen, camera, middles.map(middle => (middle, F32(25.5))))
-  guard.look(tab)
-  scale = seen.window.x / camera.size.x
+  expect_clear(seen, camera, middles.map(middle => (middle, F32(25.5))))
+  look(tab)
+  ways = List.filled_by(12, k => direction(F32(k) * 0.52 + 0.1))
   for middle in middles {
-    lit = List.filled_by(12, k => direction(F32(k) * 0.52 + 0.1)).count(way => {
-      pixel = (middle + way * 25.4 - camera.top_left) * scale
-      brightness(tab, pixel) > brightness(tab, pixel - way * 4) + 30
-    })
+    var lit = 0
+    for k, pixel in pixels_for(tab, ways.map(way => middle + way * 25.4), camera) {
+      if color_at(tab, pixel).r > color_at(tab, pixel - ways[k] * 4).r + 30 { lit += 1 }
+    }
 
     expect lit >= 8
   }
 
-  tab.set_gpu_drawing(false)
   camera
 }
 
 test "on a phone on its side, each of 30 puzzles opens with its dial whole and clear" {
   set_time_limit(900s)
   (width, height) = each((667, 375), (568, 320))
-  tab = open_paused_phone(width, height)
+  tab = open_page(width, height, is_phone: true, is_paused: true)
   var twin = World.new(1)
   for _ in 0..30 {
     var lens = pose(tab, edit twin)
@@ -214,7 +275,7 @@ fn solve(tab: BrowserTab, camera: Camera2d, edit twin: World) {
   posed = copy twin.puzzle else panic("no puzzle")
   for twist in reverse posed.scramble {
     taps = 4 - twist.notches / disk.quarter
-    guard.touch(tab, camera, twist.disk.middle(), taps)
+    tap(tab, twist.disk.middle(), taps, camera, by_finger: true)
     twin.point(twist.disk.middle())
     for _ in 0..taps { twin.flick(disk.quarter) }
   }
@@ -227,7 +288,7 @@ fn solve(tab: BrowserTab, camera: Camera2d, edit twin: World) {
 test "puzzles of one to six dials open with them all clear, and can be solved without zooming" {
   set_time_limit(900s)
   (width, height) = each((667, 375), (568, 320), (390, 760), (320, 568))
-  tab = open_paused_phone(width, height)
+  tab = open_page(width, height, is_phone: true, is_paused: true)
   var twin = World.new(1)
   for count in 1..=6 {
     var lens = pose(tab, edit twin)
@@ -238,7 +299,7 @@ test "puzzles of one to six dials open with them all clear, and can be solved wi
 
 test "a puzzle's dial stays clear when the phone is turned, even while a round is open" {
   set_time_limit(600s)
-  tab = open_paused_phone(568, 320)
+  tab = open_page(568, 320, is_phone: true, is_paused: true)
   var twin = World.new(1), rng = random.new(4)
   for k in 0..6 {
     var lens = pose(tab, edit twin)

@@ -1,44 +1,23 @@
 import math { tau }
 import random
 import shading { Vec2, direction, vec2 }
-import test_tabs { BrowserTab, TestColor, css, wait }
-import ./guard { open_page, picture }
+import test_tabs { BrowserTab, TestColor }
+import ./testing/browsing { drag, open_page, press_slowly, press_times }
+import ./testing/looking { color_at, grid, look, picture, picture_around }
 
 with test_tabs
 
 fn open_feeding(zooms: Int = 0) -> BrowserTab {
   tab = open_page()
-  for label in ["Pause", "Feed"] {
-    tab.click(label)
-    wait(1s)
-  }
-
-  for _ in 0..zooms { tab.press("i") }
+  press_slowly(tab, ["Pause", "Feed"])
+  press_times(tab, "i", zooms)
   tab
 }
 
-// Presses a pixel, moves to each of these offsets from it, and lets go.
-fn slip(tab: BrowserTab, from: Vec2, offsets: [Vec2], by_finger: Bool = false) {
-  (canvas, x, y) = (css("canvas"), F64(from.x), F64(from.y))
-  if by_finger {
-    tab.finger_down(canvas, x, y)
-    for offset in offsets {
-      tab.finger_move(canvas, x + F64(offset.x), y + F64(offset.y))
-    }
-
-    tab.finger_up()
-  } else {
-    tab.point_at(canvas, x, y)
-    tab.pointer_down()
-    for offset in offsets { tab.point_at(canvas, x + F64(offset.x), y + F64(offset.y)) }
-    tab.pointer_up()
-  }
-}
-
 // What's drawn around the cell (370, 84) of the usual view, after one press there.
-fn after_slip(pixels: F32, by_finger: Bool = false, zooms: Int = 0) -> List<TestColor> {
-  tab = open_feeding(zooms)
-  slip(tab, vec2(370, 84) * 3, [vec2(pixels, 0)], by_finger)
+fn after_slip(pixels: F32, by_finger: Bool = false) -> List<TestColor> {
+  tab = open_feeding()
+  drag(tab, vec2(370, 84) * 3, [vec2(pixels, 0)], by_finger)
   seen = picture(tab, vec2(358, 84))
   tab.close()
   seen
@@ -55,14 +34,14 @@ test "with Feed, a tap that slips up to 12 pixels drops the heap that a still on
 test "with Feed and zoomed in, a slip of 12 pixels leaves the view alone, and a drag of 60 pans it" {
   set_time_limit(600s)
   tab = open_feeding(zooms: 2)
-  (far_off, from) = (vec2(100, 120), vec2(900, 300))
-  before = picture(tab, far_off)
-  slip(tab, from, [vec2(12, 0)])
-  has_stayed = picture(tab, far_off) == before
-  slip(tab, from, [vec2(6, 0), vec2(60, 0)])
+  (far_off, from) = (vec2(300, 360), vec2(900, 300))
+  before = picture_around(tab, far_off)
+  drag(tab, from, [vec2(12, 0)])
+  has_stayed = picture_around(tab, far_off) == before
+  drag(tab, from, [vec2(6, 0), vec2(60, 0)])
 
   // The picture that was here is now 60 pixels to the right, but for rounding.
-  moved = picture(tab, far_off + vec2(20, 0))
+  moved = picture_around(tab, far_off + vec2(60, 0))
   unlike = List.filled_by(before.size, k => (moved[k].g - before[k].g).abs()).count(gap => gap > 3)
   expect has_stayed and unlike == 0
 }
@@ -79,9 +58,9 @@ test "with Feed, any press that stays within 12 pixels is a tap where it began, 
       (direction(F32(rng.float()) * tau) * F32(6 + rng.below(10))).map(part => part.round())
     })
 
-    slip(wandering, spot, offsets, by_finger: rng.chance(0.5))
+    drag(wandering, spot, offsets, by_finger: rng.chance(0.5))
     if offsets.all(offset => offset.dot(offset) <= 12 * 12) {
-      slip(still, spot, [])
+      drag(still, spot, [])
       taps += 1
     }
   }
@@ -92,15 +71,6 @@ test "with Feed, any press that stays within 12 pixels is a tap where it began, 
 }
 
 fn colors_around(tab: BrowserTab, pixels: [Vec2]) -> List<List<TestColor>> {
-  guard.look(tab)
-  seen = pixels.map(pixel => List.filled_by(9, k => {
-    tab.color_at(
-      css("canvas"),
-      F64(pixel.x) + F64(k % 3 * 9 - 9),
-      F64(pixel.y) + F64(k / 3 * 9 - 9),
-    )
-  }))
-
-  tab.set_gpu_drawing(false)
-  seen
+  look(tab)
+  pixels.map(pixel => grid(pixel, 9, 9).map(point => color_at(tab, point)))
 }

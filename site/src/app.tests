@@ -3,7 +3,6 @@ import test_tabs { BrowserTab, TestColor, css, open_blank_tab, open_tab, role, w
 import ./world
 import ./field
 import ./founding
-import ./session { Frames }
 
 with test_tabs
 
@@ -167,60 +166,6 @@ test "the tally counts crumbs and mistakes, and stands still during a pause" {
   expect number(tab, "stored") > at_first + 200 and number(tab, "sent-back") > 40
 }
 
-test "a tap turns a fork by a quarter, and Turn back or three more put it right" {
-  set_time_limit(1200s)
-  tab = open_field()
-  below_fork = west_fork + vec2(0, 15)
-  tab.click("Pause")
-  expect tab.is_disabled("Turn back")
-  tap(tab, west_fork)
-  skip(tab, 1s)
-  expect shows(tab, below_fork, 3, is_road)
-  tab.click("Turn back")
-  skip(tab, 1s)
-  expect not shows(tab, below_fork, 3, is_road) and tab.is_disabled("Turn back")
-
-  point_at(tab, west_fork)
-  for presses in 1..=4 {
-    tab.press("e")
-    skip(tab, 1s)
-    if presses is 1 | 4 { expect shows(tab, below_fork, 3, is_road) == (presses == 1) }
-  }
-}
-
-// Where the west trunk's road shows. A signpost and the ants hide some of it.
-fn trunk_seen(tab: BrowserTab) -> List<Bool> {
-  List.filled_by(6, k => shows(tab, vec2(F32(140 + 5 * k), 119.5), 2, is_road))
-}
-
-test "four taps with the largest disk leave its rim where it was, and the west trunk whole" {
-  set_time_limit(600s)
-  tab = open_field()
-  tab.click("Pause")
-  tab.type("Disk size", "60")
-  wait(200ms)
-  trunk = trunk_seen(tab)
-  expect trunk.count(is_seen => is_seen) >= 4
-  (spot, east_rim) = (vec2(146, 46), vec2(200, 60.5))
-  point_at(tab, spot)
-  wait(200ms)
-  expect shows(tab, east_rim, 1, is_rim)
-  tab.set_gpu_drawing(false)
-  for _ in 0..4 {
-    tap(tab, spot)
-    wait(1s)
-  }
-
-  tab.set_gpu_drawing(true)
-  wait(200ms)
-  expect shows(tab, east_rim, 1, is_rim) and not tab.is_disabled("Turn back")
-
-  // The rim crosses the trunk, so the pointer takes it away.
-  point_at(tab, bare_soil)
-  wait(200ms)
-  expect trunk_seen(tab) == trunk
-}
-
 test "a heap falls where it's asked for, and is still there after the GPU has been lost" {
   set_time_limit(300s)
   tab = open_field()
@@ -317,56 +262,6 @@ fn pose_first_puzzle(tab: BrowserTab) -> Vec2 {
   dial
 }
 
-test "taps too many on a puzzle turn nothing, and there's no rim until a tap would turn again" {
-  set_time_limit(300s)
-  tab = open_field()
-  dial = pose_first_puzzle(tab)
-  gap = each(300ms, 600ms)
-  for _ in 0..4 {
-    wait(gap)
-    tap(tab, dial)
-  }
-
-  point_at(tab, bare_soil)
-  skip(tab, 600ms)
-  expect not shows(tab, bare_soil + vec2(20.5, 0), 1, is_rim)
-  skip(tab, 2s)
-  expect shows(tab, bare_soil + vec2(20.5, 0), 1, is_rim)
-  expect tab.is_visible("1 puzzle solved. Try another, or twist as you like.")
-  expect tab.is_disabled("Turn back")
-  tab.set_gpu_drawing(false)
-  tap(tab, dial)
-  wait(1s)
-  expect tab.is_enabled("Turn back")
-}
-
-test "a key that's held through the wait after a puzzle turns nothing until it's pressed again" {
-  set_time_limit(300s)
-  tab = open_field()
-  point_at(tab, pose_first_puzzle(tab))
-  tab.key_down("e")
-  if each(true, false) {
-    // The key's solving press is let go, and another begins in the wait.
-    tab.key_up("e")
-    tab.press("e")
-    wait(1500ms)
-    tab.key_down("e")
-    wait(1500ms)
-  }
-
-  for _ in 0..20 {
-    tab.key_repeat("e")
-    wait(200ms)
-  }
-
-  tab.key_up("e")
-  expect tab.is_visible("1 puzzle solved. Try another, or twist as you like.")
-  expect tab.is_disabled("Turn back")
-  tab.press("e")
-  wait(1s)
-  expect tab.is_enabled("Turn back")
-}
-
 // Where roads show around a place.
 fn roads_seen(tab: BrowserTab, middle: Vec2) -> List<Bool> {
   List.filled_by(121, k => is_road(color(tab, middle + vec2(F32(k % 11), F32(k / 11)) * 3 - 15)))
@@ -398,71 +293,12 @@ fn is_ringed(tab: BrowserTab, middle: Vec2) -> Bool {
   [vec2(24, 0), vec2(-24, 0), vec2(0, 24)].all(side => shows(tab, middle + side, 2, is_rim))
 }
 
-test "the wheel zooms in on the nest" {
-  set_time_limit(300s)
-  tab = open_field()
-  expect not shows(tab, nest + vec2(0, 22), 1, is_mound)
-  for _ in 0..4 { tab.scroll_by(css("canvas"), 0.0, -200.0) }
-  wait(200ms)
-  expect shows(tab, nest + vec2(0, 22), 1, is_mound)
-}
-
-test "the rim stays under the mouse when zooming out slides the field beneath it" {
-  set_time_limit(300s)
-  tab = open_field()
-  tab.set_gpu_drawing(false)
-  tab.click("Pause")
-  tab.scroll_by(css("canvas"), 0.0, -400.0)
-
-  // With the Feed tool, a drag pans.
-  tab.click("Feed")
-  point_at(tab, vec2(40, 100))
-  tab.pointer_down()
-  point_at(tab, vec2(340, 100))
-  tab.pointer_up()
-  tab.click("Twist")
-  point_at(tab, nest)
-  tab.scroll_by(css("canvas"), 0.0, 2000.0)
-  skip(tab, 200ms)
-  expect shows(tab, nest + vec2(0, 7), 1, is_mound)
-  expect shows(tab, nest + vec2(0, 20.5), 1, is_rim)
-}
-
 // The pixels in a line across a window that's 400 wide, half way down it.
 fn middle_line(tab: BrowserTab) -> List<TestColor> {
   skip(tab, 200ms)
   seen = List.filled_by(200, k => tab.color_at(css("canvas"), F64(k * 2), 240.0))
   tab.set_gpu_drawing(false)
   seen
-}
-
-test "however the field slides under a still mouse, it looks as if the mouse had just come there" {
-  set_time_limit(600s)
-  tab = open_field()
-  tab.set_gpu_drawing(false)
-  tab.click("Pause")
-  tab.resize(400, 480)
-  tab.scroll_by(css("canvas"), 0.0, -400.0)
-  if each(true, false) {
-    tab.point_at(css("canvas"), 200.0, 240.0)
-    tab.resize(600, 480)
-  } else {
-    // A second finger makes a drag pan.
-    for finger in 1..=2 {
-      tab.finger_down(css("canvas"), 20.0, 200.0 + F64(finger) * 40, finger)
-    }
-
-    tab.finger_up(2)
-    tab.finger_move(css("canvas"), 390.0, 240.0)
-    tab.finger_up()
-    tab.point_at(css("canvas"), 200.0, 240.0)
-    tab.scroll_by(css("canvas"), 0.0, 2000.0)
-  }
-
-  seen = middle_line(tab)
-  for x in [210.0, 200.0] { tab.point_at(css("canvas"), x, 240.0) }
-  is_unchanged = middle_line(tab) == seen
-  expect is_unchanged
 }
 
 // How bright the soil is at some spots near a place, which lie in the direction `toward`.
@@ -570,243 +406,4 @@ test "in a short window the help sheet opens at its top" {
 
 test "a browser with no GPU is told why there's nothing to see" {
   expect open_tab("/").is_visible("This page needs WebGPU.")
-}
-
-// ## Taps and drags
-
-// The west fork is read from here, so this is its disk's middle.
-const fork_middle = vec2(135.5, 116.5)
-
-// Whether a road leads this way from the pixel `middle`.
-fn has_road_toward(tab: BrowserTab, middle: Vec2, toward: Vec2, pixels_per_cell: F32) -> Bool {
-  for out in 7..=11 {
-    for aside in -3..=3 {
-      pixel = middle + vec2(F32(out), F32(aside)).rotate(toward) * pixels_per_cell
-      if is_road(tab.color_at(css("canvas"), F64(pixel.x), F64(pixel.y))) { return true }
-    }
-  }
-
-  false
-}
-
-// Presses a pixel, moves to each of these offsets from it, and lets go.
-fn drag(tab: BrowserTab, from: Vec2, offsets: [Vec2]) {
-  tab.point_at(css("canvas"), F64(from.x), F64(from.y))
-  tab.pointer_down()
-  for offset in offsets {
-    tab.point_at(css("canvas"), F64(from.x + offset.x), F64(from.y + offset.y))
-  }
-
-  tab.pointer_up()
-}
-
-test "at the closest zoom, a drag of 60 pixels aims the fork's stem" {
-  set_time_limit(300s)
-  tab = open_field()
-  tab.set_gpu_drawing(false)
-  tab.click("Pause")
-  press_times(tab, "i", 7)
-
-  // With the Feed tool, a drag pans, and these bring the fork to the window's middle.
-  middle = vec2(384, 240)
-  tab.click("Feed")
-  for _ in 0..5 { drag(tab, middle, [(field.size / 2 - fork_middle) * 4]) }
-  tab.click("Twist")
-  drag(tab, middle, [vec2(0, -60)])
-  skip(tab, 1s)
-
-  // The arrow's tip is six cells along the stem.
-  expect is_signpost(tab.color_at(css("canvas"), 384.0, 124.0))
-  expect has_road_toward(tab, middle, vec2(0, -1), 20)
-}
-
-test "with the whole field on a phone, a finger that slips 8 pixels gives a quarter turn" {
-  set_time_limit(300s)
-  tab = open_field()
-  tab.set_gpu_drawing(false)
-  tab.click("Pause")
-  tab.resize(390, 800)
-  tab.scroll_by(css("canvas"), 0.0, 2000.0)
-  pixels_per_cell = 390 / field.size.x
-  middle = vec2(195, 400) + (fork_middle - field.size / 2) * pixels_per_cell
-  tab.finger_down(css("canvas"), F64(middle.x), F64(middle.y))
-  tab.finger_move(css("canvas"), F64(middle.x) + 8, F64(middle.y))
-  tab.finger_up()
-  skip(tab, 1s)
-  expect has_road_toward(tab, middle, vec2(0, 1), pixels_per_cell)
-  expect not has_road_toward(tab, middle, vec2(1, 0), pixels_per_cell)
-}
-
-// Whether a disk has been turned. If so, this turns it back.
-fn take_back_turn(tab: BrowserTab) -> Bool {
-  wait(1s)
-  if tab.is_disabled("Turn back") { return false }
-  tab.press("z")
-  wait(1s)
-  true
-}
-
-// The lever of the nest's disk points up, so a drag that last aimed straight up turns nothing.
-test "at any zoom, a press is a tap for 12 pixels, and a drag aims from 12 pixels out" {
-  set_time_limit(600s)
-  tab = open_field()
-  tab.set_gpu_drawing(false)
-  tab.click("Pause")
-  (zooms, nest_pixel) = each((0, vec2(385, 241)), (3, vec2(387, 243)), (7, vec2(394, 250)))
-  press_times(tab, "i", zooms)
-  cases: List<(List<Vec2>, Bool)> = [
-    ([vec2(0, -12)], true),
-    ([vec2(0, -13)], false),
-    ([vec2(0, -13), vec2(0, 0)], false),
-    ([vec2(0, -60), vec2(11, 0)], false),
-    ([vec2(0, -60), vec2(13, 0)], true),
-  ]
-
-  for (offsets, turns) in cases {
-    drag(tab, nest_pixel, offsets)
-    expect take_back_turn(tab) == turns
-  }
-}
-
-test "a still press is a tap, however far a zoom slides the field beneath it" {
-  set_time_limit(300s)
-  tab = open_field()
-  tab.set_gpu_drawing(false)
-  tab.click("Pause")
-
-  // The keys zoom on the window's middle, so a drag would aim straight up and turn nothing.
-  tab.point_at(css("canvas"), 385.0, 391.0)
-  tab.pointer_down()
-  press_times(tab, "i", 3)
-  tab.pointer_up()
-  expect take_back_turn(tab)
-}
-
-// ## Keys alone
-
-fn press_times(tab: BrowserTab, key: Str, times: Int) {
-  for _ in 0..times { tab.press(key) }
-}
-
-test "the arrow keys move the size slider while it has the focus" {
-  set_time_limit(300s)
-  tab = open_field()
-  tab.set_gpu_drawing(false)
-  tab.focus("Disk size")
-  for key in ["right", "up", "right", "left", "down", "right"] { tab.press(key) }
-  wait(200ms)
-  expect tab.value("Disk size") == "22"
-}
-
-fn open_narrow_field() -> BrowserTab {
-  tab = open_field()
-  tab.set_gpu_drawing(false)
-  tab.resize(400, 480)
-  tab.click("Pause")
-  tab
-}
-
-// Whether the picture changes when the aim is taken away, as it is when a mouse leaves the field.
-// The arrows start from the nest, so left and right keep the aim on the middle line.
-fn shows_aim(tab: BrowserTab) -> Bool {
-  aimed = middle_line(tab)
-  tab.point_at(css("canvas"), 200.0, 240.0)
-  tab.hover("Twist")
-  middle_line(tab) != aimed
-}
-
-test "the view follows a disk that the arrow keys take out of a narrow window" {
-  set_time_limit(300s)
-  tab = open_narrow_field()
-  press_times(tab, "left", 30)
-  expect shows_aim(tab)
-}
-
-test "in a puzzle the arrow keys show where they are, even off the dials" {
-  set_time_limit(300s)
-  tab = open_narrow_field()
-  tab.click("Puzzle")
-  press_times(tab, "left", 1)
-  expect shows_aim(tab)
-}
-
-test "wherever the arrow keys go, zoomed in or in a puzzle, their aim can be seen" {
-  set_time_limit(600s)
-  tab = open_narrow_field()
-  if each(true, false) { tab.scroll_by(css("canvas"), 0.0, -2000.0) } else { tab.click("Puzzle") }
-  for (key, times) in [("right", 3), ("left", 12), ("right", 40)] {
-    press_times(tab, key, times)
-    expect shows_aim(tab)
-  }
-}
-
-test "a key drops a heap where the arrows are aiming" {
-  set_time_limit(300s)
-  tab = open_field()
-  tab.set_gpu_drawing(false)
-  tab.click("Pause")
-  press_times(tab, "down", 8)
-  tab.press("f")
-  press_times(tab, "up", 8)
-  skip(tab, 200ms)
-  expect shows(tab, nest + vec2(0, 48), 1, is_crumb)
-}
-
-test "keys zoom in on the nest, and out again" {
-  set_time_limit(300s)
-  tab = open_field()
-  tab.set_gpu_drawing(false)
-  tab.click("Pause")
-  for key in ["i", "o"] {
-    press_times(tab, key, 4)
-    skip(tab, 200ms)
-    expect shows(tab, nest + vec2(0, 22), 1, is_mound) == (key == "i")
-  }
-}
-
-test "a key that's held down goes on turning while the page keeps up" {
-  set_time_limit(300s)
-  tab = open_field()
-  tab.set_gpu_drawing(false)
-  point_at(tab, west_fork)
-  tab.key_down("w")
-  for _ in 0..2 { tab.key_repeat("w") }
-  tab.key_up("w")
-  for turns_back in 1..=3 {
-    tab.press("z")
-    wait(1s)
-    expect tab.is_disabled("Turn back") == (turns_back == 3)
-  }
-}
-
-type FakeFrames { is_stalled: Bool = false }
-
-FakeFrames is Frames {
-  fn is_missed(self) -> Bool { @is_stalled }
-}
-
-// The first tab shows what one notch looks like.
-test "a key that repeats twice before the next frame turns one notch" with Frames = FakeFrames {} {
-  set_time_limit(300s)
-  var pictures = List<List<Bool>>()
-  for repeats in [0, 2] {
-    tab = open_field()
-    tab.click("Pause")
-    point_at(tab, west_fork)
-    wait(200ms)
-    before = roads_seen(tab, west_fork)
-    tab.set_gpu_drawing(false)
-    Frames.is_stalled = true
-    tab.key_down("w")
-    for _ in 0..repeats { tab.key_repeat("w") }
-    tab.key_up("w")
-    Frames.is_stalled = false
-    skip(tab, 1s)
-    pictures.push(roads_seen(tab, west_fork))
-    tab.set_gpu_drawing(false)
-    expect pictures.last() != before and take_back_turn(tab) and not take_back_turn(tab)
-    tab.close()
-  }
-
-  expect pictures[1] == pictures[0]
 }

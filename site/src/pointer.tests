@@ -1,11 +1,175 @@
 import math { tau }
 import random
-import shading { Vec2, direction, vec2 }
-import test_tabs { BrowserTab, TestColor }
-import ./testing/browsing { drag, open_page, press_slowly, press_times }
-import ./testing/looking { color_at, grid, look, picture, picture_around }
+import shading { direction }
+import test_tabs { BrowserTab, TestColor, css, wait }
+import ./field
+import ./testing/browsing {
+  drag, open_page, pixel_for, point_at, point_at_pixel, press_slowly, press_times, take_back_turn,
+  tap,
+}
+import ./testing/looking {
+  color_at, grid, is_mound, is_rim, is_road, is_signpost, look, middle_line, picture,
+  picture_around, pose_first_puzzle, shows,
+}
+import ./testing/places { bare_soil, nest, west_fork }
 
 with test_tabs
+
+// ## Taps with Twist
+
+test "a tap turns a fork by a quarter, and Turn back or three more put it right" {
+  set_time_limit(1200s)
+  tab = open_page(768, 480, is_paused: true)
+  below_fork = west_fork + vec2(0, 15)
+  expect tab.is_disabled("Turn back")
+  tap(tab, west_fork)
+  look(tab, after: 1s)
+  expect shows(tab, below_fork, 3, is_road)
+  tab.click("Turn back")
+  look(tab, after: 1s)
+  expect not shows(tab, below_fork, 3, is_road) and tab.is_disabled("Turn back")
+
+  point_at(tab, west_fork)
+  for presses in 1..=4 {
+    tab.press("e")
+    look(tab, after: 1s)
+    if presses is 1 | 4 { expect shows(tab, below_fork, 3, is_road) == (presses == 1) }
+  }
+}
+
+// Where the west trunk's road shows. A signpost and the ants hide some of it.
+fn trunk_seen(tab: BrowserTab) -> List<Bool> {
+  List.filled_by(6, k => shows(tab, vec2(F32(140 + 5 * k), 119.5), 2, is_road))
+}
+
+test "four taps with the largest disk leave its rim where it was, and the west trunk whole" {
+  set_time_limit(600s)
+  tab = open_page(768, 480, is_paused: true)
+  tab.type("Disk size", "60")
+  look(tab)
+  trunk = trunk_seen(tab)
+  expect trunk.count(is_seen => is_seen) >= 4
+  (spot, east_rim) = (vec2(146, 46), vec2(200, 60.5))
+  point_at(tab, spot)
+  look(tab)
+  expect shows(tab, east_rim, 1, is_rim)
+  for _ in 0..4 {
+    tap(tab, spot)
+    wait(1s)
+  }
+
+  look(tab)
+  expect shows(tab, east_rim, 1, is_rim) and not tab.is_disabled("Turn back")
+
+  // The rim crosses the trunk, so the pointer takes it away.
+  point_at(tab, bare_soil)
+  look(tab)
+  expect trunk_seen(tab) == trunk
+}
+
+test "taps too many on a puzzle turn nothing, and there's no rim until a tap would turn again" {
+  set_time_limit(300s)
+  tab = open_page(768, 480, is_paused: true)
+  tab.set_frame_rate(10)
+  dial = pose_first_puzzle(tab)
+  gap = each(300ms, 600ms)
+  for _ in 0..4 {
+    wait(gap)
+    tap(tab, dial)
+  }
+
+  point_at(tab, bare_soil)
+  look(tab, after: 550ms)
+  expect not shows(tab, bare_soil + vec2(20.5, 0), 1, is_rim)
+  look(tab, after: 2s)
+  expect shows(tab, bare_soil + vec2(20.5, 0), 1, is_rim)
+  expect tab.is_visible("1 puzzle solved. Try another, or twist as you like.")
+  expect tab.is_disabled("Turn back")
+  tap(tab, dial)
+  wait(1s)
+  expect tab.is_enabled("Turn back")
+}
+
+// ## Telling a tap from a drag
+
+// The west fork is read from here, so this is its disk's middle.
+const fork_middle = vec2(135.5, 116.5)
+
+// Whether a road leads this way from the pixel `middle`.
+fn has_road_toward(tab: BrowserTab, middle: Vec2, toward: Vec2, pixels_per_cell: F32) -> Bool {
+  for out in 7..=11 {
+    for aside in -3..=3 {
+      pixel = middle + vec2(F32(out), F32(aside)).rotate(toward) * pixels_per_cell
+      if is_road(color_at(tab, pixel)) { return true }
+    }
+  }
+
+  false
+}
+
+test "at the closest zoom, a drag of 60 pixels aims the fork's stem" {
+  set_time_limit(300s)
+  tab = open_page(768, 480, is_paused: true)
+  press_times(tab, "i", 7)
+
+  // With the Feed tool, a drag pans, and these bring the fork to the window's middle.
+  middle = vec2(384, 240)
+  tab.click("Feed")
+  for _ in 0..5 { drag(tab, middle, [(field.size / 2 - fork_middle) * 4]) }
+  tab.click("Twist")
+  drag(tab, middle, [vec2(0, -60)])
+  look(tab, after: 1s)
+
+  // The arrow's tip is six cells along the stem.
+  expect is_signpost(color_at(tab, vec2(384, 124)))
+  expect has_road_toward(tab, middle, vec2(0, -1), 20)
+}
+
+test "with the whole field on a phone, a finger that slips 8 pixels gives a quarter turn" {
+  set_time_limit(300s)
+  tab = open_page(390, 800, is_paused: true)
+  press_times(tab, "o", 3)
+  pixels_per_cell = 390 / field.size.x
+  middle = vec2(195, 400) + (fork_middle - field.size / 2) * pixels_per_cell
+  drag(tab, middle, [vec2(8, 0)], by_finger: true)
+  look(tab, after: 1s)
+  expect has_road_toward(tab, middle, vec2(0, 1), pixels_per_cell)
+  expect not has_road_toward(tab, middle, vec2(1, 0), pixels_per_cell)
+}
+
+// The lever of the nest's disk points up, so a drag that last aimed straight up turns nothing.
+test "at any zoom, a press is a tap for 12 pixels, and a drag aims from 12 pixels out" {
+  set_time_limit(600s)
+  tab = open_page(768, 480, is_paused: true)
+  (zooms, nest_pixel) = each((0, vec2(385, 241)), (3, vec2(387, 243)), (7, vec2(394, 250)))
+  press_times(tab, "i", zooms)
+  cases: List<(List<Vec2>, Bool)> = [
+    ([vec2(0, -12)], true),
+    ([vec2(0, -13)], false),
+    ([vec2(0, -13), vec2(0, 0)], false),
+    ([vec2(0, -60), vec2(11, 0)], false),
+    ([vec2(0, -60), vec2(13, 0)], true),
+  ]
+
+  for (offsets, turns) in cases {
+    drag(tab, nest_pixel, offsets)
+    expect take_back_turn(tab) == turns
+  }
+}
+
+test "a still press is a tap, however far a zoom slides the field beneath it" {
+  set_time_limit(300s)
+  tab = open_page(768, 480, is_paused: true)
+
+  // The keys zoom on the window's middle, so a drag would aim straight up and turn nothing.
+  point_at_pixel(tab, vec2(385, 391))
+  tab.pointer_down()
+  press_times(tab, "i", 3)
+  tab.pointer_up()
+  expect take_back_turn(tab)
+}
+
+// ## Feed
 
 fn open_feeding(zooms: Int = 0) -> BrowserTab {
   tab = open_page()
@@ -73,4 +237,60 @@ test "with Feed, any press that stays within 12 pixels is a tap where it began, 
 fn colors_around(tab: BrowserTab, pixels: [Vec2]) -> List<List<TestColor>> {
   look(tab)
   pixels.map(pixel => grid(pixel, 9, 9).map(point => color_at(tab, point)))
+}
+
+// ## The wheel
+
+test "the wheel zooms in on the nest" {
+  set_time_limit(300s)
+  tab = open_page(768, 480)
+  look(tab)
+  expect not shows(tab, nest + vec2(0, 22), 1, is_mound)
+  for _ in 0..4 { tab.scroll_by(css("canvas"), 0.0, -200.0) }
+  look(tab)
+  expect shows(tab, nest + vec2(0, 22), 1, is_mound)
+}
+
+test "the rim stays under the mouse when zooming out slides the field beneath it" {
+  set_time_limit(300s)
+  tab = open_page(768, 480, is_paused: true)
+  tab.scroll_by(css("canvas"), 0.0, -400.0)
+
+  // With the Feed tool, a drag pans.
+  tab.click("Feed")
+  drag(tab, vec2(80, 200), [vec2(600, 0)])
+  tab.click("Twist")
+
+  // The nest will come back under this pixel.
+  point_at_pixel(tab, pixel_for(tab, nest))
+  tab.scroll_by(css("canvas"), 0.0, 2000.0)
+  look(tab)
+  expect shows(tab, nest + vec2(0, 7), 1, is_mound)
+  expect shows(tab, nest + vec2(0, 20.5), 1, is_rim)
+}
+
+test "however the field slides under a still mouse, it looks as if the mouse had just come there" {
+  set_time_limit(600s)
+  tab = open_page(400, 480, is_paused: true)
+  tab.scroll_by(css("canvas"), 0.0, -400.0)
+  if each(true, false) {
+    point_at_pixel(tab, vec2(200, 240))
+    tab.resize(600, 480)
+  } else {
+    // A second finger makes a drag pan.
+    for finger in 1..=2 {
+      tab.finger_down(css("canvas"), 20.0, 200.0 + F64(finger) * 40, finger)
+    }
+
+    tab.finger_up(2)
+    tab.finger_move(css("canvas"), 390.0, 240.0)
+    tab.finger_up()
+    point_at_pixel(tab, vec2(200, 240))
+    tab.scroll_by(css("canvas"), 0.0, 2000.0)
+  }
+
+  seen = middle_line(tab)
+  for pixel in [vec2(210, 240), vec2(200, 240)] { point_at_pixel(tab, pixel) }
+  is_unchanged = middle_line(tab) == seen
+  expect is_unchanged
 }

@@ -7,7 +7,8 @@ import ../layout { Box }
 import ../world { World }
 
 // The page gets four frames a second, and isn't drawn until `looking.look`, since drawing is slow.
-// If it `is_paused`, the ants have had no tick, so its colony is just `World.new(1)`.
+// Many tests ask for 768 by 480, which has the usual window's shape and draws twice as fast. If it
+// `is_paused`, the ants have had no tick, so its colony is just `World.new(1)`.
 pub fn open_page(
   width: Int = 1152,
   height: Int = 720,
@@ -97,6 +98,15 @@ pub fn tap(
 ) {
   pixel = pixel_for(tab, place, camera)
   for _ in 0..times { drag(tab, pixel, [], by_finger) }
+}
+
+// Whether a disk has been turned. If so, this turns it back.
+pub fn take_back_turn(tab: BrowserTab) -> Bool {
+  wait(1s)
+  if tab.is_disabled("Turn back") { return false }
+  tab.press("z")
+  wait(1s)
+  true
 }
 
 // Taps the first puzzle's dial once, and returns its place. It's on one of the forks, and a tap

@@ -3,6 +3,8 @@ import shading { vec2 }
 
 pub const nest = vec2(192.5, 120.5)
 
+pub const bare_soil = vec2(40, 195)
+
 // This fork's stem leads east to the nest.
 pub const west_fork = vec2(133, 117)
 

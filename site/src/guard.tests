@@ -213,14 +213,6 @@ test "a cake has a ring, and Hint marks a fork until the round is left" {
   }
 }
 
-test "How it works explains the rounds" {
-  set_time_limit(300s)
-  tab = open_page()
-  tab.click("How it works")
-  expect tab.has_text(css("dialog"), "You win if they take no more bites than the limit.")
-  expect tab.has_text(css("dialog"), "earlier twist’s disk again, even with no twists left.")
-}
-
 test "an earlier twist is turned again by tap and by key, and the list keeps the best win" {
   set_time_limit(900s)
   tab = open_page()

@@ -1,7 +1,7 @@
 import shading { vec2 }
 import test_tabs { css, role, wait }
 import ./field
-import ./testing/browsing { figure, open_page, point_at, tap }
+import ./testing/browsing { figure, is_chosen, open_page, point_at, press_slowly, tap }
 import ./testing/looking { look, middle_line, pose_first_puzzle, roads_seen }
 import ./testing/places { west_fork }
 import ./world { World }
@@ -38,6 +38,15 @@ test "a puzzle's dial is drawn, and tapping it until the roads join solves it" {
   tab.click("Puzzle")
   wait(200ms)
   expect tab.is_visible("2 dials have been turned, one after another. Turn them back, last first.")
+}
+
+test "Puzzle chooses Twist, which stays chosen after Give up" {
+  set_time_limit(300s)
+  tab = open_page()
+  press_slowly(tab, ["Pause", "Feed", "Puzzle"])
+  expect tab.is_visible("One dial has been turned. Tap it until the roads join up.")
+  press_slowly(tab, ["Give up"])
+  expect is_chosen(tab, "Twist") and not is_chosen(tab, "Feed")
 }
 
 test "Give up puts the roads back, and so do the keys that turn the other way and turn back" {

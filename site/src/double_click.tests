@@ -3,7 +3,7 @@ import random { Rng }
 import shading { Vec2, direction, vec2 }
 import test_tabs { BrowserTab, css, role, wait }
 import ./testing/browsing {
-  figure, finish, open_page, pixel_for, press_slowly, press_times, tap, tap_the_dial,
+  figure, finish, is_chosen, open_page, pixel_for, press_slowly, press_times, tap, tap_the_dial,
 }
 import ./testing/places { south_fork, west_fork }
 
@@ -211,7 +211,7 @@ test "the second half of a double click doesn't press the next button, or move t
   click_at(tab, pixel_on(tab, "Pause", across: 0.95), by_finger)
   click_at(tab, pixel_on(tab, "Play", across: 0.1), by_finger)
   wait(1s)
-  expect tab.attribute("Pause", "aria-pressed") == "true"
+  expect is_chosen(tab, "Pause")
 
   pixel = pixel_on(tab, "Feed", across: 0.98)
   for aside in [vec2(0, 0), vec2(12, 0)] { click_at(tab, pixel + aside, by_finger) }
@@ -230,5 +230,5 @@ test "a second press that ends on another button doesn't let a third one press i
   tab.point_at(css("html"), F64(on_play.x), F64(on_play.y))
   tab.pointer_up()
   click_at(tab, on_play)
-  expect tab.attribute("Pause", "aria-pressed") == "true"
+  expect is_chosen(tab, "Pause")
 }

@@ -1,10 +1,10 @@
 import shading { Camera2d, Vec2, direction, vec2 }
 import test_tabs { BrowserTab, TestColor, css, wait }
 import ./testing/browsing {
-  drag, figure, finish, listed, none_won, open_page, open_round, pixel_for, point_at, run_fast, tap,
-  tap_the_dial,
+  drag, figure, finish, is_chosen, listed, none_won, open_page, open_round, pixel_for, point_at,
+  press_slowly, press_times, run_fast, tap, tap_the_dial,
 }
-import ./testing/looking { colors_on, is_green, is_pink, look, picture }
+import ./testing/looking { color_at, colors_on, grid, is_green, is_pink, look, picture }
 import ./testing/places { seventh_forks, south_fork, west_fork }
 import ./testing/views { camera_for }
 
@@ -72,6 +72,28 @@ test "one tap wins round 1 with the same result, whatever the pace, the frames o
 
   tab.click("Next round")
   expect tab.has_text(css("main > header"), "Round 2:") and figure(tab, "limit") == 50
+}
+
+test "of one, two and three taps on round 3's fork, only two win" {
+  set_time_limit(600s)
+  tab = open_page()
+  open_round(tab, 3)
+  for ending in ["lost, with 84", "won, with 12", "lost, with 58"] {
+    tap(tab, vec2(225, 76), camera: camera_for(tab, 3))
+    _ = run_fast(tab)
+    expect tab.is_visible("Round 3 is {ending} bites.")
+    tab.click("Try again")
+  }
+}
+
+test "a twist beside the nest is allowed, and wins round 7 with two twists unspent" {
+  set_time_limit(600s)
+  tab = open_page()
+  open_round(tab, 7)
+  tap(tab, vec2(207, 125), 2, camera_for(tab, 7))
+  expect figure(tab, "twists-left") == 2
+  _ = run_fast(tab)
+  expect tab.is_visible("Round 7 is won, with 66 bites.")
 }
 
 test "the fewest bites in a win are kept over a reload, a worse win and New colony" {
@@ -177,6 +199,25 @@ test "Leave brings back a paused colony with its size, its puzzle and Turn back"
   wait(1s)
   has_turned = picture(tab, dial) != before
   expect has_turned and tab.is_disabled("Turn back") and listed(tab) == none_won
+}
+
+test "Leave brings back the pace and the zoom from before the first of two rounds" {
+  set_time_limit(600s)
+  tab = open_page()
+  press_slowly(tab, ["Pause"])
+  press_times(tab, "i", 2)
+  before = whole_picture(tab)
+  press_slowly(tab, ["Guard the cake", "Round 1", "Fast", "Guard the cake", "Round 2"])
+  tab.press("i")
+  press_slowly(tab, ["Leave"])
+  tab.hover("Twist")
+  is_unchanged = whole_picture(tab) == before
+  expect is_unchanged and is_chosen(tab, "Pause")
+}
+
+fn whole_picture(tab: BrowserTab) -> List<TestColor> {
+  look(tab)
+  grid(vec2(576, 360), 340, 34).map(pixel => color_at(tab, pixel))
 }
 
 test "Try again shows the ground and the ants as they were at Go" {

@@ -1,6 +1,8 @@
 import test_tabs { BrowserTab, css, wait }
 import ./session { Frames }
-import ./testing/browsing { open_page, point_at, point_at_pixel, press_times, take_back_turn }
+import ./testing/browsing {
+  is_chosen, open_page, point_at, point_at_pixel, press_times, take_back_turn,
+}
 import ./testing/looking {
   is_crumb, is_mound, look, middle_line, pose_first_puzzle, roads_seen, shows,
 }
@@ -68,6 +70,16 @@ test "keys zoom in on the nest, and out again" {
     press_times(tab, key, 4)
     look(tab)
     expect shows(tab, nest + vec2(0, 22), 1, is_mound) == (key == "i")
+  }
+}
+
+test "P pauses from Fast, and then plays at the usual pace" {
+  set_time_limit(300s)
+  tab = open_page()
+  tab.click("Fast")
+  for chosen in ["Pause", "Play"] {
+    tab.press("p")
+    expect ["Pause", "Play", "Fast"].filter(label => is_chosen(tab, label)) == [chosen]
   }
 }
 

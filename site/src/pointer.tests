@@ -239,6 +239,60 @@ fn colors_around(tab: BrowserTab, pixels: [Vec2]) -> List<List<TestColor>> {
   pixels.map(pixel => grid(pixel, 9, 9).map(point => color_at(tab, point)))
 }
 
+test "with Feed, a tap drops no heap within six cells of the edge" {
+  set_time_limit(600s)
+  tab = open_feeding()
+  cases: List<(F32, Bool)> = [(17, false), (18, true), (1134, false), (1133, true)]
+  for (x, drops) in cases {
+    pixel = vec2(x, 600)
+    before = colors_around(tab, [pixel])
+    drag(tab, pixel, [])
+    expect (x, colors_around(tab, [pixel]) != before) == (x, drops)
+  }
+}
+
+// ## A press that's interrupted
+
+test "a second finger puts back the disk that the first was turning" {
+  set_time_limit(300s)
+  has_second = each(true, false)
+  tab = open_page(is_phone: true)
+  press_slowly(tab, ["Pause"])
+  before = picture(tab, west_fork)
+  tab.finger_down(css("canvas"), 399.0, 351.0)
+  tab.finger_move(css("canvas"), 399.0, 471.0)
+  if has_second {
+    tab.finger_down(css("canvas"), 700.0, 300.0, finger: 2)
+    tab.finger_up(2)
+  }
+
+  tab.finger_up()
+  wait(1s)
+  is_unchanged = picture(tab, west_fork) == before
+  expect is_unchanged == has_second and tab.is_disabled("Turn back") == has_second
+}
+
+test "if a key changes the tool during a press, Feed drops no heap and Twist's disk isn't aimed" {
+  set_time_limit(600s)
+  tab = open_feeding()
+  before = picture(tab, bare_soil)
+  point_at(tab, bare_soil)
+  tab.pointer_down()
+  tab.press_in("Twist", "enter")
+  tab.pointer_up()
+  tab.hover("Twist")
+  is_unchanged = picture(tab, bare_soil) == before
+  expect is_unchanged and not take_back_turn(tab)
+
+  // A drag straight up from the nest would turn nothing, so this press stays a tap.
+  point_at(tab, nest)
+  tab.pointer_down()
+  tab.press_in("Feed", "enter")
+  point_at(tab, nest - vec2(0, 20))
+  tab.pointer_up()
+  expect take_back_turn(tab)
+}
+
 // ## The wheel
 
 test "the wheel zooms in on the nest" {

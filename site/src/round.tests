@@ -21,10 +21,14 @@ test "each round has its own colony, and no fewer cakes or twists than the one b
   }
 }
 
+const idle_bites = [228, 353, 267, 355, 469, 569, 681, 819]
+
 test "doing nothing costs at least twice the limit" {
   set_time_limit(120s)
-  var idle = Attempt.new(each(1..=count))
+  number = each(1..=count)
+  var idle = Attempt.new(number)
   run_out(edit idle)
+  expect idle.stage() == :lost and idle.bites() == idle_bites[number - 1]
   expect idle.bites() >= 2 * idle.round.limit
 }
 

@@ -1,7 +1,7 @@
 // Opens the page, and uses it as a person would. A place is in the field's cells, and a pixel is in
 // the window's.
 import shading { Camera2d, Vec2, vec2 }
-import test_tabs { BrowserTab, css, open_blank_tab, wait }
+import test_tabs { BrowserTab, css, open_blank_tab, role, wait }
 import ../field
 import ../layout { Box }
 import ../world { World }
@@ -31,6 +31,10 @@ pub fn open_page(
 
 pub fn figure(tab: BrowserTab, id: Str) -> Int {
   tab.texts(css("#{id}"))[0].replace(",", "").to_int() else panic("not a number")
+}
+
+pub fn is_chosen(tab: BrowserTab, label: Str) -> Bool {
+  tab.attribute(role(:button, label), "aria-pressed") == "true"
 }
 
 pub fn box_of(tab: BrowserTab, selector: Str) -> Box {

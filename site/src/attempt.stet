@@ -25,7 +25,7 @@ pub type Attempt {
   pub readonly hint: Hint = :withheld,
 }
   claim @start.colony.bites == 0 and @start.colony.cakes == @round.cakes
-  claim @draft.colony.cakes == @round.cakes and @draft.bounds?.twists == @round.twists
+  claim @draft.colony.cakes == @round.cakes and @draft.mode == :planning(@round.twists)
   // A run is the round's first colony with the plan's twists, left to itself for up to 60 seconds.
   // So no pace, frame, earlier try or turn that was taken back makes any difference to it.
   claim every method { identical((@start, @round), (old @start, old @round)) }
@@ -37,7 +37,7 @@ pub type Attempt {
       }
   }
   claim if @run is some(running) {
-    running.is_run() and running.bounds?.last_tick == @start.colony.ticks + 60 * ticks_per_second
+    running.mode is :running(last_tick) and last_tick == @start.colony.ticks + 60 * ticks_per_second
   }
   // The ants stand still while it's planned, and Try again brings back the draft as it was at Go.
   claim @draft.is_stopped() and @draft.colony.keeps_all_of(@start.colony)

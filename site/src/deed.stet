@@ -25,7 +25,7 @@ pub type Deed =
   | show_hint
 
 pub fn Deed.apply(self, edit world: World) {
-  proved require world.bounds is none or self is not :pose_puzzle
+  proved require world.mode == :free_play or self is not :pose_puzzle
 
   match self {
     :move(hand) => world.move(hand)

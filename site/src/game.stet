@@ -12,7 +12,7 @@ pub type Game { pub readonly own: World, pub readonly attempt: Attempt? = none }
   claim every method {
     if old @attempt is not none { identical(@own, old @own) }
   }
-  claim @own.bounds is none
+  claim @own.mode == :free_play
 
 pub fn Game.new() -> Game { Game { own: World.new(1) } }
 

@@ -15,14 +15,18 @@ import ./signposts { Signposts }
 part world/twisting, world/puzzles, world/rounds
 part proofs/lifting, proofs/full_circle, proofs/left_alone
 
-// What a round allows: this many twists, and no tick after the `last_tick`.
-pub data Bounds { twists: Size, last_tick: Int }
+// The person's own world is in free play, and only it has puzzles. While a round is being planned,
+// its ants stand still, and it allows so many twists. In its run nothing can be turned, and the
+// ants get no tick after the last.
+pub type Mode = free_play | planning(twists: Size) | running(last_tick: Int)
+
+spec fn Mode.is_run(self) -> Bool { self is :running(_) }
 
 // `tick_part` is how far the clock has got toward the next tick, from 0 to 1. `revision` changes
 // whenever the ground may have. `history` has the twists that can be undone, and `landed` has the
 // twists that the picture hasn't yet been told of.
 // `mended` has the last solved puzzle's dials, whose `afterglow` falls from 1 to 0. Nothing can be
-// turned for `wait` more seconds. Only a round's world has `bounds`.
+// turned for `wait` more seconds.
 pub type World {
   pub readonly colony: Colony,
   pub readonly signposts: Signposts = Signposts.new(),
@@ -34,7 +38,7 @@ pub type World {
   pub readonly puzzles_solved: Int = 0,
   pub readonly mended: List<Disk> = [],
   pub readonly afterglow: F32 = 0,
-  pub readonly bounds: Bounds? = none,
+  pub readonly mode: Mode = :free_play,
   pub radius: Radius = 20,
   wait: F32 = 0,
   history: List<Twist> = [],
@@ -87,27 +91,31 @@ pub type World {
   claim if @is_undoing {
     @grip is some(held) and not held.is_held() and held.notches % disk.full_turn != 0
   }
-  // A round's bounds stay, and its ants never get a tick beyond the last.
-  claim every method { @bounds == old @bounds }
-  claim if @bounds is some(bounds) { @puzzle is none and @colony.ticks <= bounds.last_tick }
+  // A world keeps its mode. A round has no puzzle, and its ants only get a run's ticks.
+  claim every method { @mode == old @mode }
+  claim @mode == :free_play or @puzzle is none
+  claim every method {
+    if @mode is :planning(_) { @colony.ticks == old @colony.ticks }
+  }
+  claim if @mode is :running(last_tick) { @colony.ticks <= last_tick }
   // In a round, no disk that would overlap a ring is ever lifted.
-  claim if @bounds is not none {
+  claim if @mode != :free_play {
     every one in @colony.cakes {
       (if @grip is some(held) { one.is_clear_of(held.disk) })
         and every twist in @history { one.is_clear_of(twist.disk) }
     }
   }
   // No turn has gone beyond a round's twists, and nor will the disk that's lifted.
-  claim if @bounds is some(bounds) {
-    plan.stays_within(@history, bounds.twists)
+  claim if @mode is :planning(allowed) {
+    plan.stays_within(@history, allowed)
       and if @grip is some(held) and not @is_undoing {
-        plan.has_room_for(held.disk, @history, bounds.twists)
+        plan.has_room_for(held.disk, @history, allowed)
       }
   }
   // In a run nothing can be turned or turned back, so only time or feeding could change the colony.
-  claim if @bounds?.twists == 0 { @grip is none and @history.is_empty() }
+  claim if @mode.is_run() { @grip is none and @history.is_empty() }
   claim every method except [advance, tick, sprinkle] {
-    if @bounds?.twists == 0 { identical(@colony, old @colony) }
+    if @mode.is_run() { identical(@colony, old @colony) }
   }
 
 pub fn World.new(seed: Int) -> World {
@@ -152,7 +160,7 @@ pub fn World.advance(edit self, seconds: F32, pace: F32 = 1) {
 
   // However time comes, a run's colony has only lived through some ticks.
   claim @colony.ticks >= old @colony.ticks
-  claim if @is_run() {
+  claim if @mode.is_run() {
     lives_to(old @colony, @colony.ticks - old @colony.ticks, @colony)
   }
 
@@ -164,14 +172,14 @@ pub fn World.advance(edit self, seconds: F32, pace: F32 = 1) {
   @tick_part += seconds * pace * F32(ticks_per_second)
   while @tick_part >= 1 and not @is_stopped() {
     // The clock says only how many ticks a run gets, and has no part in what they do.
-    invariant if @is_run() {
+    invariant if @mode.is_run() {
       lives_to(old @colony, @colony.ticks - old @colony.ticks, @colony)
     }
 
     spec so_far = @colony
     @tick_part -= 1
     @tick()
-    proof if @is_run() {
+    proof if @mode.is_run() {
       lives_on(old @colony, so_far.ticks - old @colony.ticks, so_far, 1, @colony)
     }
   }
@@ -179,9 +187,17 @@ pub fn World.advance(edit self, seconds: F32, pace: F32 = 1) {
   if @is_stopped() { @tick_part = 0 }
 }
 
+pub fn World.is_stopped(self) -> Bool {
+  match @mode {
+    :free_play => false
+    :planning(_) => true
+    :running(last_tick) => @colony.ticks >= last_tick
+  }
+}
+
 fn World.tick(edit self) {
   proved require not @is_stopped()
-  claim if @is_run() { lives_to(old @colony, 1, @colony) }
+  claim if @mode.is_run() { lives_to(old @colony, 1, @colony) }
   claim if @grip is not none or @puzzle is not none { @scent() == (old self).scent() }
   claim @colony.ground.remembers(old @colony.ground)
   claim @colony.ticks == old @colony.ticks + 1

@@ -95,7 +95,7 @@ fn make(edit world: World, turn: QuarterTurn) {
   proof if world.grip is some(held) { plan.keeps_its_place(world.history, held.twist()) }
 }
 
-fn World.has_refused(self) -> Bool { @bounds is not none and @grip is none }
+fn World.has_refused(self) -> Bool { @mode != :free_play and @grip is none }
 
 fn pass_frames(edit world: World, frames: [Frame]) -> Bool {
   proved require world.is_free()
@@ -123,7 +123,7 @@ spec fn World.has_made(self, turn: QuarterTurn, before: World) -> Bool {
   made = @last_turn() else return false
   over = @lying_over(made.disk, @turns_made())
   @is_free()
-    and @bounds == before.bounds
+    and @mode == before.mode
     and identical(over, before.lying_over(made.disk, before.turns_made()))
     and made.disk == (before.disk_kept_at(turn.hand.place) else made.disk)
     and made.disk.radius == @radius

@@ -55,7 +55,7 @@ spec fn World.landed_scent(self, cell: Cell) -> Int {
 }
 
 spec fn World.lying_over(self, turning: Disk, turns: [Twist]) -> [Twist] {
-  if @bounds is none { [] } else { plan.lying_over(turning, turns) }
+  if @mode == :free_play { [] } else { plan.lying_over(turning, turns) }
 }
 
 // Where a cell goes in a turn by whole quarters that's made under some twists.
@@ -65,7 +65,7 @@ spec fn quarters_under(cell: Cell, turning: Disk, notches: Int, over: [Twist]) -
 
 spec fn World.will_land_like(self, before: World) -> Bool {
   identical(@turns_made(), before.turns_made())
-    and @bounds == before.bounds
+    and @mode == before.mode
     and @radius == before.radius
     and every cell: Cell { @landed_scent(cell) == before.landed_scent(cell) }
 }

@@ -6,7 +6,7 @@ const wait_seconds: F32 = 2
 
 // Each puzzle that's been solved adds a dial, if the roads have room for it.
 pub fn World.pose_puzzle(edit self) {
-  proved require @bounds is none
+  proved require @mode == :free_play
   claim @puzzle is not none and not @is_waiting()
   claim if old @puzzle is none and old @grip is none { @puzzle?.goal == (old self).scent() }
 
@@ -32,6 +32,12 @@ pub fn World.pose_puzzle(edit self) {
   }
 
   (@puzzle, @history) = (posed, [])
+}
+
+// A puzzle's history has only its dials, whose size isn't the person's to choose.
+fn World.target_in_puzzle(self, place: Vec2, posed: Puzzle) -> Disk? {
+  if @history.last() is some(last) and is_same_spot(last, place) { return last.disk }
+  posed.dial_at(place)
 }
 
 // Puts the roads back as they were before the puzzle, if there is one.

@@ -5,7 +5,7 @@ part of world
 pub fn World.for_round(seed: Int, cakes: [Cake], twists: Size) -> World {
   var world = World.new(seed)
   world.colony.mark_cakes(cakes)
-  world.bounds = Bounds { twists, last_tick: world.colony.ticks }
+  world.mode = :planning(twists)
   world
 }
 
@@ -14,8 +14,8 @@ pub fn World.for_round(seed: Int, cakes: [Cake], twists: Size) -> World {
 pub fn World.set_off(self, twists: [Twist], ticks: Size) -> World {
   var posts = copy @signposts
   for twist in twists { posts.turn(twist.disk, disk.angle_of(twist.notches)) }
-  bounds = Bounds { twists: 0, last_tick: @colony.ticks + ticks }
-  World { colony: with_twists(@colony, twists), signposts: posts, bounds, rng: @rng }
+  mode = Mode.running(@colony.ticks + ticks)
+  World { colony: with_twists(@colony, twists), signposts: posts, mode, rng: @rng }
 }
 
 pub fn with_twists(start: Colony, twists: [Twist]) -> Colony {
@@ -26,15 +26,12 @@ pub fn with_twists(start: Colony, twists: [Twist]) -> Colony {
   turning
 }
 
-pub spec fn World.is_run(self) -> Bool { @bounds?.twists == 0 }
-
-pub fn World.is_stopped(self) -> Bool {
-  @bounds is some(bounds) and @colony.ticks >= bounds.last_tick
-}
+// ## Going back to an earlier twist
 
 // What the turns so far come to. One that has been let go counts, even if it hasn't landed.
 pub fn World.twists(self) -> List<Twist> {
-  claim if @bounds is some(bounds) { result.size <= bounds.twists }
+  claim if @mode is :planning(allowed) { result.size <= allowed }
+  claim if @mode.is_run() { result.is_empty() }
 
   if @grip is some(held) and not held.is_held() and not @is_undoing {
     return plan.from_turns(@history + [held.twist()])
@@ -43,15 +40,29 @@ pub fn World.twists(self) -> List<Twist> {
   plan.from_turns(@history)
 }
 
-fn World.can_start_twist(self, turning: Disk) -> Bool {
-  bounds = @bounds else return true
-  plan.from_turns(@history).size < bounds.twists
-    and @colony.cakes.all(one => one.is_clear_of(turning))
+// The disk that a press at `place` would lift, in a plan that's `allowed` so many twists.
+fn World.target_in_plan(self, place: Vec2, allowed: Size) -> Disk? {
+  // The same spot keeps to its disk even if that has come full circle, and so is no twist's.
+  if @history.last() is some(last) and not is_same_spot(last, place) {
+    if plan.latest_turns(@history).last_where(turn => @keeps_to(turn, place)) is some(turn) {
+      return turn.disk
+    }
+  }
+
+  if @last_disk_near(place) is some(kept) { return kept }
+  fresh = @new_disk_at(place)
+  has_room = plan.from_turns(@history).size < allowed
+  if has_room and @colony.cakes.all(one => one.is_clear_of(fresh)) { fresh } else { none }
+}
+
+// All of a disk's turns count, in a row or not, so that the ground is just what a run's will be.
+fn World.angle_in_plan(self, held: Disk) -> Int {
+  @twists().first_where(twist => twist.disk == held)?.notches else 0
 }
 
 // Makes a twist as if it had come before those that are `over` it.
 fn World.turn_under(edit self, twist: Twist, over: [Twist]) {
-  proved require @puzzle is none and not @is_waiting() and not @is_run()
+  proved require @puzzle is none and not @is_waiting() and not @mode.is_run()
   proved require every later in over { 0 < later.notches < disk.full_turn and later.from == 0 }
   spec was = (old self).scent()
   claim if over.is_empty() {

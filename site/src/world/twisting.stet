@@ -7,42 +7,38 @@ const snap: F32 = 10
 // A hand wanders, so a spot that's this near to the one before counts as the same spot.
 const wander: F32 = 3
 
+// ## Choosing a disk
+
 // The disk that a press would lift.
 pub fn World.target(self) -> Disk? {
-  claim if @is_waiting() { result is none }
-  claim if @bounds is some(bounds) and result is some(turning) {
-    plan.has_room_for(turning, @history, bounds.twists)
+  claim if @is_waiting() or @mode.is_run() { result is none }
+  claim if @mode is :planning(allowed) and result is some(turning) {
+    plan.has_room_for(turning, @history, allowed)
   }
 
   proof plan.last_turn_has_a_place(@history)
   if @is_waiting() { return none }
   place = try @pointer
-
-  // Signposts drift and are carried off by turns, but four turns only come full circle on one disk.
-  if @turn_to_follow(place) is some(turn) { return turn.disk }
-  if @puzzle is some(posed) { return posed.dial_at(place) }
-  fresh = Disk.around(@signposts.nearest(place, snap)?.at else place, @radius)
-  if @can_start_twist(fresh) { fresh } else { none }
+  match @mode {
+    :free_play if @puzzle is some(posed) => @target_in_puzzle(place, posed)
+    :free_play => @last_disk_near(place) else @new_disk_at(place)
+    :planning(allowed) => @target_in_plan(place, allowed)
+    :running(_) => none
+  }
 }
 
-// The turn whose disk a turn at `place` takes again. Outside a round that can only be the last one.
-fn World.turn_to_follow(self, place: Vec2) -> Twist? {
+// Signposts drift and are carried off by turns, but four turns only come full circle on one disk.
+fn World.last_disk_near(self, place: Vec2) -> Disk? {
   last = try @history.last()
+  if @keeps_to(last, place) { last.disk } else { none }
+}
 
-  // The same spot keeps to its disk even if that has come full circle, and so is no twist's.
-  if @bounds is not none and not is_same_spot(last, place) {
-    if plan.latest_turns(@history).last_where(turn => @keeps_to(turn, place)) is some(turn) {
-      return turn
-    }
-  }
-
-  if @keeps_to(last, place) { last } else { none }
+fn World.new_disk_at(self, place: Vec2) -> Disk {
+  Disk.around(@signposts.nearest(place, snap)?.at else place, @radius)
 }
 
 // Whether `place` is near enough to a `turn` to take its disk.
 fn World.keeps_to(self, turn: Twist, place: Vec2) -> Bool {
-  // A puzzle's history has only its dials, whose size isn't the person's to choose.
-  if @puzzle is not none { return is_same_spot(turn, place) }
   turn.disk.radius == @radius
     and (is_same_spot(turn, place) or (turn.disk.middle() - place).length() < snap)
 }
@@ -51,21 +47,24 @@ fn is_same_spot(turn: Twist, place: Vec2) -> Bool {
   turn.spot is some(spot) and (spot - place).length() <= wander
 }
 
+// ## Lifting it
+
 // On a fork the lever is its stem, so a drag says where the ants will think that home is.
 pub fn World.lever_of(self, held: Disk) -> Vec2 {
   @signposts.nearest(held.middle(), 3)?.homeward else vec2(0, -1)
 }
 
-// How many notches this disk has been turned since any other one was. In a round it's the angle of
-// the disk's twist, so that the ground is just what a run's will be.
+// The notches that this disk's next turn goes on from.
 fn World.turned_so_far(self, held: Disk) -> Int {
-  latest = if @bounds is none {
-    @history.last()
-  } else {
-    @twists().first_where(it => it.disk == held)
+  match @mode {
+    :free_play => @angle_in_a_row(held)
+    :planning(_) | :running(_) => @angle_in_plan(held)
   }
+}
 
-  if latest is some(last) and last.disk == held { last.to() } else { 0 }
+// How many notches this disk has been turned since any other one was.
+fn World.angle_in_a_row(self, held: Disk) -> Int {
+  if @history.last() is some(last) and last.disk == held { last.to() } else { 0 }
 }
 
 // A puzzle's dials only take quarter turns.
@@ -128,6 +127,8 @@ pub fn World.undo(edit self) {
   _ = @history.pop()
 }
 
+// ## Landing
+
 // Sets the lifted disk down at once, if there is one.
 pub fn World.land(edit self) {
   claim @grip is none and identical(@pointer, old @pointer) and @colony.ticks == old @colony.ticks
@@ -141,9 +142,9 @@ pub fn World.land(edit self) {
   if twist.notches == 0 { return }
 
   // Only a round's twists keep their order. Elsewhere a turn takes the ground as it lies.
-  over = if @bounds is none { [] } else { plan.twists_over(twist.disk, @history) }
-  proof if @bounds is some(bounds) and not @is_undoing {
-    plan.fits_in_its_room(@history, twist, bounds.twists)
+  over = if @mode == :free_play { [] } else { plan.twists_over(twist.disk, @history) }
+  proof if @mode is :planning(allowed) and not @is_undoing {
+    plan.fits_in_its_room(@history, twist, allowed)
   }
 
   if not replace(edit @is_undoing, false) { @history.push(twist) }
@@ -164,7 +165,7 @@ pub fn World.land(edit self) {
 }
 
 fn World.turn(edit self, twist: Twist) {
-  proved require @puzzle is none and not @is_waiting() and not @is_run()
+  proved require @puzzle is none and not @is_waiting() and not @mode.is_run()
 
   @colony.turn(twist.disk, twist.notches, twist.from)
   @signposts.turn(twist.disk, disk.angle_of(twist.notches))

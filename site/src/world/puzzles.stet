@@ -40,6 +40,16 @@ fn World.target_in_puzzle(self, place: Vec2, posed: Puzzle) -> Disk? {
   posed.dial_at(place)
 }
 
+fn World.end_puzzle_if_solved(edit self) {
+  proved require @grip is none
+
+  if @puzzle is some(posed) and posed.is_solved(@colony.ground.scent) {
+    (@mended, @afterglow) = (posed.dials(), 1)
+    (@puzzle, @history, @wait) = (none, [], wait_seconds)
+    @puzzles_solved += 1
+  }
+}
+
 // Puts the roads back as they were before the puzzle, if there is one.
 pub fn World.give_up(edit self) {
   claim @puzzle is none and @grip is none

@@ -60,6 +60,13 @@ fn World.angle_in_plan(self, held: Disk) -> Int {
   @twists().first_where(twist => twist.disk == held)?.notches else 0
 }
 
+// A round's twists keep their order, even when an earlier one is turned again.
+fn World.turn_in_order(edit self, twist: Twist) {
+  proved require @mode is :planning(_) and not @is_waiting()
+
+  @turn_under(twist, plan.twists_over(twist.disk, @history))
+}
+
 // Makes a twist as if it had come before those that are `over` it.
 fn World.turn_under(edit self, twist: Twist, over: [Twist]) {
   proved require @puzzle is none and not @is_waiting() and not @mode.is_run()

@@ -138,11 +138,15 @@ pub fn World.land(edit self) {
   // A turn that brings a puzzle's scent back ends the puzzle.
   claim if @puzzle is some(posed) and @scent() != (old self).scent() { @scent() != posed.goal }
 
-  twist = (@grip.take() else return).twist()
-  if twist.notches == 0 { return }
+  if @set_down() { @end_puzzle_if_solved() }
+}
 
-  // Only a round's twists keep their order. Elsewhere a turn takes the ground as it lies.
-  over = if @mode == :free_play { [] } else { plan.twists_over(twist.disk, @history) }
+// Puts the lifted disk's turn on record and into the ground. Returns false if there's none to make.
+fn World.set_down(edit self) -> Bool {
+  twist = (@grip.take() else return false).twist()
+  if twist.notches == 0 { return false }
+
+  proof plan.keeps_its_place(@history, twist)
   proof if @mode is :planning(allowed) and not @is_undoing {
     plan.fits_in_its_room(@history, twist, allowed)
   }
@@ -151,17 +155,17 @@ pub fn World.land(edit self) {
 
   // The puzzle is set aside until the ground agrees with the history again.
   set_aside = @puzzle.take()
-  @turn_under(twist, over)
+  match @mode {
+    :free_play => @turn(twist)
+    :planning(_) | :running(_) => @turn_in_order(twist)
+  }
+
   @puzzle = set_aside
   proof if old @is_undoing and old @puzzle is not none and old @grip is some(held) {
     disk.quarters_turn_back(held.disk, -held.notches, twist.notches)
   }
 
-  if @puzzle is some(posed) and posed.is_solved(@colony.ground.scent) {
-    (@mended, @afterglow) = (posed.dials(), 1)
-    (@puzzle, @history, @wait) = (none, [], wait_seconds)
-    @puzzles_solved += 1
-  }
+  true
 }
 
 fn World.turn(edit self, twist: Twist) {

@@ -3,12 +3,14 @@ import icons { Icon }
 import widgets/dialog
 import widgets/shortcuts
 import widgets/tooltips
+import ./device
 import ./double_click
 import ./guard
 import ./help { Help }
+import ./inbox { act }
 import ./keys
 import ./pointer { Field }
-import ./session { Pace, act }
+import ./session { Pace }
 
 // Nothing on the page throws the colony away until the person has been asked, and has said yes.
 claim before session.start_over() { dialog.confirm returned true }
@@ -31,12 +33,12 @@ view Page() {
     <header>
       <h1>"The Swiveling Fork"</h1>
       <p role="status">{hint()}</p>
-      if session.has_gpu == true {
+      if device.has_gpu == true {
         if session.report.round is some(report) { <guard.Score report={report}/> }
         <Tally/>
       }
     </header>
-    if session.has_gpu == true { <Controls/> }
+    if device.has_gpu == true { <Controls/> }
     if @shows_help { <Help on.close={@shows_help = false}/> }
     if @shows_rounds { <guard.RoundList on.close={@shows_rounds = false}/> }
     <dialog.ConfirmDialog/>
@@ -47,11 +49,11 @@ view Page() {
 // A held key repeats faster than a large disk can be turned, so a repeat isn't kept waiting.
 fn press_key(event: KeyEvent) {
   key = @listener.press(event, keys.commands) else return
-  if not (event.repeat and session.has_deeds_waiting()) { keys.run(key, event.repeat) }
+  if not (event.repeat and inbox.has_deeds_waiting()) { keys.run(key, event.repeat) }
 }
 
 fn hint() -> Text {
-  if session.has_gpu == false { return "This page needs WebGPU." }
+  if device.has_gpu == false { return "This page needs WebGPU." }
   if session.report.round is some(report) { return guard.status(report) }
   if pointer.tool == :feed { return "Tap to drop a heap of crumbs." }
   match session.report.dials {

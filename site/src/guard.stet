@@ -1,8 +1,11 @@
 // What the page shows of Guard the cake.
 import widgets/dialog
 import ./double_click
+import ./inbox { act }
+import ./reports { RoundReport }
 import ./round { Number }
-import ./session { RoundReport, act }
+import ./saved_wins
+import ./session
 
 pub view RoundList(on.close) {
   fn open(number: Number) {
@@ -21,7 +24,7 @@ pub view RoundList(on.close) {
       for number in 1..=round.count {
         <li>
           <button on.click={open(number)}>"Round {number}"</button>
-          if session.wins.best(number) is some(bites) {
+          if saved_wins.all.best(number) is some(bites) {
             <span class="success">"Won, with {bites.with_noun("bite", "bites")}"</span>
           } else {
             <span class="muted">"Not won yet"</span>

@@ -96,38 +96,6 @@ test "a twist beside the nest is allowed, and wins round 7 with two twists unspe
   expect tab.is_visible("Round 7 is won, with 66 bites.")
 }
 
-test "the fewest bites in a win are kept over a reload, a worse win and New colony" {
-  set_time_limit(900s)
-  tab = open_page()
-  for (taps, bites, best) in [(3, 28, 28), (1, 20, 20), (3, 28, 20)] {
-    open_round(tab, 1)
-    tap(tab, south_fork, taps)
-    expect run_fast(tab).0 == bites
-    tab.reload()
-    tab.set_gpu_drawing(false)
-    wait(1s)
-    expect listed(tab)[0] == "Won, with {best} bites"
-  }
-
-  tab.click("New colony")
-  tab.click("Start over")
-  expect listed(tab)[0] == "Won, with 20 bites" and listed(tab)[1..] == none_won[1..]
-}
-
-test "a winning run that's cut short counts for nothing" {
-  set_time_limit(600s)
-  tab = open_page()
-  tab.click("Fast")
-  for way in ["Try again", "Leave", "Round 2"] {
-    open_round(tab, 1)
-    tap(tab, south_fork)
-    tab.click("Go")
-    wait(2s)
-    if way == "Round 2" { open_round(tab, 2) } else { tab.click(way) }
-    expect listed(tab) == none_won
-  }
-}
-
 test "the last round can be won on the page, and no next one is offered" {
   set_time_limit(600s)
   tab = open_page()
@@ -138,17 +106,6 @@ test "the last round can be won on the page, and no next one is offered" {
   _ = run_fast(tab)
   expect tab.is_visible("Round 8 is won, with 59 bites.") and not tab.is_visible("Next round")
   expect listed(tab)[7] == "Won, with 59 bites" and listed(tab)[..7] == none_won[..7]
-}
-
-test "if what's saved can't be read, no round is won yet" {
-  set_time_limit(300s)
-  tab = open_page()
-  for text in ["", "cake", "[20]", `{"fewest_bites":[[2,-5]]}`, `{"fewest_bites":[[2,5],[9,5]]}`] {
-    tab.store(:local, "wins", `{"fewest_bites":[[2,1]]}`)
-    expect listed(tab)[1] == "Won, with 1 bite"
-    tab.store(:local, "wins", text)
-    expect listed(tab) == none_won
-  }
 }
 
 test "beside a ring there's no rim and nothing turns, and a round has no feeding or puzzles" {

@@ -2,7 +2,8 @@
 import shading { vec2 }
 import widgets/shortcuts { Command }
 import ./disk
-import ./session { act }
+import ./inbox { act }
+import ./session
 
 pub type Key =
   | left

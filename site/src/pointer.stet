@@ -5,7 +5,8 @@ import shading { Vec2, vec2 }
 import extra/gestures { Motion }
 import ./double_click
 import ./grip { Hand }
-import ./session { act }
+import ./inbox { act }
+import ./session
 
 pub type Tool = twist | feed
 

@@ -1,20 +1,20 @@
 // The page's state. Handlers queue what a person does, and the world takes it up on the next frame.
 import browser
-import gpu
 import graphics
 import page
 import shading { Vec2, vec2 }
-import storage
-import ./attempt { Attempt, Hint, Stage }
 import ./deed { Deed }
+import ./device
 import ./disk { Radius }
 import ./game { Game }
 import ./grip { Hand }
+import ./inbox
 import ./layout { Box, Layout }
 import ./lens { Lens, sight_of_dial, sight_of_place }
 import ./paint/scene { Scene }
-import ./round { Number }
-import ./wins { Wins }
+import ./paint/scenes { Scenes }
+import ./reports { Report }
+import ./saved_wins
 import ./world { World }
 
 pub table Pace | label: Str | rate: F32 {
@@ -26,35 +26,8 @@ pub table Pace | label: Str | rate: F32 {
 // What's aiming the disk. A mouse's pixel is kept, since the field can slide while it's still.
 type Aim = nothing | mouse(pixel: Vec2) | keys
 
-// What the page says about the world. `dials` is none unless there's a puzzle to solve.
-pub data Report {
-  stored: Int = 0,
-  turn_arounds: Int = 0,
-  can_undo: Bool = false,
-  dials: Int? = none,
-  puzzles_solved: Int = 0,
-  round: RoundReport? = none,
-}
-
-pub data RoundReport {
-  number: Number,
-  stage: Stage,
-  limit: Int,
-  twists_left: Int,
-  bites: Int,
-  seconds_left: Int,
-  hint: Hint,
-}
-
 // How the person was watching their own colony when they left it for a round.
 data Watching { pace: Pace, lens: Lens }
-
-// The soil keeps a groove from each turn, so a round has a scene of its own.
-data Scenes { own: Scene, round: Scene? = none }
-
-fn Scenes.on_show(self) -> edit Scene {
-  if edit @round is some(scene) { scene } else { @own }
-}
 
 // A test's tab gets a frame after each step, so it can only fall behind by faking this.
 pub port Frames {
@@ -67,22 +40,15 @@ pub EveryFrame is Frames {
   fn is_missed(self) -> Bool { false }
 }
 
-pub var has_gpu: Bool? = none
 pub var pace = Pace.steady
 pub var radius: Radius = 20
 var lens = Lens.new()
 pub var report = Report {}
 var screen: HTMLCanvasElement? = none
-var deeds: List<Deed> = []
 var aim = Aim.nothing
 var was_key_ignored = false
 var is_starting_over = false
 var set_aside: Watching? = none
-
-live saved = storage.slot("wins", Wins.new())
-
-// A slot would keep its last value if another tab saved something that can't be read.
-pub live wins = if @saved.is_unreadable { Wins.new() } else { @saved.value }
 
 pub fn attach(canvas: HTMLCanvasElement) { @screen = canvas }
 
@@ -104,30 +70,8 @@ pub fn hand_at(pixel: Vec2) -> Hand { @lens.hand_at(pixel, window()) }
 
 pub fn move_lens(from: Vec2, to: Vec2, growth: F32) { @lens.follow(from, to, growth, window()) }
 
-pub fn act(deed: Deed) {
-  if @has_gpu == true { @deeds.push(deed) }
-}
-
 // This isn't a deed, so that there's just one way to it, for the claim in app.stet to guard.
 pub fn start_over() { @is_starting_over = true }
-
-pub fn has_deeds_waiting() -> Bool { not @deeds.is_empty() }
-
-// A browser may take its GPU away, as after a long sleep, and then have none for a while.
-task find_gpu {
-  loop {
-    @has_gpu = await gpu.start()
-    if @has_gpu == true {
-      await gpu.lost()
-      @has_gpu = none
-
-      // No deed is heard until it's back, so a disk that's held now might never be let go.
-      @deeds.push(:cancel)
-    }
-
-    await sleep(2s)
-  }
-}
 
 // The world outlives a lost GPU, and only the scene has to be made again.
 task play {
@@ -142,13 +86,13 @@ task play {
     // A hidden tab gets no frames, so the gap is limited.
     seconds = F32(min(now - last_frame, 250.0) / 1000.0)
     last_frame = now
-    if @has_gpu != true {
+    if device.has_gpu != true {
       scenes = none
       continue
     }
 
     if game is none { game = Game.new() }
-    if scenes is none { scenes = Scenes { own: Scene.new() } }
+    if scenes is none { scenes = Scenes.new() }
     if edit game is some(running) and edit scenes is some(drawn) {
       advance(edit running, edit drawn, seconds)
       @lens.resize(window())
@@ -156,7 +100,7 @@ task play {
       if not sights.is_empty() {
         // The words and the controls have to be up to date before they can be measured.
         await next_draw()
-        if @has_gpu != true { continue }
+        if device.has_gpu != true { continue }
         frame(sights, is_round: running.attempt is not none)
       }
 
@@ -167,44 +111,21 @@ task play {
 
 fn advance(edit game: Game, edit scenes: Scenes, seconds: F32) {
   game.set_radius(@radius)
-  for deed in replace(edit @deeds, []) { carry_out(edit game, edit scenes, deed) }
+  for deed in inbox.take_deeds() { carry_out(edit game, edit scenes, deed) }
   if replace(edit @is_starting_over, false) and game.attempt is none {
     game.start_over(Random.below(1_000_000))
-    scenes.own = Scene.new()
+    scenes.start_over()
   }
 
-  if game.attempt is not none and scenes.round is none { scenes.round = Scene.new() }
   if @aim is :mouse(pixel) { game.carry_out(:move(hand_at(pixel))) }
   was_running = game.attempt?.stage() == :running
   game.advance(seconds, @pace.rate)
   if was_running and game.attempt is some(played) and played.stage() == :won {
-    save_win(played.number, played.bites())
+    saved_wins.add(played.number, played.bites())
   }
 
-  for twist in game.take_landed() { scenes.on_show().turn_soil(twist) }
-  world = game.world()
-  @report = Report {
-    stored: world.colony.ground.crumbs.stored,
-    turn_arounds: world.colony.turn_arounds,
-    can_undo: world.can_undo(),
-    dials: world.puzzle.map(posed => posed.scramble.size),
-    puzzles_solved: world.puzzles_solved,
-    round: game.attempt.map(played => report_on(played)),
-  }
-}
-
-fn save_win(number: Number, bites: Size) { @saved.change(it => it.add(number, bites)) }
-
-fn report_on(played: Attempt) -> RoundReport {
-  RoundReport {
-    number: played.number,
-    stage: played.stage(),
-    limit: played.round.limit,
-    twists_left: played.twists_left(),
-    bites: played.bites(),
-    seconds_left: played.seconds_left(),
-    hint: played.hint,
-  }
+  scenes.catch_up(edit game)
+  @report = Report.on(game)
 }
 
 fn carry_out(edit game: Game, edit scenes: Scenes, deed: Deed) {
@@ -212,6 +133,7 @@ fn carry_out(edit game: Game, edit scenes: Scenes, deed: Deed) {
   if deed is :flick(_, true) and @was_key_ignored { return }
 
   game.carry_out(deed)
+  scenes.react_to(deed)
   world = game.world()
   match deed {
     :nudge(_) => {
@@ -224,13 +146,10 @@ fn carry_out(edit game: Game, edit scenes: Scenes, deed: Deed) {
     :open_round(_) => {
       if @set_aside is none { @set_aside = Watching { pace: @pace, lens: @lens } }
       @lens = Lens.new()
-      scenes.round = none
     }
     :leave_round => {
       if @set_aside.take() is some(was) { (@pace, @lens) = (was.pace, was.lens) }
-      scenes.round = none
     }
-    :go | :try_again => scenes.on_show().forget_ground()
     :show_hint => @lens = Lens.new()
     else => {}
   }

@@ -26,7 +26,7 @@ pub fn with_twists(start: Colony, twists: [Twist]) -> Colony {
   turning
 }
 
-// ## Going back to an earlier twist
+// ## Planning
 
 // What the turns so far come to. One that has been let go counts, even if it hasn't landed.
 pub fn World.twists(self) -> List<Twist> {

@@ -1,3 +1,4 @@
+import shading { vec2 }
 import test_tabs { open_tab, wait }
 import ./testing/browsing { open_page, point_at, tap }
 import ./testing/looking { is_crumb, is_road, look, shows, shows_on_trunk }

@@ -18,7 +18,7 @@ main > header p { margin: 0; color: #c9c1b8; }
 #stored { color: #f6d58c; }
 #sent-back, #bites.over { color: #ff8f9c; }
 
-/* A round's words keep their size as they change, since the view is framed around them. */
+/* A round's words keep their size as they change, since the view is fitted around them. */
 main > header:has(.score) { width: 17rem; }
 main > header:has(.score) p { min-height: 3lh; }
 .score { position: static; margin-top: 4px; text-align: left; }

@@ -18,32 +18,32 @@ fn sight_around(place: Vec2, cells: F32) -> Box {
 }
 
 // `middle` is the place in the room's middle. `scale` is in pixels to a cell, and is none until the
-// view has been zoomed or framed. The `margins` are for the window that it was `framed_in`. It
+// view has been zoomed or fitted. The `margins` are for the window that it was `fitted_to`. It
 // `is_moved` once the person has zoomed or panned it.
 pub type Lens {
   middle: Vec2,
   scale: F32? = none,
   margins: Margins = Margins {},
-  pub readonly framed_in: Vec2? = none,
+  fitted_to: Vec2? = none,
   is_moved: Bool = false,
 }
 
 pub fn Lens.new(middle: Vec2 = field.size / 2) -> Lens { Lens { middle } }
 
 // Shows all of the `sights` within whichever of the margins leaves them largest.
-pub fn Lens.framing(sights: [Box], choices: [Margins], window: Vec2) -> Lens {
+pub fn Lens.fitting(sights: [Box], choices: [Margins], window: Vec2) -> Lens {
   var low = field.size, high = Vec2.zero()
   for sight in sights { (low, high) = (low.min(sight.low), high.max(sight.high)) }
-  lenses = choices.map(margins => Lens.fitted(low, high, margins, window))
+  lenses = choices.map(margins => Lens.around(low, high, margins, window))
   lenses.min_by(lens => (-lens.scale_in(window)).ordered_bits()) else panic("no margins")
 }
 
-// Frames the `sights` if any is hidden, unless the person has moved the view.
+// Fits the `sights` in if any is hidden, unless the person has moved the view.
 pub fn Lens.keep_clear(edit self, sights: [Box], over: Layout) {
   claim if old @is_moved { identical(self, old self) }
 
   if @is_moved or sights.all(sight => over.shows(@pixels_of(sight, over.window))) { return }
-  self = Lens.framing(sights, over.choices(), over.window)
+  self = Lens.fitting(sights, over.choices(), over.window)
 }
 
 fn Lens.pixels_of(self, sight: Box, window: Vec2) -> Box {
@@ -51,21 +51,23 @@ fn Lens.pixels_of(self, sight: Box, window: Vec2) -> Box {
   Box { low: (sight.low - corner) * scale, high: (sight.high - corner) * scale }
 }
 
-// Undoes any framing that was for another window, but keeps the person's own zoom.
-pub fn Lens.resize(edit self, window: Vec2) {
-  if @framed_in is none or @framed_in == window { return }
-  (@margins, @framed_in) = (Margins {}, none)
+// Undoes any fit that was for another window, but keeps the person's own zoom. Returns whether
+// there was such a fit.
+pub fn Lens.resize(edit self, window: Vec2) -> ignorable Bool {
+  if @fitted_to is none or @fitted_to == window { return false }
+  (@margins, @fitted_to) = (Margins {}, none)
   if not @is_moved { @scale = none }
+  true
 }
 
 // It zooms out and pans from the usual view no more than it must.
-fn Lens.fitted(low: Vec2, high: Vec2, margins: Margins, window: Vec2) -> Lens {
+fn Lens.around(low: Vec2, high: Vec2, margins: Margins, window: Vec2) -> Lens {
   (usual, room) = (Lens.new(), margins.room(window))
   fitting = room / (high - low)
   scale = min(usual.scale_in(window), min(fitting.x, fitting.y))
   half = room / scale / 2
   middle = usual.place_under(margins.middle(window), window).max(high - half).min(low + half)
-  Lens { middle, scale, margins, framed_in: window }
+  Lens { middle, scale, margins, fitted_to: window }
 }
 
 // A tall window starts zoomed in, since the ants would be specks if it showed the whole width.

@@ -40,7 +40,7 @@ test "a place that's well in view already moves nothing" {
   expect lens.camera(window) == before
 }
 
-test "framed places are inside the margins with room for the mound, in any window" (seed: u32) {
+test "fitted places are inside the margins with room for the mound, in any window" (seed: u32) {
   var rng = random.new(seed)
   size = vec2(F32(rng.float()), F32(rng.float())) * 2000 + 320
   margins = Margins {
@@ -53,15 +53,15 @@ test "framed places are inside the margins with room for the mound, in any windo
     1 + rng.below(5),
     _ => vec2(F32(rng.float()), F32(rng.float())) * (field.size - 28) + 14,
   )
-  var lens = Lens.framing(places.map(sight_of_place), [margins, Margins { left: size.x }], size)
+  var lens = Lens.fitting(places.map(sight_of_place), [margins, Margins { left: size.x }], size)
   low = lens.place_under(vec2(margins.left, margins.top), size) + 13
   high = lens.place_under(size - vec2(0, margins.bottom), size) - 13
   expect places.all(place => low.x < place.x < high.x and low.y < place.y < high.y)
 }
 
-test "zooming in on a framed view keeps the same place under the pointer" {
+test "zooming in on a fitted view keeps the same place under the pointer" {
   var lens =
-    Lens.framing([sight_of_place(vec2(151, 202))], [Margins { top: 150, bottom: 60 }], window)
+    Lens.fitting([sight_of_place(vec2(151, 202))], [Margins { top: 150, bottom: 60 }], window)
   pixel = vec2(200, 300)
   before = lens.place_under(pixel, window)
   lens.follow(pixel, pixel, 3, window)
@@ -79,9 +79,9 @@ fn phone(controls_top: F32) -> Layout {
   }
 }
 
-test "a view is only framed again if something in it is hidden" {
+test "a view is only fitted again if something in it is hidden" {
   (low, high) = (phone(262), phone(214))
-  var lens = Lens.framing(sights, low.choices(), low.window)
+  var lens = Lens.fitting(sights, low.choices(), low.window)
   opened = lens.camera(low.window)
   lens.keep_clear(sights, high)
   raised = lens.camera(high.window)
@@ -91,7 +91,7 @@ test "a view is only framed again if something in it is hidden" {
 
 test "a zoom, a pan or an arrow key that changes nothing hasn't moved the view" {
   over = phone(262)
-  var lens = Lens.framing(sights, over.choices(), over.window)
+  var lens = Lens.fitting(sights, over.choices(), over.window)
   lens.bring_into_view(lens.middle + 1, over.window)
   lens.follow(vec2(400, 100), vec2(400, 100), 1, over.window)
   expect not lens.is_moved
@@ -136,9 +136,9 @@ test "dials anywhere on the field are shown whole and clear, in any window" (see
   }
 }
 
-test "in another window, a framed view is the usual one again, or keeps the person's zoom" {
+test "in another window, a fitted view is the usual one again, or keeps the person's zoom" {
   (over, upright) = (phone(214), vec2(320, 568))
-  var lens = Lens.framing(sights, over.choices(), over.window)
+  var lens = Lens.fitting(sights, over.choices(), over.window)
   is_zoomed = each(true, false)
   if is_zoomed { lens.follow(vec2(400, 100), vec2(400, 100), 4, over.window) }
   scale = if is_zoomed { lens.scale_in(over.window) } else { Lens.new().scale_in(upright) }

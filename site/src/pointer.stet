@@ -3,10 +3,12 @@
 import browser
 import shading { Vec2, vec2 }
 import extra/gestures { Motion }
+import ./aim
 import ./double_click
 import ./grip { Hand }
 import ./inbox { act }
 import ./session
+import ./viewport
 
 pub type Tool = twist | feed
 
@@ -26,7 +28,7 @@ pub view Field() {
   <canvas
     role="img"
     aria-label="Ants carrying crumbs home along branching, glowing roads"
-    on.mount={session.attach(element)}
+    on.mount={viewport.attach(element)}
     on.pointerdown={if not double_click.is_stray(event) { press(event) }}
     on.pointermove={move(event)}
     on.pointerup={lift(event)}
@@ -36,7 +38,7 @@ pub view Field() {
       act(:cancel)
     }
     on.pointerleave={
-      session.set_mouse(none)
+      aim.forget()
       act(:leave)
     }
     on.wheel.prevent={follow(gestures.wheel(event, always_zooms: true))}
@@ -79,14 +81,14 @@ fn lift(event: PointerEvent) {
 }
 
 fn track(event: PointerEvent) {
-  session.set_mouse(if event.touch or @tool == :feed { none } else { pixel_of(event) })
+  if event.touch or @tool == :feed { aim.forget() } else { aim.by_mouse(pixel_of(event)) }
 }
 
 fn follow(motion: Motion) {
   to = vec2(F32(motion.x), F32(motion.y))
-  session.move_lens(to - vec2(F32(motion.dx), F32(motion.dy)), to, F32(motion.scale))
+  viewport.follow(to - vec2(F32(motion.dx), F32(motion.dy)), to, F32(motion.scale))
 }
 
 fn pixel_of(event: PointerEvent) -> Vec2 { vec2(F32(event.x), F32(event.y)) }
 
-fn hand_of(event: PointerEvent) -> Hand { session.hand_at(pixel_of(event)) }
+fn hand_of(event: PointerEvent) -> Hand { viewport.hand_at(pixel_of(event)) }

@@ -23,7 +23,7 @@ pub fn sights_of(number: Int) -> List<Box> {
 
 // The view that a round should open with.
 pub fn lens_for(seen: Layout, number: Int) -> Lens {
-  Lens.framing(sights_of(number), seen.choices(), seen.window)
+  Lens.fitting(sights_of(number), seen.choices(), seen.window)
 }
 
 pub fn camera_for(tab: BrowserTab, number: Int) -> Camera2d {

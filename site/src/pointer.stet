@@ -12,15 +12,33 @@ import ./viewport
 
 pub type Tool = twist | feed
 
-var choice = Tool.twist
-var pointers = gestures.Pointers.new()
-var is_panning = false
+// How the latest press stands. One that began with Feed is a `feed_tap` until it's lifted or
+// becomes a drag. Another button or a second finger makes it one `for_the_lens`, even once that has
+// gone.
+type Press = with_the_tool | feed_tap(pointer: Int, began: Hand) | for_the_lens
 
-// The pointer that's down with Feed and where it began, for as long as its press may be a tap.
-var feeding: (Int, Hand)? = none
+type Job = twisting | feeding(place: Vec2) | panning
+
+// What a press is doing. It follows the tool, which a key can change while a pointer is down.
+table job_of(press: Press, tool: Tool) -> Job {
+  :for_the_lens       | _      => :panning
+  _                   | :twist => :twisting
+  :feed_tap(_, began) | :feed  => :feeding(began.place)
+  :with_the_tool      | :feed  => :panning
+}
+
+var choice = Tool.twist
+var press = Press.with_the_tool
+live job = job_of(@press, @tool)
+
+// This counts the pointers that are down, and turns their moves into a pan or a pinch.
+var pointers = gestures.Pointers.new()
 
 // There's no feeding in a round.
 pub live tool = if session.report.round is none { @choice } else { Tool.twist }
+
+// With Twist, a disk's rim goes where the pointer does, whether or not that's down.
+live shows_disk = @tool == :twist
 
 pub fn choose(chosen: Tool) { @choice = chosen }
 
@@ -29,14 +47,10 @@ pub view Field() {
     role="img"
     aria-label="Ants carrying crumbs home along branching, glowing roads"
     on.mount={viewport.attach(element)}
-    on.pointerdown={if not double_click.is_stray(event) { press(event) }}
+    on.pointerdown={if not double_click.is_stray(event) { begin(event) }}
     on.pointermove={move(event)}
     on.pointerup={lift(event)}
-    on.pointercancel={
-      @pointers.cancel(event)
-      @feeding = none
-      act(:cancel)
-    }
+    on.pointercancel={cancel(event)}
     on.pointerleave={
       aim.forget()
       act(:leave)
@@ -46,42 +60,63 @@ pub view Field() {
   ></canvas>
 }
 
-fn press(event: PointerEvent) {
+fn begin(event: PointerEvent) {
   track(event)
   @pointers.press(event)
-  @is_panning = event.button != 0 or @pointers.count() > 1
-  @feeding = if @tool == :feed and not @is_panning { (event.id, hand_of(event)) } else { none }
-  if @is_panning { act(:cancel) } else if @tool == :twist { act(:press(hand_of(event))) }
+  @press = press_begun_by(event)
+  match @job {
+    :twisting => act(:press(hand_of(event)))
+    :feeding(_) => {}
+    :panning => act(:cancel)
+  }
+}
+
+fn press_begun_by(event: PointerEvent) -> Press {
+  if event.button != 0 or @pointers.count() > 1 { return :for_the_lens }
+  match @tool {
+    :twist => :with_the_tool
+    :feed => :feed_tap(event.id, hand_of(event))
+  }
 }
 
 fn move(event: PointerEvent) {
   track(event)
 
   // `pointers` allows a tap less slack, so it hears of no move until the press is a drag.
-  if @feeding is some((id, began)) and id == event.id {
+  if @press is :feed_tap(pointer, began) and pointer == event.id {
     if not grip.is_drag(began.pixel, pixel_of(event)) { return }
-    @feeding = none
+    end_tap()
   }
 
-  motion = @pointers.move(event)
-  if motion is some(moved) and (@is_panning or @tool == :feed) {
-    follow(moved)
-  } else if @tool == :twist {
+  if @pointers.move(event) is some(motion) and @job is :panning {
+    follow(motion)
+  } else if @shows_disk {
     act(:move(hand_of(event)))
   }
 }
 
 fn lift(event: PointerEvent) {
   @pointers.lift(event)
-  if @feeding.take() is some((_, began)) and @tool == :feed {
-    act(:sprinkle(began.place))
-  } else {
-    act(:release)
+  match @job {
+    :feeding(place) => act(:sprinkle(place))
+    :twisting | :panning => act(:release)
   }
+
+  end_tap()
+}
+
+fn cancel(event: PointerEvent) {
+  @pointers.cancel(event)
+  act(:cancel)
+  end_tap()
+}
+
+fn end_tap() {
+  if @press is :feed_tap(_, _) { @press = :with_the_tool }
 }
 
 fn track(event: PointerEvent) {
-  if event.touch or @tool == :feed { aim.forget() } else { aim.by_mouse(pixel_of(event)) }
+  if @shows_disk and not event.touch { aim.by_mouse(pixel_of(event)) } else { aim.forget() }
 }
 
 fn follow(motion: Motion) {

@@ -22,13 +22,7 @@ var shows_rounds = false
 var listener = shortcuts.Listener()
 
 view Page() {
-  <main
-    class="dark"
-    on.mount={double_click.drop_strays()}
-    on.pointerdown={double_click.press(event)}
-    on.pointerup={double_click.lift(event)}
-    on.keydown={press_key(event)}
-  >
+  <double_click.Main class="dark" on.keydown={press_key(event)}>
     <Field/>
     <header>
       <h1>"The Swiveling Fork"</h1>
@@ -43,7 +37,7 @@ view Page() {
     if @shows_rounds { <guard.RoundList on.close={@shows_rounds = false}/> }
     <dialog.ConfirmDialog/>
     <tooltips.Tooltips/>
-  </main>
+  </double_click.Main>
 }
 
 // A held key repeats faster than a large disk can be turned, so a repeat isn't kept waiting.

@@ -2,6 +2,7 @@
 // on anything. Unless it's on the very same button it's a stray, and does nothing.
 import browser
 import shading { Vec2, vec2 }
+import widgets/dialog
 
 // A press is the second half of a click that it follows by less than this many milliseconds, and
 // is within this many pixels of.
@@ -22,28 +23,41 @@ var only_for: Button? = none
 // The pointer whose press is a stray, until it's lifted.
 var stray: Int? = none
 
-// An `on.pointerdown` runs before the page's own, so it has to ask this before it acts.
+// The page's outermost element, which guards all that's in it. A listener on the window would need
+// no help from `Dialog`, but in a test only a handler's event is timed by the page's clock.
+pub view Main(children: view(), ...main) {
+  <main on.mount={drop_strays()} on.pointerdown={press(event)} on.pointerup={lift(event)} ...>
+    children()
+  </main>
+}
+
+// A press never leaves a `dialog.Dialog`, so package.stet lets the page draw only this one.
+pub view Dialog(label: Str, children: view(), on.close) {
+  <dialog.Dialog aria-label={label} on.close={on.close()} on.pointerdown={press(event)}>
+    children()
+  </dialog.Dialog>
+}
+
+// An element's own `on.pointerdown` runs before `Main` hears of it, so it asks this before it acts.
 pub fn is_stray(event: PointerEvent) -> Bool {
   repeated_by(event) is some(button) and button_under(event) != button
 }
 
-// The page's outermost element calls this at `on.pointerdown`, and so must each Dialog, since that
-// event never leaves one.
-pub fn press(event: PointerEvent) {
+fn press(event: PointerEvent) {
   (@pressed, @only_for) = (button_under(event), repeated_by(event))
   @stray = if is_stray(event) { event.id } else { none }
 }
 
-// The page calls this at `on.pointerup`, and not at `on.click`, which a disabled button never gets,
-// and which a phone moves toward the button's middle.
-pub fn lift(event: PointerEvent) {
+// A click is noted here and not at `on.click`, which a disabled button never gets, and which a
+// phone moves toward the button's middle.
+fn lift(event: PointerEvent) {
   if @pressed is some(button) and button_under(event) == button {
     @last_click = Click { button, pixel: pixel_of(event), time: event.time_stamp }
   }
 }
 
-// And it calls this at `on.mount`, so that nothing hears the rest of a stray's events.
-pub fn drop_strays() {
+// Sees to it that nothing hears the rest of a stray's events.
+fn drop_strays() {
   window.on_touchstart(drop_if_astray, capture: true, passive: false)
   window.on_mousedown(drop_if_astray, capture: true)
   window.on_pointermove(event => if @stray == event.pointer_id { drop(event) }, capture: true)

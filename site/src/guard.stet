@@ -1,5 +1,4 @@
 // What the page shows of Guard the cake.
-import widgets/dialog
 import ./double_click
 import ./inbox { act }
 import ./reports { RoundReport }
@@ -13,11 +12,7 @@ pub view RoundList(on.close) {
     on.close()
   }
 
-  <dialog.Dialog
-    aria-label="Rounds"
-    on.close={on.close()}
-    on.pointerdown={double_click.press(event)}
-  >
+  <double_click.Dialog label="Rounds" on.close={on.close()}>
     <h2>"Guard the cake"</h2>
     <p>"Plan a few twists that will keep the ants from the cakes for a minute."</p>
     <ol class="list rounds">
@@ -33,7 +28,7 @@ pub view RoundList(on.close) {
       }
     </ol>
     <footer><button on.click={on.close()}>"Close"</button></footer>
-  </dialog.Dialog>
+  </double_click.Dialog>
 }
 
 pub fn status(report: RoundReport) -> Text {

@@ -1,15 +1,10 @@
 // The sheet that explains the toy.
-import widgets/dialog
 import widgets/shortcuts
 import ./double_click
 import ./keys
 
 pub view Help(on.close) {
-  <dialog.Dialog
-    aria-label="How it works"
-    on.close={on.close()}
-    on.pointerdown={double_click.press(event)}
-  >
+  <double_click.Dialog label="How it works" on.close={on.close()}>
     // With the focus on Close, a short window would open the sheet at its end.
     <h2 tabindex="-1" autofocus>"How it works"</h2>
     <svg class="diagram" viewBox="0 0 300 90" role="img" aria-label="A fork whose stem leads home">
@@ -49,5 +44,5 @@ pub view Help(on.close) {
     <h3>"Keys"</h3>
     <shortcuts.Sheet commands={keys.commands}/>
     <footer><button class="primary" on.click={on.close()}>"Close"</button></footer>
-  </dialog.Dialog>
+  </double_click.Dialog>
 }

@@ -16,7 +16,8 @@ const hole_radius: F32 = 2
 // After a fork has sent it back, an ant is rattled for this many steps.
 pub const rattled_steps = 14
 
-// What an ant made of a fork. It's only there to be drawn.
+// What an ant made of a fork. No ant hears of it, but the colony counts those that are sent back,
+// and the signposts that place disks and dials are made from these.
 pub data Reading { at: Vec2, homeward: Vec2, is_turned_back: Bool }
 
 // An ant takes a step of one cell at each tick, unless it has a `pause` to sit out. `was_at` and

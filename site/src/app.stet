@@ -26,7 +26,7 @@ view Page() {
     <Field/>
     <header>
       <h1>"The Swiveling Fork"</h1>
-      <p role="status">{hint()}</p>
+      <p role="status">{status()}</p>
       if device.has_gpu == true {
         if session.report.round is some(report) { <guard.Score report={report}/> }
         <Tally/>
@@ -46,7 +46,7 @@ fn press_key(event: KeyEvent) {
   if not (event.repeat and inbox.has_deeds_waiting()) { keys.run(key, event.repeat) }
 }
 
-fn hint() -> Text {
+fn status() -> Text {
   if device.has_gpu == false { return "This page needs WebGPU." }
   if session.report.round is some(report) { return guard.status(report) }
   if pointer.tool == :feed { return "Tap to drop a heap of crumbs." }

@@ -11,8 +11,8 @@ const run_ticks = run_seconds * ticks_per_second
 
 pub type Stage = planning | running | won | lost
 
-// Hint is offered once a run has been lost.
-pub type Hint = withheld | offered | shown
+// The Hint button is offered once a run has been lost.
+pub type HintState = withheld | offered | shown
 
 // `start` is the round's world as it opens, and `draft` is the one that the person twists. The ants
 // only ever walk in `run`, which Go makes and Try again throws away.
@@ -22,7 +22,7 @@ pub type Attempt {
   start: World,
   draft: World,
   run: World? = none,
-  pub readonly hint: Hint = :withheld,
+  pub readonly hint_state: HintState = :withheld,
 }
   claim @start.colony.bites == 0 and @start.colony.cakes == @round.cakes
   claim @draft.colony.cakes == @round.cakes and @draft.mode == :planning(@round.twists)
@@ -63,7 +63,7 @@ pub fn Attempt.world(self) -> read World {
 
 // What has to be in view for the round to be played.
 pub fn Attempt.sights(self) -> List<Vec2> {
-  @round.cakes.map(one => one.middle()) + @round.hint + [@start.colony.nest]
+  @round.cakes.map(one => one.middle()) + @round.winning_forks + [@start.colony.nest]
 }
 
 pub fn Attempt.stage(self) -> Stage {
@@ -100,14 +100,14 @@ pub fn Attempt.advance(edit self, seconds: F32, pace: F32 = 1) {
     @draft.advance(seconds, pace)
   }
 
-  if @stage() == :lost and @hint == :withheld { @hint = :offered }
+  if @stage() == :lost and @hint_state == :withheld { @hint_state = :offered }
 }
 
 pub fn Attempt.carry_out(edit self, deed: Deed) {
   match deed {
     :go => @go()
     :try_again => if @run.take() is some(ended) { @draft.point(ended.pointer) }
-    :show_hint => if @hint == :offered { @hint = :shown }
+    :show_hint => if @hint_state == :offered { @hint_state = :shown }
     :sprinkle(_) | :sprinkle_at_pointer | :pose_puzzle | :give_up => {}
     else => if edit @run is some(running) {
       deed.apply(edit running)

@@ -9,12 +9,12 @@ test "with no twist round 1 is lost, however long it's thought about, and then t
   var attempt = Attempt.new(1)
   attempt.advance(each(F32(0), 60))
   attempt.carry_out(:show_hint)
-  expect attempt.hint == :withheld
+  expect attempt.hint_state == :withheld
   run_out(edit attempt)
-  expect attempt.stage() == :lost and attempt.bites() == 228 and attempt.hint == :offered
+  expect attempt.stage() == :lost and attempt.bites() == 228 and attempt.hint_state == :offered
   attempt.carry_out(:show_hint)
   attempt.carry_out(:try_again)
-  expect attempt.hint == :shown
+  expect attempt.hint_state == :shown
 }
 
 test "one tap or three on the southern fork win round 1" {
@@ -23,7 +23,7 @@ test "one tap or three on the southern fork win round 1" {
   tap(edit attempt, south_fork, taps)
   run_out(edit attempt)
   expect attempt.bites() == bites
-  expect attempt.stage() == :won and attempt.hint == :withheld
+  expect attempt.stage() == :won and attempt.hint_state == :withheld
 }
 
 test "as many bites as the limit is a win, and one more isn't" {
@@ -114,7 +114,7 @@ test "after any planning a run starts from the ground that was shown, and no dee
   set_time_limit(120s)
   seed = each(0..16)
   var attempt = Attempt.new(1 + seed % round.count), rng = random.new(seed)
-  middle = attempt.round.hint[0]
+  middle = attempt.round.winning_forks[0]
   for _ in 0..80 {
     attempt.carry_out(any_deed(middle, edit rng))
     attempt.advance(F32(rng.below(3)) * 0.2)
@@ -144,7 +144,7 @@ test "after any planning a run starts from the ground that was shown, and no dee
 // Turns three disks that are near enough to overlap, one after the other, by taps, drags and keys.
 fn plan_straight_through(edit attempt: Attempt, edit rng: Rng) {
   for aside in [vec2(0, 0), vec2(-26, 12), vec2(26, 12)] {
-    place = attempt.round.hint[0] + aside
+    place = attempt.round.winning_forks[0] + aside
     for _ in 0..1 + rng.below(4) {
       attempt.carry_out(:move(hand_on(place)))
       match rng.below(4) {

@@ -4,9 +4,10 @@ import ./grip { Hand }
 import ./round { Number }
 import ./world { World }
 
+// `point_away` is the pointer going off the field, and `leave_round` is the Leave button.
 pub type Deed =
   | move(Hand)
-  | leave
+  | point_away
   | nudge(Vec2)
   | press(Hand)
   | release
@@ -29,7 +30,7 @@ pub fn Deed.apply(self, edit world: World) {
 
   match self {
     :move(hand) => world.move(hand)
-    :leave => world.point(none)
+    :point_away => world.point(none)
     :nudge(by) => world.nudge(by)
     :press(hand) => world.press(hand)
     :release => world.release()

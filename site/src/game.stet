@@ -22,7 +22,11 @@ pub fn Game.world(self) -> read World {
 }
 
 pub fn Game.hinted_forks(self) -> List<Vec2> {
-  if @attempt is some(played) and played.hint == :shown { played.round.hint } else { [] }
+  if @attempt is some(played) and played.hint_state == :shown {
+    played.round.winning_forks
+  } else {
+    []
+  }
 }
 
 pub fn Game.advance(edit self, seconds: F32, pace: F32) {

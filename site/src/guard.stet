@@ -34,13 +34,13 @@ pub view RoundList(on.close) {
 pub fn status(report: RoundReport) -> Text {
   bites = report.bites.with_noun("bite", "bites")
   words = match report.stage {
-    :planning if report.hint == :shown =>
+    :planning if report.hint_state == :shown =>
       ": twist each fork that’s marked in green, and no others. Then press Go."
     :planning =>
       ": twist the roads to keep the ants from the cake in each pink ring. Then press Go."
     :running => ": the ants are running."
     :won => " is won, with {bites}."
-    :lost if report.hint == :shown =>
+    :lost if report.hint_state == :shown =>
       " is lost, with {bites}. Try again with each fork that’s marked in green."
     :lost => " is lost, with {bites}."
   }
@@ -69,7 +69,7 @@ pub view Buttons(report: RoundReport) {
     if Number.of(report.number + 1) is some(next) {
       <button class="primary" on.click={act(:open_round(next))}>"Next round"</button>
     }
-  } else if report.hint != :withheld {
+  } else if report.hint_state != :withheld {
     <button on.click={act(:show_hint)}>"Hint"</button>
   }
   <button on.click={act(:leave_round)}>"Leave"</button>

@@ -101,7 +101,9 @@ test "the last round can be won on the page, and no next one is offered" {
   tab = open_page()
   open_round(tab, 8)
   camera = camera_for(tab, 8)
-  for k, fork in round.numbered(8).hint { tap(tab, fork, round.winning_taps[7][k], camera) }
+  for k, fork in round.numbered(8).winning_forks {
+    tap(tab, fork, round.winning_taps[7][k], camera)
+  }
 
   _ = run_fast(tab)
   expect tab.is_visible("Round 8 is won, with 59 bites.") and not tab.is_visible("Next round")

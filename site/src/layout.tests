@@ -34,7 +34,11 @@ fn expect_clear(seen: Layout, camera: Camera2d, sights: [(Vec2, F32)]) {
 fn expect_round_clear(seen: Layout, camera: Camera2d, number: Int) {
   chosen = round.numbered(number)
   rings = chosen.cakes.map(one => (one.middle(), F32(9)))
-  expect_clear(seen, camera, rings + chosen.hint.map(fork => (fork, F32(11))) + [(nest, F32(13))])
+  expect_clear(
+    seen,
+    camera,
+    rings + chosen.winning_forks.map(fork => (fork, F32(11))) + [(nest, F32(13))],
+  )
   expect 16 * seen.window.x / camera.size.x >= 12
 }
 
@@ -185,7 +189,7 @@ test "whatever a round comes to, it stays clear in a view that hasn't been moved
   tab = open_page(width, height, is_phone)
   var lens = lose(tab, number)
   camera = expect_still_clear(tab, edit lens, number)
-  for k, fork in round.numbered(number).hint {
+  for k, fork in round.numbered(number).winning_forks {
     tap(tab, fork, round.winning_taps[number - 1][k], camera, by_finger: true)
   }
 

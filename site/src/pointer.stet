@@ -53,7 +53,7 @@ pub view Field() {
     on.pointercancel={cancel(event)}
     on.pointerleave={
       aim.forget()
-      act(:leave)
+      act(:point_away)
     }
     on.wheel.prevent={follow(gestures.wheel(event, always_zooms: true))}
     on.contextmenu.prevent={}

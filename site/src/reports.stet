@@ -1,5 +1,5 @@
 // What the page's words and controls are told of the game, after each frame.
-import ./attempt { Attempt, Hint, Stage }
+import ./attempt { Attempt, HintState, Stage }
 import ./game { Game }
 import ./round { Number }
 
@@ -20,7 +20,7 @@ pub data RoundReport {
   twists_left: Int,
   bites: Int,
   seconds_left: Int,
-  hint: Hint,
+  hint_state: HintState,
 }
 
 pub fn Report.on(game: Game) -> Report {
@@ -43,6 +43,6 @@ fn RoundReport.on(played: Attempt) -> RoundReport {
     twists_left: played.twists_left(),
     bites: played.bites(),
     seconds_left: played.seconds_left(),
-    hint: played.hint,
+    hint_state: played.hint_state,
   }
 }

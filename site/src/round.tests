@@ -48,7 +48,7 @@ test "the forks that Hint marks show arrows, and some taps on them win, in eithe
   set_time_limit(120s)
   number = each(1..=count)
   var hinted = Attempt.new(number)
-  forks = numbered(number).hint
+  forks = numbered(number).winning_forks
   is_reversed = each(true, false)
   for step in 0..forks.size {
     k = if is_reversed { forks.size - 1 - step } else { step }

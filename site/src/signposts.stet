@@ -1,5 +1,6 @@
 // A signpost stands on each fork that ants have lately read, and points the way that they took for
-// home. It's only for the viewer, and no ant ever sees one.
+// home. It's drawn as an arrow, and it also says where a new disk is centered, which way its lever
+// points, and where a puzzle's dials go. No ant ever sees one.
 import shading { Vec2, direction }
 import ./ant { Reading }
 import ./disk { Disk }

@@ -18,7 +18,7 @@ pub fn layout_of(tab: BrowserTab) -> Layout {
 
 pub fn sights_of(number: Int) -> List<Box> {
   chosen = round.numbered(number)
-  (chosen.cakes.map(one => one.middle()) + chosen.hint + [nest]).map(lens.sight_of_place)
+  (chosen.cakes.map(one => one.middle()) + chosen.winning_forks + [nest]).map(lens.sight_of_place)
 }
 
 // The view that a round should open with.

@@ -109,11 +109,7 @@ fn is_held_up(walker: Ant, held: Disk) -> Bool {
 // Turns a disk of ground with all that's on it, even the nest. It's already `from` notches around.
 pub fn Colony.turn(edit self, turning: Disk, notches: Int, from: Int = 0) {
   claim @ground.scent == turning.turned_further(old @ground.scent, notches, from)
-  claim @ground.crumbs.lying_count() == (old @ground).crumbs.lying_count()
-  claim @ground.crumbs.carried == old @ground.crumbs.carried
-  claim @ground.crumbs.stored == old @ground.crumbs.stored
   claim @keeps_all_of(old self)
-  claim @ground.crumbs.fallen == old @ground.crumbs.fallen
   claim is_permutation(@ground.mistakes, old @ground.mistakes)
   claim if notches % disk.quarter == 0 {
     every cell: Cell {

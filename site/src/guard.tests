@@ -4,11 +4,27 @@ import ./testing/browsing {
   drag, figure, finish, is_chosen, listed, none_won, open_page, open_round, pixel_for, point_at,
   press_slowly, press_times, run_fast, tap, tap_the_dial,
 }
-import ./testing/looking { color_at, colors_on, grid, is_green, is_pink, look, picture }
+import ./testing/looking {
+  color_at, colors_on, grid, is_green, is_pink, is_signpost, look, picture, shows,
+}
 import ./testing/places { seventh_forks, south_fork, west_fork }
 import ./testing/views { camera_for }
 
 with test_tabs
+
+test "README.md's example wins round 1" {
+  set_time_limit(300s)
+  tab = open_page()
+  press_slowly(tab, ["Guard the cake", "Round 1"])
+  arrow = south_fork + vec2(3, -4)
+  look(tab)
+  expect shows(tab, arrow, 2, is_signpost)
+  tap(tab, arrow)
+  expect figure(tab, "twists-left") == 0
+  press_slowly(tab, ["Go", "Fast"])
+  _ = finish(tab)
+  expect tab.is_visible("Round 1 is won, with 20 bites.")
+}
 
 test "with no twist, round 1 is lost after a minute's thought, and then Hint is offered" {
   set_time_limit(600s)

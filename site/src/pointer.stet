@@ -13,8 +13,8 @@ import ./viewport
 pub type Tool = twist | feed
 
 // How the latest press stands. One that began with Feed is a `feed_tap` until it's lifted or
-// becomes a drag. Another button or a second finger makes it one `for_the_lens`, even once that has
-// gone.
+// becomes a drag. Another mouse button or a second finger makes it a press `for_the_lens`, and it
+// stays so when one of the fingers is lifted.
 type Press = with_the_tool | feed_tap(pointer: Int, began: Hand) | for_the_lens
 
 type Job = twisting | feeding(place: Vec2) | panning
